@@ -1,0 +1,87 @@
+fn word(text: Str) -> Piece { Piece { text } }
+
+fn ending(text: Str) -> Piece { Piece { text, joins_on: true } }
+
+fn problem_in(file: [u8]) -> Problem? {
+  _ = parse(file) catch e {
+    :mistakes(mistakes) = e else return none
+    return mistakes[0].problem
+  }
+
+  none
+}
+
+test "spaces divide words, and bars divide word parts" {
+  lesson = parse("Title: ᐆᒪᔪᑦ\n\n# A note\n ᑐᒃᑐ|ᒥᒃ  ᑕᑯ|ᔪᖓ = I see  a caribou. \n")
+  pieces: Sentence = [word("ᑐᒃᑐ"), ending("ᒥᒃ"), word("ᑕᑯ"), ending("ᔪᖓ")]
+  expect lesson.title == "ᐆᒪᔪᑦ"
+  expect lesson.translations.keys() == [pieces]
+  expect lesson.translations.get(pieces) == ["I see  a caribou."]
+}
+
+test "a file from Windows or a spreadsheet reads the same" {
+  plain = parse("a b = one\nc = two")
+  expect parse("\u{feff}a b\tone\r\nc\t=\ttwo\t\r\n") == plain
+}
+
+test "a repeated sentence counts once, and keeps each different translation" {
+  expect parse("a = one\na = two\na = one").translations.values() == [["one", "two"]]
+}
+
+test "letters that only look alike stay apart" {
+  expect parse("é = x\ne\u{301} = x\nÉ = x\nᐄ = x\nᐃ\u{307} = x").translations.size == 5
+}
+
+test "a backslash makes a mark part of the spelling" {
+  lesson = parse(`\#1 a\|b polar\ bear \= \\ = x \= y|z`)
+  expect lesson.translations.keys()
+    == [[word("#1"), word("a|b"), word("polar bear"), word("="), word(`\`)]]
+  expect lesson.translations.values() == [["x = y|z"]]
+}
+
+test "a line that has a translation is a sentence, even if it begins like a title" {
+  expect parse("Title: x = y").translations.keys() == [[word("Title:"), word("x")]]
+}
+
+test "a line that could be misread is refused" {
+  expect problem_in(each("a", "a =", "= a", "=")) == :no_translation
+  expect problem_in("1 + 1 = 2 = sum") == :extra_separator
+  expect problem_in("ᓂᕆᔪᖓ\tnirijunga\tI am eating") == :extra_separator
+  expect problem_in(each("a | b = x", "|a = x", "a| = x", "a||b = x", "a \u{a0} b = x"))
+    == :empty_piece
+  expect problem_in(each(`a\b = x`, `a = x\`)) == :bad_escape
+  expect problem_in("#a = x") == :unclear_note
+  expect problem_in("a\rb = x") == :control_character('\r')
+  expect problem_in("a = x\u{ffff}") == :control_character('\u{ffff}')
+  expect problem_in([0xff, 0xfe, 'a', 0]) == :not_utf8
+  expect problem_in("Title: a\nTitle: b") == :second_title
+  expect problem_in("\na|b = x\nab = y") == :divided_differently(2)
+}
+
+test "every mistake is reported, with its line" {
+  expect parse("a\nb = x\nc| = y") fails LessonError.mistakes([
+    Mistake { line: 1, problem: :no_translation },
+    Mistake { line: 3, problem: :empty_piece },
+  ])
+}
+
+expect parse("Title: Nothing yet\n") fails LessonError.no_sentences
+
+test "any piece reads back exactly as it was typed" (text: Text) {
+  if unicode.trim(text).is_empty() or text.char_list().any(c => c == '\t' or is_control(c)) {
+    return
+  }
+
+  var typed = text.replace(`\`, `\\`)
+  for mark in ["|", "=", "#", " "] { typed = typed.replace(mark, `\` + mark) }
+
+  // It's on the second line, since U+FEFF at the start of a file is a byte-order mark.
+  expect parse("\n{typed}|{typed} = x").translations.keys() == [[word(text), ending(text)]]
+}
+
+test "a damaged file is read or refused, without a panic" (position: u8, new_byte: u8?) {
+  var file = copy "Title: t\n# note\nᓂᕆ|ᔪᖓ a\\ b = x\r\nc\ty\n".bytes
+  at = Int(position) % file.size
+  if new_byte is some(byte) { file[at] = byte } else { file.truncate(at) }
+  _ = problem_in(file)
+}
