@@ -1,0 +1,91 @@
+// Merges the beginnings and endings that sentences share.
+//
+// A junction is a place between two pieces. It's known by its continuations, which are the ways to
+// finish an approved sentence from there. So sentences that begin alike pass through the same
+// junctions, and two beginnings meet again exactly when they have the same continuations.
+import ./sentence { Piece, Sentence }
+
+pub data Junction { continuations: List<Sentence> }
+
+// A piece that leads from one junction to another.
+pub data Link { from: Size, piece: Piece, to: Size }
+
+// Every sentence starts at the first junction.
+pub data Network { junctions: List<Junction>, links: List<Link> }
+
+// Reports whether `rests` are exactly what may come after `piece` in `sentences`.
+pub spec fn follow(rests: [Sentence], piece: Piece, sentences: [Sentence]) -> Bool {
+  (every rest in rests { sentences.has([piece] + rest) }) and every sentence in sentences {
+    if sentence.size > 0 and sentence[0] == piece { rests.has(sentence[1..]) }
+  }
+}
+
+pub spec fn is_true_link(junctions: [Junction], from: Int, piece: Piece, to: Int) -> Bool {
+  0 <= from < junctions.size
+    and 0 <= to < junctions.size
+    and follow(junctions[to].continuations, piece, junctions[from].continuations)
+}
+
+// Reports whether every continuation of a junction, but for stopping there, has a link to begin it.
+pub spec fn has_its_links(junction: Junction, at: Int, links: [Link]) -> Bool {
+  every rest in junction.continuations {
+    rest.size == 0 or any link in links { link.from == at and link.piece == rest[0] }
+  }
+}
+
+// Groups sentences by their first piece, and leaves that piece off.
+fn by_first_piece(sentences: [Sentence]) -> Map<Piece, List<Sentence>> {
+  claim every piece, rests in result { follow(rests, piece, sentences) }
+  claim every sentence in sentences { sentence.size == 0 or result.has(sentence[0]) }
+
+  var groups = Map<Piece, List<Sentence>>()
+  for sentence in sentences {
+    if sentence.size > 0 { groups.get_or_insert(sentence[0], []).push(sentence[1..]) }
+  }
+
+  groups
+}
+
+// Only the keys are sorted, so that the junctions keep the teacher's order.
+type Register { junctions: List<Junction>, by_continuations: Map<List<Sentence>, Size> }
+  claim every key, at in @by_continuations {
+    at < @junctions.size and is_permutation(key, @junctions[at].continuations)
+  }
+
+// Returns the junction that has these continuations, which is added if it's new.
+fn Register.junction_for(edit self, continuations: [Sentence]) -> Size {
+  claim (old @junctions).is_prefix_of(@junctions)
+  claim result < @junctions.size and is_permutation(@junctions[result].continuations, continuations)
+
+  key = continuations.sorted()
+  if @by_continuations.get(key) is some(known) { return known }
+  at = @junctions.size
+  @junctions.push(Junction { continuations })
+  @by_continuations[key] = at
+  at
+}
+
+pub fn merge(sentences: [Sentence]) -> Network {
+  claim result.junctions.size > 0 and result.junctions[0].continuations == sentences
+  claim every link in result.links {
+    is_true_link(result.junctions, link.from, link.piece, link.to)
+  }
+
+  claim every at, junction in result.junctions { has_its_links(junction, at, result.links) }
+
+  var register = Register {
+    junctions: [Junction { continuations: sentences }],
+    by_continuations: Map(),
+  }
+
+  var links = List<Link>(), from: Size = 0
+  while from < register.junctions.size {
+    for piece, rests in by_first_piece(register.junctions[from].continuations) {
+      links.push(Link { from, piece, to: register.junction_for(rests) })
+    }
+
+    from += 1
+  }
+
+  Network { junctions: register.junctions, links }
+}

@@ -1,0 +1,36 @@
+// Sentences for the other tests to use.
+import ./lesson
+import ./sentence { Piece, Sentence }
+
+// Reads sentences that are divided by commas, such as "I walk|ed, you walk|ed".
+pub fn written(text: Str) -> List<Sentence> {
+  file = text.split(',').map(line => "{line} = translation").join("\n")
+  (lesson.parse(file) catch _ { panic("the sample has a mistake") }).translations.keys()
+}
+
+// With so few pieces, generated sentences often share beginnings and endings.
+pub table Part | text: Str | joins_on: Bool {
+  ni           | "ᓂ"       | false
+  ri           | "ᕆ"       | false
+  marks        | "<&"      | false
+  junga        | "ᔪᖓ"      | true
+}
+
+pub data Draft { first: Part, second: Part?, third: Part?, fourth: Part? }
+
+// Returns a different sentence for each different draft. There's always at least one.
+pub fn drafted(first: Draft, others: [Draft]) -> List<Sentence> {
+  var sentences = List<Sentence>()
+  for draft in [first] + others {
+    var sentence: Sentence = [Piece { text: draft.first.text }]
+    for slot in [draft.second, draft.third, draft.fourth] {
+      if slot is some(part) {
+        sentence.push(Piece { text: part.text, joins_on: part.joins_on })
+      }
+    }
+
+    sentences.push_unique(sentence)
+  }
+
+  sentences
+}
