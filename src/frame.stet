@@ -1,0 +1,189 @@
+// Stacks interchangeable pieces in boxes, and says what a learner can read from them.
+import ./junctions { Junction, Link, is_true_link }
+import ./sentence { Piece, Sentence }
+
+// A learner comes from any of the junctions in `from`, picks one piece and goes on to `to`.
+pub data WordBox { from: List<Size>, pieces: List<Piece>, to: Size }
+
+pub type Frame { pub readonly junctions: List<Junction>, pub readonly boxes: List<WordBox> }
+  claim @junctions.size > 0
+  claim every box in @boxes {
+    every from in box.from {
+      every piece in box.pieces { is_true_link(@junctions, from, piece, box.to) }
+    }
+  }
+  claim every at, junction in @junctions {
+    every rest in junction.continuations {
+      rest.size == 0 or any box in @boxes { box.from.has(at) and box.pieces.has(rest[0]) }
+    }
+  }
+
+pub fn Frame.sentences(self) -> [Sentence] { @junctions[0].continuations }
+
+pub fn Frame.can_stop_at(self, junction: Size) -> Bool {
+  @junctions[junction].continuations.any(rest => rest.is_empty())
+}
+
+// Reports whether a learner at a junction can read `rest`, a box at a time, and then stop.
+pub spec fn Frame.reads_from(self, junction: Size, rest: [Piece]) -> Bool {
+  decreases rest.size
+
+  if rest.size == 0 { return junction < @junctions.size and @can_stop_at(junction) }
+  any box in @boxes {
+    box.from.has(junction) and box.pieces.has(rest[0]) and @reads_from(box.to, rest[1..])
+  }
+}
+
+pub spec fn Frame.reads(self, sentence: [Piece]) -> Bool { @reads_from(0, sentence) }
+
+// What can be read from a junction is exactly its continuations.
+pub proof fn reads_continuations(frame: Frame, junction: Size, rest: [Piece]) {
+  decreases rest.size
+  require junction < frame.junctions.size
+  claim frame.reads_from(junction, rest) == frame.junctions[junction].continuations.has(rest)
+
+  if rest.size > 0 {
+    prove every box in frame.boxes {
+      if box.to < frame.junctions.size {
+        frame.reads_from(box.to, rest[1..]) == frame.junctions[box.to].continuations.has(rest[1..])
+      }
+    } by {
+      reads_continuations(frame, box.to, rest[1..])
+    }
+
+    prove rest == [rest[0]] + rest[1..]
+  }
+}
+
+// Returns the junctions that each piece comes from, for each junction that it leads to.
+fn sources_of(links: [Link]) -> Map<(Piece, Size), List<Size>> {
+  claim every key, sources in result {
+    every from in sources { links.has(Link { from, piece: key.0, to: key.1 }) }
+  }
+
+  claim every link in links {
+    result.get((link.piece, link.to)) is some(sources) and sources.has(link.from)
+  }
+
+  var sources = Map<(Piece, Size), List<Size>>()
+  for link in links {
+    sources.get_or_insert((link.piece, link.to), []).push(link.from)
+  }
+
+  sources
+}
+
+// Pieces are interchangeable if all of this is the same. It includes `joins_on` because a card
+// shows that by the shape of the whole box.
+data Role { from: List<Size>, to: Size, joins_on: Bool }
+
+fn pieces_by_role(sources: Map<(Piece, Size), List<Size>>) -> Map<Role, List<Piece>> {
+  claim every role, pieces in result {
+    every piece in pieces { sources.get((piece, role.to)) == role.from }
+  }
+
+  claim every key, from in sources {
+    result.get(Role { from, to: key.1, joins_on: key.0.joins_on }) is some(pieces)
+      and pieces.has(key.0)
+  }
+
+  var stacks = Map<Role, List<Piece>>()
+  for (piece, to), from in sources {
+    stacks.get_or_insert(Role { from, to, joins_on: piece.joins_on }, []).push(piece)
+  }
+
+  stacks
+}
+
+fn stack(links: [Link]) -> List<WordBox> {
+  claim every box in result {
+    every from in box.from {
+      every piece in box.pieces { links.has(Link { from, piece, to: box.to }) }
+    }
+  }
+
+  claim every link in links {
+    any box in result { box.from.has(link.from) and box.pieces.has(link.piece) }
+  }
+
+  var boxes = List<WordBox>()
+  for role, pieces in pieces_by_role(sources_of(links)) {
+    boxes.push(WordBox { from: role.from, pieces, to: role.to })
+  }
+
+  boxes
+}
+
+pub fn Frame.of(sentences: [Sentence]) -> Frame {
+  claim result.sentences() == sentences
+
+  network = junctions.merge(sentences)
+  Frame { boxes: stack(network.links), junctions: network.junctions }
+}
+
+// A frame's paths spell exactly its sentences.
+pub proof fn reads_its_sentences(frame: Frame, sentence: [Piece]) {
+  claim frame.reads(sentence) == frame.sentences().has(sentence)
+
+  reads_continuations(frame, 0, sentence)
+}
+
+// Reports whether a learner can get from one junction to another by reading `pieces`.
+pub spec fn Frame.leads(self, from: Size, pieces: [Piece], to: Size) -> Bool {
+  decreases pieces.size
+
+  if pieces.size == 0 { return from == to }
+  any box in @boxes {
+    box.from.has(from) and box.pieces.has(pieces[0]) and @leads(box.to, pieces[1..], to)
+  }
+}
+
+// However a learner got to a box, an ending that suits one of its pieces suits them all.
+pub proof fn pieces_in_a_box_are_interchangeable(
+  frame: Frame,
+  box: WordBox,
+  beginning: [Piece],
+  one: Piece,
+  other: Piece,
+  ending: [Piece],
+) {
+  require frame.boxes.has(box), box.pieces.has(one), box.pieces.has(other)
+  require any junction in box.from { frame.leads(0, beginning, junction) }
+  claim frame.sentences().has(beginning + [one] + ending)
+    == frame.sentences().has(beginning + [other] + ending)
+
+  if box.from.first_where(junction => frame.leads(0, beginning, junction)) is some(junction) {
+    continues_after(frame, 0, beginning, junction, [one] + ending)
+    continues_after(frame, 0, beginning, junction, [other] + ending)
+    continues_after_piece(frame, junction, one, box.to, ending)
+    continues_after_piece(frame, junction, other, box.to, ending)
+    prove beginning + [one] + ending == beginning + ([one] + ending)
+    prove beginning + [other] + ending == beginning + ([other] + ending)
+  }
+}
+
+proof fn continues_after_piece(frame: Frame, from: Size, piece: Piece, to: Size, rest: [Piece]) {
+  require is_true_link(frame.junctions, from, piece, to)
+  claim frame.junctions[from].continuations.has([piece] + rest)
+    == frame.junctions[to].continuations.has(rest)
+
+  prove ([piece] + rest)[1..] == rest
+}
+
+proof fn continues_after(frame: Frame, from: Size, pieces: [Piece], to: Size, rest: [Piece]) {
+  decreases pieces.size
+  require from < frame.junctions.size, to < frame.junctions.size, frame.leads(from, pieces, to)
+  claim frame.junctions[from].continuations.has(pieces + rest)
+    == frame.junctions[to].continuations.has(rest)
+
+  if pieces.size > 0
+      and frame.boxes.first_where(
+        box => box.from.has(from)
+          and box.pieces.has(pieces[0])
+          and frame.leads(box.to, pieces[1..], to)
+      ) is some(box) {
+    continues_after_piece(frame, from, pieces[0], box.to, pieces[1..] + rest)
+    continues_after(frame, box.to, pieces[1..], to, rest)
+    prove pieces + rest == [pieces[0]] + (pieces[1..] + rest)
+  }
+}
