@@ -1,6 +1,6 @@
 // Sentences for the other tests to use.
-import ./lesson
-import ./sentence { Piece, Sentence }
+import ./lesson { Lesson }
+import ./sentence { Piece, Sentence, spell }
 
 // Reads sentences that are divided by commas, such as "I walk|ed, you walk|ed".
 pub fn written(text: Str) -> List<Sentence> {
@@ -33,4 +33,10 @@ pub fn drafted(first: Draft, others: [Draft]) -> List<Sentence> {
   }
 
   sentences
+}
+
+pub fn lesson_of(sentences: [Sentence]) -> Lesson {
+  var translations = Map<Sentence, List<Text>>()
+  for sentence in sentences { translations[sentence] = ["meaning of {spell(sentence)}"] }
+  Lesson { title: none, translations }
 }

@@ -1,0 +1,166 @@
+// Splits a collection of sentences into frames that each fit on a card, untangled.
+import ./diagram { Diagram, Rows }
+import ./frame { Frame }
+import ./lesson { Lesson }
+import ./sentence { Piece, Sentence }
+
+pub type Card { pub readonly frame: Frame, pub readonly diagram: Diagram }
+
+// Returns none if the sentences are too many or too tangled for one card.
+fn Card.of(sentences: [Sentence], rows: Rows) -> Card? {
+  claim if result is some(card) { card.frame.sentences() == sentences }
+
+  merged = Frame.of(sentences)
+  Card { diagram: try diagram.arrange(merged, rows), frame: merged }
+}
+
+// The number that's printed on the card.
+pub fn Card.sentence_count(self) -> Int { @frame.sentences().size }
+
+fn Card.piece_count(self) -> Int { @frame.boxes.sum(box => box.pieces.size) }
+
+// Pieces that lead to the same junction are one branch, or several even shares if they're too many
+// for a column.
+data Branch { to: Size, share: Int }
+
+fn branches_from(merged: Frame, junction: Size, rows: Rows) -> Map<Piece, Branch> {
+  var branches = Map<Piece, Branch>()
+  for to, boxes in merged.boxes.filter(box => box.from.has(junction)).group_by(box => box.to) {
+    pieces = boxes.flat_map(box => box.pieces)
+    share_count = pieces.size.ceil_div(rows)
+    for at, piece in pieces {
+      branches[piece] = Branch { to, share: at * share_count / pieces.size }
+    }
+  }
+
+  branches
+}
+
+spec fn times_in(parts: [List<Sentence>], sentence: Sentence) -> Int {
+  parts.sum(part => part.count_of(sentence))
+}
+
+// Groups sentences by the branch that they take after `depth` pieces, or by stopping there.
+fn by_branch(
+  sentences: [Sentence],
+  depth: Int,
+  branches: Map<Piece, Branch>,
+) -> List<List<Sentence>> {
+  claim every sentence: Sentence { times_in(result, sentence) == sentences.count_of(sentence) }
+
+  var parts = Map<Branch?, List<Sentence>>()
+  for at, next in sentences {
+    invariant every sentence: Sentence {
+      parts.values().sum(part => part.count_of(sentence)) == sentences[..at].count_of(sentence)
+    }
+
+    parts.get_or_insert(next.get(depth).map(piece => branches[piece]), []).push(next)
+  }
+
+  parts.values()
+}
+
+// Divides sentences at the first place where their paths part.
+fn divide(sentences: [Sentence], rows: Rows) -> List<List<Sentence>> {
+  claim every sentence: Sentence { times_in(result, sentence) == sentences.count_of(sentence) }
+
+  merged = Frame.of(sentences)
+  var junction: Size = 0, depth = 0
+  loop {
+    branches = branches_from(merged, junction, rows)
+    parts = by_branch(sentences, depth, branches)
+    if parts.size > 1 { return parts }
+
+    // A frame that never branches is a plain row of short boxes, which always fits.
+    junction = (branches.values().first() else panic("a frame with no branches didn't fit")).to
+    depth += 1
+  }
+}
+
+// Looking through every card would take quadratic time, and related parts arrive close together.
+const cards_to_try = 24
+
+data Offer { at: Size, joined: Card, added_pieces: Int }
+
+// Adds a part to the recent card that it shares the most pieces with, or else gives it its own.
+fn place(edit cards: List<Card>, take part: Card, rows: Rows) {
+  claim every sentence: Sentence {
+    times_on(cards, sentence)
+      == times_on(old cards, sentence) + (old part).frame.sentences().count_of(sentence)
+  }
+
+  var best: Offer? = none
+  for at in max(cards.size - cards_to_try, 0)..cards.size {
+    joined = Card.of(cards[at].frame.sentences() + part.frame.sentences(), rows) else continue
+    added_pieces = joined.piece_count() - cards[at].piece_count()
+    if best is some(offer) and offer.added_pieces <= added_pieces { continue }
+    best = Offer { at, joined, added_pieces }
+  }
+
+  if best is some(offer) { cards[offer.at] = offer.joined } else { cards.push(part) }
+}
+
+spec fn times_on(cards: [Card], sentence: Sentence) -> Int {
+  cards.sum(card => card.frame.sentences().count_of(sentence))
+}
+
+fn split(sentences: [Sentence], rows: Rows) -> List<Card> {
+  claim every sentence: Sentence { times_on(result, sentence) == sentences.count_of(sentence) }
+
+  var cards = List<Card>(), waiting: List<List<Sentence>> = [sentences]
+  while waiting.pop() is some(part) {
+    invariant every sentence: Sentence {
+      times_on(cards, sentence) + times_in(waiting, sentence) == sentences.count_of(sentence)
+    }
+
+    match Card.of(part, rows) {
+      some(card) => place(edit cards, card, rows)
+      none => waiting.append(divide(part, rows).reversed())
+    }
+  }
+
+  cards
+}
+
+pub fn deal(lesson: Lesson, rows: Rows) -> List<Card> {
+  // Each approved sentence can be read on exactly one card, and nothing else can be read on any.
+  claim every sentence: Sentence {
+    result.count(card => card.frame.reads(sentence)) == Int(lesson.translations.has(sentence))
+  }
+
+  // A card's number counts a list that has what can be read on the card once each, and no more.
+  claim every card in result {
+    card.sentence_count() == card.frame.sentences().size and every sentence: Sentence {
+      card.frame.sentences().count_of(sentence) == Int(card.frame.reads(sentence))
+    }
+  }
+
+  cards = split(lesson.translations.keys(), rows)
+  prove every sentence: Sentence {
+    times_on(cards, sentence) == Int(lesson.translations.has(sentence))
+  }
+
+  prove every sentence: Sentence { is_read_as_listed(cards, sentence) } by {
+    read_as_listed(cards, sentence)
+  }
+
+  cards
+}
+
+spec fn is_read_as_listed(cards: [Card], sentence: Sentence) -> Bool {
+  cards.count(card => card.frame.reads(sentence)) == times_on(cards, sentence)
+    and every card in cards {
+      card.frame.sentences().count_of(sentence) == Int(card.frame.reads(sentence))
+    }
+}
+
+proof fn read_as_listed(cards: [Card], sentence: Sentence) {
+  decreases cards.size
+  require times_on(cards, sentence) <= 1
+  claim is_read_as_listed(cards, sentence)
+
+  if cards.last() is some(last) {
+    read_as_listed(cards[..cards.size - 1], sentence)
+    frame.reads_its_sentences(last.frame, sentence)
+  }
+}

@@ -1,0 +1,44 @@
+import ./samples { Draft, drafted, lesson_of, written }
+import ./sentence { spell }
+
+fn dealt(text: Str, rows: Rows = 10) -> List<Text> {
+  deal(lesson_of(written(text)), rows)
+    .map(card => card.frame.sentences().map(each => spell(each)).join(", "))
+}
+
+test "a collection that isn't tangled stays on one card" {
+  expect dealt("a x, a y, b y, b z") == ["a x, a y, b y, b z"]
+}
+
+test "a tangle is split, and the parts that go together are joined again" {
+  expect dealt("a x, a y, b y, b z, c z, c x") == ["a x, a y, b y, b z", "c z, c x"]
+}
+
+test "a tangle is found after a shared beginning" {
+  expect dealt("I|m a x, I|m a y, I|m b y, I|m b z, I|m c z, I|m c x").size == 2
+}
+
+test "a tall box is shared out evenly" {
+  expect dealt("see a, see b, see c, see d, see e", rows: 4)
+    == ["see a, see b, see c", "see d, see e"]
+}
+
+test "a part joins the card that it has most in common with" {
+  expect dealt("a x, b x, c y, d y, e z y", rows: 3) == ["a x, b x", "c y, d y, e z y"]
+}
+
+type FewRows = Int where 1 <= it <= 5
+
+test "every sentence is dealt once, on a card that fits" (
+  first: Draft,
+  others: List<Draft>,
+  rows: FewRows,
+) {
+  sentences = drafted(first, others)
+  cards = deal(lesson_of(sentences), rows)
+  expect cards.flat_map(card => card.frame.sentences()).sorted() == sentences.sorted()
+  for card in cards {
+    expect card.sentence_count() > 0
+    expect card.diagram.columns.all(column => column.sum(node => node.pieces().size) <= rows)
+  }
+}
