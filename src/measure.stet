@@ -1,0 +1,47 @@
+// Estimates how wide text will be. The viewer picks the font, so these err on the wide side.
+import unicode
+
+// In hundredths of the font's size. Syllabics differ by a factor of four, so they go by series.
+table char_width(char: Char) -> Int {
+  ' ' or '!' or '\'' or '(' or ')' or ',' or '-' or '.' or ':' or ';' or 'I' => 40
+  'f' or 'i' or 'j' or 'l' or 'r' or 't' => 42
+  'm' or 'w' or 'M' or 'W' or '%' or '@' => 100
+  'a'..='z' or '0'..='9' or '?' or 'à'..='å' or 'ç'..='ÿ' or '’' => 65
+  '!'..='~' or '\u{a0}'..='\u{24f}'      => 85
+  'ᑉ' or 'ᑦ' or 'ᒃ' or 'ᒡ' or 'ᒻ' or 'ᓐ' or 'ᔅ' or 'ᓪ' or 'ᔾ' or 'ᕝ' or 'ᕐ' or 'ᖦ' => 60
+  'ᑫ'..='ᑳ' or 'ᒉ'..='ᒑ' or 'ᒣ'..='ᒫ' or 'ᓭ'..='ᓵ' or 'ᔦ'..='ᔮ' => 70
+  'ᐁ'..='ᐋ' or 'ᐯ'..='ᐹ' or 'ᑌ'..='ᑖ' or 'ᕓ'..='ᕚ' or 'ᕼ' or 'ᖕ' => 80
+  'ᓀ'..='ᓈ' or 'ᓓ'..='ᓛ' or 'ᕂ'..='ᕌ' or 'ᖠ'..='ᖥ' or 'ᖅ' => 92
+  'ᖎ'..='ᖔ' or 'ᙰ' or '\u{1f000}'..='\u{1faff}' => 132
+  'ᙱ'..='ᙶ'                              => 165
+  _                                      => 115
+}
+
+pub fn width(text: Str, font_size: Int) -> Int {
+  hundredths =
+    text.char_list().sum(char => if unicode.char_width(char) == 0 { 0 } else { char_width(char) })
+  (hundredths * font_size).ceil_div(100)
+}
+
+// Breaks text at spaces into rows that fit, unless a single word is too wide. Unlike
+// unicode/wrapping, this leaves a run of spaces as it was typed.
+pub fn wrap(text: Str, font_size: Int, max_width: Int) -> List<Text> {
+  var rows = List<Text>()
+  for word in text.split(' ') {
+    if edit rows.last() is some(row) and width("{row} {word}", font_size) <= max_width {
+      row.add(" {word}")
+    } else {
+      rows.push(word)
+    }
+  }
+
+  rows
+}
+
+expect width("ᙱ", 100) > 2 * width("ᑦ", 100)
+expect width("e\u{301}", 20) == width("e", 20)
+expect wrap("aa bb  cc dddddddd", 10, 45) == ["aa bb ", "cc", "dddddddd"]
+
+test "wrapping loses nothing" (text: Text, max_width: u8) {
+  expect wrap(text, 10, max_width).join(" ") == text
+}

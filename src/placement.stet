@@ -1,0 +1,152 @@
+// Gives a diagram's nodes their sizes and positions, in pixels from its top left corner.
+import ./diagram { Column, Diagram, Node }
+import ./measure
+import ./ordering
+import ./sentence { Piece }
+
+pub const font_size = 28
+pub const row_height = 46
+pub const stop_radius = 11
+const box_padding = 18
+const min_box_width = 64
+const vertical_gap = 18
+
+pub data Point { x: Int, y: Int }
+
+pub data Line { from: Point, to: Point }
+
+// Lines arrive at `entry`, in the middle of the left side, and leave from the opposite point.
+pub data PlacedBox { pieces: List<Piece>, entry: Point, width: Int }
+
+pub data Placement {
+  width: Int,
+  height: Int,
+  start: Point,
+  boxes: List<PlacedBox> = [],
+  lines: List<Line> = [],
+  forks: List<Point> = [],  // where lines part or meet, apart from at a box
+  stops: List<Point> = [],
+}
+
+fn node_width(node: Node) -> Int {
+  match node.shape {
+    :junction | :wire => 0
+    :stop => 2 * stop_radius
+    :box(pieces) => {
+      var widest = min_box_width
+      for piece in pieces {
+        widest = max(widest, measure.width(piece.text, font_size) + 2 * box_padding)
+      }
+
+      widest
+    }
+  }
+}
+
+// How far a node reaches above and below its line.
+fn reach(node: Node) -> Int {
+  match node.shape {
+    :junction | :wire => 4
+    :stop => stop_radius
+    :box(pieces) => pieces.size * row_height / 2
+  }
+}
+
+// Neighbors that press against each other, and so move as one.
+data Cluster { total: Int, count: Int }
+
+fn Cluster.level(self) -> Int { @total.floor_div(@count) }
+
+// Returns a level for each node that's as near as it can be to the one that it wants, while the
+// nodes keep their order and a gap between them.
+fn spread(column: [Node], wanted: [Int]) -> List<Int> {
+  var offsets: List<Int> = [0], clusters = List<Cluster>()
+  for at in 1..column.size {
+    offsets.push(offsets[at - 1] + reach(column[at - 1]) + vertical_gap + reach(column[at]))
+  }
+
+  for at, level in wanted {
+    var cluster = Cluster { total: level - offsets[at], count: 1 }
+    while clusters.last() is some(above) and above.level() > cluster.level() {
+      cluster = Cluster { total: above.total + cluster.total, count: above.count + cluster.count }
+      _ = clusters.pop()
+    }
+
+    clusters.push(cluster)
+  }
+
+  levels = clusters.flat_map(cluster => List.filled(cluster.count, cluster.level()))
+  List.filled_by(levels.size, at => levels[at] + offsets[at])
+}
+
+fn sources_of(columns: [Column], at: Size) -> ordering.Lines {
+  before = if at == 0 { [] } else { columns[at - 1].map(node => node.next) }
+  ordering.turned_around(before, columns[at].size)
+}
+
+// Puts each node level with the nodes that lead to it, as far as there's room.
+fn levels_of(columns: [Column]) -> List<List<Int>> {
+  var levels: List<List<Int>> = [[0]], top = 0
+  for at in 1..columns.size {
+    wanted = sources_of(columns, at).map(sources => {
+      sources.sum(source => levels[at - 1][source]).floor_div(sources.size)
+    })
+
+    levels.push(spread(columns[at], wanted))
+    top = min(top, levels[at][0] - reach(columns[at][0]))
+  }
+
+  levels.map(column => column.map(level => level - top))
+}
+
+// Lines that climb further get more room, so that they stay easy to tell apart.
+fn gap_after(columns: [Column], levels: [List<Int>], at: Size) -> Int {
+  var climb = 0
+  for place, node in columns[at] {
+    for next in node.next {
+      climb = max(climb, (levels[at][place] - levels[at + 1][next]).abs())
+    }
+  }
+
+  leads_to_boxes = at % 2 == 0
+  (if leads_to_boxes { 32 } else { 14 }) + 4 * climb.isqrt()
+}
+
+pub fn place(diagram: Diagram) -> Placement {
+  columns = diagram.columns
+  levels = levels_of(columns)
+  var placement = Placement { width: 0, height: 0, start: Point { x: 0, y: levels[0][0] } }
+  var left = 0
+  for at, column in columns {
+    right = left + (column.map(node_width).max() else panic("a column is empty"))
+    next_left = right + gap_after(columns, levels, at)
+    sources = sources_of(columns, at)
+    for place, node in column {
+      entry = Point { x: left, y: levels[at][place] }
+      exit = Point { ..entry, x: right }
+      match node.shape {
+        :box(pieces) => placement.boxes.push(PlacedBox { pieces, entry, width: right - left })
+        :stop => placement.stops.push(entry)
+        :junction | :wire => {
+          if entry != exit { placement.lines.push(Line { from: entry, to: exit }) }
+          if sources[place].size > 1 { placement.forks.push(entry) }
+          if node.next.size > 1 and at > 0 { placement.forks.push_unique(exit) }
+        }
+      }
+
+      for next in node.next {
+        placement.lines.push(Line {
+          from: exit,
+          to: Point { x: next_left, y: levels[at + 1][next] },
+        })
+      }
+
+      placement.height = max(placement.height, entry.y + reach(node))
+    }
+
+    placement.width = right
+    left = next_left
+  }
+
+  placement
+}
