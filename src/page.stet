@@ -1,0 +1,155 @@
+// Sets out a practice card: a heading, the frame, some translated examples and a key.
+import markup
+import ./deck { Card }
+import ./drawing { faint_ink, ink, lines_of }
+import ./examples
+import ./lesson { Lesson }
+import ./measure
+import ./placement { Point }
+import ./sentence { spell }
+
+// Every card's file begins with this, which is how an old card is told from anyone else's file.
+pub const signature =
+  "<!-- Made by Sentence Building Frames. A later run may replace this file. -->\n"
+
+// Windows and macOS come with Euphemia, and the others have syllabics too.
+const fonts =
+  "Pigiarniq, Euphemia, 'Euphemia UCAS', 'Noto Sans Canadian Aboriginal', 'DejaVu Sans', sans-serif"
+
+const margin = 48
+const min_width = 1000  // of what's inside the margins
+const badge_width = 260
+const column_gap = 36
+const key_height = 44
+
+// Room for the start sign, and to keep the frame clear of what's above and below it.
+const frame_padding = 28
+
+table Style   | size: Int | color: Str | leading: Int {
+  title       | 34        | ink        | 44
+  card_number | 18        | faint_ink  | 28
+  example     | 24        | ink        | 34
+  translation | 21        | faint_ink  | 34
+}
+
+// A part of the card, which is drawn from its own top left corner.
+data Block { svg: Html, width: Int, height: Int }
+
+fn Block.at(self, x: Int, y: Int) -> Html { "<g transform='translate({x} {y})'>{@svg}</g>" }
+
+fn paragraph(texts: [Text], style: Style, max_width: Int) -> Block {
+  var rows = List<Html>(), width = 0
+  for at, row in texts.flat_map(text => measure.wrap(text, style.size, max_width)) {
+    baseline = at * style.leading + style.leading * 3 / 4
+    rows.push("""
+      <text class='{style.name}' y='{baseline}' font-size='{style.size}' fill='{style.color}'>{row}</text>
+      """)
+    width = max(width, measure.width(row, style.size))
+  }
+
+  Block { svg: Html.join(rows), width, height: rows.size * style.leading }
+}
+
+fn heading(title: Text?, number: Int, card_count: Int, width: Int) -> Block {
+  top = paragraph([title else "Build a sentence"], :title, width - badge_width - column_gap)
+  below = paragraph(["Card {number} of {card_count}"], :card_number, width)
+  Block {
+    svg: lines_of([top.svg, below.at(0, top.height)]),
+    width: top.width + column_gap + badge_width,
+    height: top.height + below.height,
+  }
+}
+
+fn badge(sentence_count: Int, right: Int) -> Html {
+  label = sentence_count.with_noun("sentence", "sentences")
+  """
+    <rect x='{right - badge_width}' y='{margin}' width='{badge_width}' height='48' rx='24' fill='{ink}'/>
+    <text class='count' x='{right - badge_width / 2}' y='{margin + 32}' font-size='22' text-anchor='middle' fill='#fff'>{label}</text>
+    """
+}
+
+// Puts the examples on the left and their translations on the right.
+fn example_table(card: Card, lesson: Lesson, count: Size, width: Int) -> Block {
+  chosen = examples.choose(card.frame.sentences(), count)
+  spellings = chosen.map(example => paragraph([spell(example)], :example, width * 3 / 5))
+  var second_column = 0
+  for spelling in spellings {
+    second_column = max(second_column, spelling.width + column_gap)
+  }
+
+  var rows = List<Html>(), table_width = 0, height = 0
+  for at, spelling in spellings {
+    meaning = paragraph(lesson.translations[chosen[at]], :translation, width - second_column)
+    rows.push("{spelling.at(0, height)}{meaning.at(second_column, height)}")
+    table_width = max(table_width, second_column + meaning.width)
+    height += max(spelling.height, meaning.height) + 6
+  }
+
+  Block { svg: lines_of(rows), width: table_width, height }
+}
+
+fn key(has_word_parts: Bool, top: Int) -> Html {
+  knob = drawing.knob(Point { x: 694, y: 0 })
+  word_parts: Html = if has_word_parts {
+    "{knob}<text x='708' y='6'>Join on, with no space.</text>"
+  } else {
+    ""
+  }
+
+  """
+    <g class='key' transform='translate({margin} {top + key_height - 14})' font-size='16' fill='{faint_ink}'>
+    {drawing.start_sign(Point { x: 14, y: 0 })}<text x='38' y='6'>Follow a line to the right. Take one piece from each box.</text>
+    {drawing.stop_sign(Point { x: 530, y: 0 })}<text x='562' y='6'>Stop here.</text>
+    {word_parts}
+    </g>
+    """
+}
+
+// Centers the frame in the room that's left, and enlarges a small one.
+fn fitted_frame(placed: placement.Placement, top: Int, width: Int, height: Int) -> Html {
+  percent = min(
+    150,
+    min(
+      100 * width / (placed.width + 2 * frame_padding),
+      100 * height / (placed.height + 2 * frame_padding),
+    ),
+  )
+
+  picture = drawing.draw(placed, Point { x: -placed.width / 2, y: -placed.height / 2 })
+  """
+    <g class='frame' transform='translate({margin + width / 2} {top + height / 2}) scale({F64(percent) / 100.0})'>
+    {picture}
+    </g>
+    """
+}
+
+// Returns the SVG file for `cards[at]`. Every card prints at 10 by 7.5 inches, which fits on Letter
+// and A4 paper, so one with more on it is drawn smaller.
+pub fn render(lesson: Lesson, cards: [Card], at: Size, example_count: Size) -> Text {
+  card = cards[at]
+  placed = placement.place(card.diagram)
+  text_width = max(min_width, placed.width + 2 * frame_padding)
+  head = heading(lesson.title, at + 1, cards.size, text_width)
+  foot = example_table(card, lesson, example_count, text_width)
+
+  foot_height = 16 + foot.height + key_height
+  needed_width = 2 * margin + max(text_width, max(head.width, foot.width))
+  needed_height = 2 * margin + head.height + placed.height + 2 * frame_padding + foot_height
+  unit = max(needed_width.ceil_div(4), needed_height.ceil_div(3))
+  (width, height) = (4 * unit, 3 * unit)
+
+  frame_top = margin + head.height
+  foot_top = height - margin - foot_height
+  svg: Html = """
+    <svg xmlns='http://www.w3.org/2000/svg' width='10in' height='7.5in' viewBox='0 0 {width} {height}' font-family='{fonts}' fill='{ink}' xml:space='preserve'>
+    <rect x='8' y='8' width='{width - 16}' height='{height - 16}' rx='24' fill='#fff' stroke='#9fb1bf' stroke-width='3'/>
+    {head.at(margin, margin)}
+    {badge(card.sentence_count(), width - margin)}
+    {fitted_frame(placed, frame_top, width - 2 * margin, foot_top - frame_top)}
+    <path d='M {margin} {foot_top} H {width - margin}' stroke='#c9d5de' stroke-width='2'/>
+    {foot.at(margin, foot_top + 16)}
+    {key(placed.boxes.any(box => box.pieces[0].joins_on), foot_top + 16 + foot.height)}
+    </svg>
+    """
+  "{signature}{svg.xml()}\n"
+}

@@ -1,0 +1,39 @@
+fn card_for(file: Str, example_count: Size = 3) -> Text {
+  approved = lesson.parse(file) catch _ { panic("the sample has a mistake") }
+  render(approved, deck.deal(approved, 10), 0, example_count)
+}
+
+fn texts(svg: Str, class: Str) -> List<Str> {
+  elements = svg.split_text("<text class='{class}'").list()[1..]
+  elements.map(element => (element.cut('>').1 else panic("a tag isn't closed")).cut('<').0)
+}
+
+test "a card has its title, its number of sentences and translated examples" {
+  svg = card_for(
+    "Title: ᐅᓪᓗᒥ\nᓂᕆ|ᔪᖓ = I eat\nᓂᕆ|ᔪᖅ = he eats\nᐊᓂ|ᔪᖅ = he leaves\nᐊᓂ|ᔪᖅ = she leaves",
+    2,
+  )
+  expect texts(svg, "title") == ["ᐅᓪᓗᒥ"]
+  expect texts(svg, "card_number") == ["Card 1 of 1"]
+  expect texts(svg, "count") == ["3 sentences"]
+  expect texts(svg, "example") == ["ᓂᕆᔪᖓ", "ᐊᓂᔪᖅ"]
+  expect texts(svg, "translation") == ["I eat", "he leaves", "she leaves"]
+}
+
+test "the key explains word parts only if there are some" {
+  expect card_for("a|b = x").contains("Join on")
+  expect not card_for("a b = x").contains("Join on")
+}
+
+test "markup in the teacher's text is shown as text" {
+  svg = card_for("Title: <b>\n<script> = R&D")
+  expect texts(svg, "title") == ["&lt;b&gt;"] and texts(svg, "translation") == ["R&amp;D"]
+  expect not svg.contains("<script>")
+}
+
+test "a long translation is wrapped, and kept whole" {
+  translation = "one  two three ".repeat(20).trim()
+  svg = card_for("a = {translation}")
+  rows = texts(svg, "translation")
+  expect rows.size > 1 and rows.join(" ") == translation
+}
