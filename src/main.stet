@@ -1,14 +1,21 @@
 import cli
 import io
 import system
+import ./deck
+import ./diagram { Rows }
+import ./folder
 import ./lesson { LessonError }
+import ./page
 
-// Merges a teacher's approved sentences into branching word boxes.
+// Merges a teacher's approved sentences into branching word boxes, and saves them as SVG cards.
 data Options {
-  file: cli.File,  // the sentences, one on each line, as in: I walk|ed = its translation
+  file: cli.File,      // a line for each sentence, such as: niri|junga = I am eating
+  out: cli.File,       // the folder for the cards, which replace any that are there
+  rows: Rows = 10,     // the most pieces in one column of a card
+  examples: Size = 3,  // how many translated examples a card has
 }
 
-Options is cli.Cli { file as "FILE" }
+Options is cli.Cli { file as "FILE", out as "-o --out FOLDER" }
 
 fn report(exit_code: u8, message: Str) -> u8 {
   io.report(exit_code, "frames: {system.unquoted_line(message)}")
@@ -25,10 +32,26 @@ fn report_lesson_error(error: LessonError) -> u8 {
   1
 }
 
+fn count_of(sentences: Int) -> Text { sentences.with_noun("sentence", "sentences") }
+
 fn main() -> u8 {
   options = cli.read<Options>("frames") catch e { return cli.report(e) }
   file = io.read(options.file.path()) catch e { return report(2, "{e}") }
   approved = lesson.parse(file) catch e { return report_lesson_error(e) }
-  Console.print(approved.translations.size.with_noun("sentence", "sentences"))
+  cards = deck.deal(approved, options.rows)
+  files = List.filled_by(cards.size, at => page.render(approved, cards, at, options.examples))
+  folder.replace_cards(options.out.path(), files) catch e {
+    return match e {
+      folder.NotACard(other) =>
+        report(3, "{other.name} wasn't made by this program, so move it or choose another folder")
+      io.Error(reason) => report(3, "couldn't save the cards: {reason}")
+    }
+  }
+
+  for at, card in cards {
+    Console.print("{folder.card_name(at + 1, cards.size)}: {count_of(card.sentence_count())}")
+  }
+
+  Console.print("{count_of(approved.translations.size)} on {cards.size.with_noun("card", "cards")}")
   0
 }

@@ -1,13 +1,60 @@
 // These tests run the real main on a simulated machine.
-import server/scenarios { CommandResult, run_command }
+import server/scenarios { CommandResult, check_concurrent, read_file, run_command, write_file }
 
 fn with_lesson(text: Str, scene: fn()) {
   scenarios.run(main, autostart: false, files: [("in", text)], scene)
 }
 
-test "counts the sentences" with scenarios {
-  with_lesson("a b = x\na c = y\n", () => {
-    expect run_command("in") == CommandResult { stdout: "2 sentences\n" }
+const three_sentences = "a x = 1\nb x = 2\nc x = 3\n"
+
+test "saves the cards, and says what's on each" with scenarios {
+  with_lesson(three_sentences, () => {
+    stdout = "card-1.svg: 2 sentences\ncard-2.svg: 1 sentence\n3 sentences on 2 cards\n"
+    expect run_command("in -o out --rows 2 --examples 1") == CommandResult { stdout }
+    expect read_file("out/card-1.svg")?.count("class='example'") == 1
+    expect read_file("out/card-2.svg")?.contains(">c x<") == true
+  })
+}
+
+test "old cards are removed, and other files are left alone" with scenarios {
+  with_lesson(three_sentences, () => {
+    expect run_command("in -o out --rows 1").exit_code == 0
+    card = read_file("out/card-3.svg") else panic("there's no third card")
+    write_file("out/card-3 to keep.svg", card)
+    expect run_command("in -o out").stdout == "card-1.svg: 3 sentences\n3 sentences on 1 card\n"
+    expect read_file("out/card-2.svg") is none and read_file("out/card-3.svg") is none
+    expect read_file("out/card-3 to keep.svg") == card
+  })
+}
+
+test "nothing changes if someone else's file has a card's name" with scenarios {
+  with_lesson(three_sentences, () => {
+    expect run_command("in -o out").exit_code == 0
+    card = read_file("out/card-1.svg")
+    write_file("out/card-2.svg", "<svg/>")
+    stderr = "frames: card-2.svg wasn't made by this program, so move it or choose another folder\n"
+    expect run_command("in -o out --rows 1") == CommandResult { exit_code: 3, stderr }
+    expect read_file("out/card-1.svg") == card and read_file("out/card-2.svg") == "<svg/>"
+  })
+}
+
+test "a mistake in the sentences leaves the old cards" with scenarios {
+  with_lesson(three_sentences, () => {
+    expect run_command("in -o out").exit_code == 0
+    write_file("in", "no translation")
+    expect run_command("in -o out").exit_code == 1
+    expect read_file("out/card-1.svg") is not none
+  })
+}
+
+test "two runs at once leave one run's cards" with scenarios {
+  with_lesson(three_sentences, () => check_concurrent("in -o out --rows 2", "in -o out"))
+}
+
+test "refuses options that make no sense" with scenarios {
+  with_lesson(three_sentences, () => {
+    expect run_command(each("in", "in -o out --rows 0", "in -o out --examples -1")).exit_code == 2
+    expect run_command("in -o in").exit_code == 3 and read_file("in") == three_sentences
   })
 }
 
@@ -18,15 +65,15 @@ test "names each line that has a mistake" with scenarios {
       frames: line 3: a card can't show the character U+001B
 
       """
-    expect run_command("in") == CommandResult { exit_code: 1, stderr }
+    expect run_command("in -o out") == CommandResult { exit_code: 1, stderr }
   })
 }
 
 test "refuses a file that's empty or missing" with scenarios {
   with_lesson("", () => {
-    expect run_command("in")
+    expect run_command("in -o out")
       == CommandResult { exit_code: 1, stderr: "frames: the file has no sentences\n" }
-    expect run_command("x")
+    expect run_command("x -o out")
       == CommandResult { exit_code: 2, stderr: "frames: \"x\": no such file or folder\n" }
   })
 }

@@ -3,4 +3,13 @@
 set -eu
 
 printf 'a b = x\na c = y\n' > in
-test "$("$PROGRAM" in)" = "2 sentences"
+"$PROGRAM" in -o new/cards > printed
+printf 'card-1.svg: 2 sentences\n2 sentences on 1 card\n' | diff - printed
+
+# A link that has a card's name isn't followed or removed.
+ln -s ../../in new/cards/card-2.svg
+code=0
+"$PROGRAM" in --out new/cards 2> printed || code=$?
+test "$code" = 3
+grep -q "card-2.svg wasn't made by this program" printed
+test -L new/cards/card-2.svg
