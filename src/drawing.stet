@@ -17,9 +17,10 @@ pub fn lines_of(elements: [Html]) -> Html { Html.join(elements.map(element => on
 fn on_a_line(element: Html) -> Html { "\n{element}" }
 
 fn curve(line: Line) -> Html {
-  Line { from, to } = line
-  middle = (from.x + to.x) / 2
-  "<path class='line' d='M {from.x} {from.y} C {middle} {from.y} {middle} {to.y} {to.x} {to.y}'/>"
+  Line { from, to, run_in } = line
+  bend_end = to.x - run_in
+  middle = (from.x + bend_end) / 2
+  "<path class='line' d='M {from.x} {from.y} C {middle} {from.y} {middle} {to.y} {bend_end} {to.y} H {to.x}'/>"
 }
 
 fn arrowhead(tip: Point) -> Html {

@@ -27,7 +27,7 @@ fn read_from(svg: Str, at: Point, so_far: Str, edit found: List<Text>) {
   if signs(svg, "stop").has(at) { found.push(so_far.trim_prefix(" ")) }
   for path in between(svg, "class='line' d='M {at.x} {at.y} ", "'") {
     numbers = numbers_in(path)
-    read_from(svg, Point { x: numbers[4], y: numbers[5] }, so_far, edit found)
+    read_from(svg, Point { x: numbers[6], y: numbers[5] }, so_far, edit found)
   }
 
   for box in between(svg, "<g class='box'>", "</g>") {

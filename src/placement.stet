@@ -13,7 +13,8 @@ const vertical_gap = 18
 
 pub data Point { x: Int, y: Int }
 
-pub data Line { from: Point, to: Point }
+// The last `run_in` pixels are level, so that the line meets an arrowhead or a knob head on.
+pub data Line { from: Point, to: Point, run_in: Int = 0 }
 
 // Lines arrive at `entry`, in the middle of the left side, and leave from the opposite point.
 pub data PlacedBox { pieces: List<Piece>, entry: Point, width: Int }
@@ -108,8 +109,12 @@ fn gap_after(columns: [Column], levels: [List<Int>], at: Size) -> Int {
     }
   }
 
-  leads_to_boxes = at % 2 == 0
-  (if leads_to_boxes { 32 } else { 14 }) + 4 * climb.isqrt()
+  14 + 5 * climb.isqrt() + run_in_after(at)
+}
+
+// Only the even columns, which hold the junctions, lead to boxes.
+fn run_in_after(column: Size) -> Int {
+  if column % 2 == 0 { 20 } else { 0 }
 }
 
 pub fn place(diagram: Diagram) -> Placement {
@@ -135,10 +140,8 @@ pub fn place(diagram: Diagram) -> Placement {
       }
 
       for next in node.next {
-        placement.lines.push(Line {
-          from: exit,
-          to: Point { x: next_left, y: levels[at + 1][next] },
-        })
+        to = Point { x: next_left, y: levels[at + 1][next] }
+        placement.lines.push(Line { from: exit, to, run_in: run_in_after(at) })
       }
 
       placement.height = max(placement.height, entry.y + reach(node))

@@ -52,7 +52,7 @@ test "nothing crosses, overlaps or sticks out" (first: Draft, others: List<Draft
     for at, a in placement.lines {
       expect a.from.x < a.to.x
       for b in placement.lines[..at].filter(b => a.from.x < b.to.x and b.from.x < a.to.x) {
-        expect a != b and a.from.x == b.from.x and a.to.x == b.to.x
+        expect a != b and a.from.x == b.from.x and a.to.x == b.to.x and a.run_in == b.run_in
         expect (a.from.y - b.from.y) * (a.to.y - b.to.y) >= 0
       }
     }
