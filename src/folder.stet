@@ -22,7 +22,14 @@ fn is_our_card(folder: io.Folder, name: Str) -> Bool {
 // could show a sentence that the teacher has since withdrawn.
 pub fn replace_cards(path: Path, cards: [Text]) {
   claim before io.Folder.remove(_, name, _) { is_our_card(_, name) returned true }
-  claim io.Folder.save never called
+  claim before io.Folder.remove(_, _, _) { io.Folder.save_new never called }
+  claim never uses files except [
+    files.read,
+    io.Folder.open_or_create,
+    io.lock,
+    io.Folder.remove,
+    io.Folder.save_new,
+  ]
 
   folder = io.Folder.open_or_create(path)
   _lock = io.lock("{path}/")

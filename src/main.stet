@@ -35,6 +35,8 @@ fn report_lesson_error(error: LessonError) -> u8 {
 fn count_of(sentences: Int) -> Text { sentences.with_noun("sentence", "sentences") }
 
 fn main() -> u8 {
+  claim never uses files except [files.read, folder.replace_cards]
+
   options = cli.read<Options>("frames") catch e { return cli.report(e) }
   file = io.read(options.file.path()) catch e { return report(2, "{e}") }
   approved = lesson.parse(file) catch e { return report_lesson_error(e) }
