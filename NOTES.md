@@ -16,3 +16,21 @@
    with my translations.
 6. Lines never cross each other or run through a box.
 7. Making cards never harms a file that isn't a card.
+
+## Other rules
+- Pieces are the same only if their characters are. Case, accents and Unicode forms aren't folded.
+- A run of spaces between words is one word break, and spaces around a translation are dropped.
+- A repeated sentence counts once. If it's an example, each of its different translations is shown.
+- A line is refused if it has no translation, a third column, a blank piece, a control character, an
+  unknown backslash escape, a second title, or a `#` at its start with no space after it.
+- If any line is refused, or there are no sentences, the folder isn't touched.
+- A whole word and a word part that joins on never share a box.
+- Pieces in a box come in the order in which that card's sentences first use them there.
+- A box that's too tall is shared out evenly among cards.
+- Examples are chosen to show as many different pieces as they can. The same file and options always
+  give the same cards.
+- A card with more on it is drawn smaller, and a sentence is never broken across rows of a frame.
+- A card's own wording is in English, and its title is "Build a sentence" unless the file gives one.
+- With ten cards or more, the numbers in the files' names are padded, as in card-01.svg.
+- If the folder has something named like a card that this program didn't make, nothing is changed.
+- A run that's interrupted may leave only some of the cards, but never old and new ones together.
