@@ -136,9 +136,6 @@ pub fn deal(lesson: Lesson, rows: Rows) -> List<Card> {
   }
 
   cards = split(lesson.translations.keys(), rows)
-  prove every sentence: Sentence {
-    times_on(cards, sentence) == Int(lesson.translations.has(sentence))
-  }
 
   prove every sentence: Sentence { is_read_as_listed(cards, sentence) } by {
     read_as_listed(cards, sentence)

@@ -50,8 +50,6 @@ pub proof fn reads_continuations(frame: Frame, junction: Size, rest: [Piece]) {
     } by {
       reads_continuations(frame, box.to, rest[1..])
     }
-
-    prove rest == [rest[0]] + rest[1..]
   }
 }
 
@@ -153,12 +151,11 @@ pub proof fn pieces_in_a_box_are_interchangeable(
     == frame.sentences().has(beginning + [other] + ending)
 
   if box.from.first_where(junction => frame.leads(0, beginning, junction)) is some(junction) {
+    // Each sentence is approved just when `ending` continues from the junction after the box.
     continues_after(frame, 0, beginning, junction, [one] + ending)
     continues_after(frame, 0, beginning, junction, [other] + ending)
     continues_after_piece(frame, junction, one, box.to, ending)
     continues_after_piece(frame, junction, other, box.to, ending)
-    prove beginning + [one] + ending == beginning + ([one] + ending)
-    prove beginning + [other] + ending == beginning + ([other] + ending)
   }
 }
 
@@ -166,8 +163,6 @@ proof fn continues_after_piece(frame: Frame, from: Size, piece: Piece, to: Size,
   require is_true_link(frame.junctions, from, piece, to)
   claim frame.junctions[from].continuations.has([piece] + rest)
     == frame.junctions[to].continuations.has(rest)
-
-  prove ([piece] + rest)[1..] == rest
 }
 
 proof fn continues_after(frame: Frame, from: Size, pieces: [Piece], to: Size, rest: [Piece]) {
@@ -184,6 +179,5 @@ proof fn continues_after(frame: Frame, from: Size, pieces: [Piece], to: Size, re
       ) is some(box) {
     continues_after_piece(frame, from, pieces[0], box.to, pieces[1..] + rest)
     continues_after(frame, box.to, pieces[1..], to, rest)
-    prove pieces + rest == [pieces[0]] + (pieces[1..] + rest)
   }
 }
