@@ -6,14 +6,39 @@ pub data NotACard { name: Text }
 
 // The numbers are padded, so that the files sort in order.
 pub fn card_name(number: Int, card_count: Int) -> Text {
+  // A later run will know it for a card's name, and so won't leave that card behind.
+  claim if number >= 0 { is_card_name(result) }
+
   "card-{number.zero_pad("{card_count}".size)}.svg"
 }
 
+// Reports whether a name is "card-", then digits and nothing else, and then ".svg".
+spec fn is_numbered_svg(name: [u8]) -> Bool {
+  name.size > 9
+    and name[..5] == "card-"
+    and name[name.size - 4..] == ".svg"
+    and every byte in name[5..name.size - 4] { '0' <= byte <= '9' }
+}
+
 fn is_card_name(name: Str) -> Bool {
+  claim if result { is_numbered_svg(name) }
+
   name.strip_prefix("card-")?.strip_suffix(".svg") is some(number) and number.to_u64() is not none
 }
 
 fn is_our_card(folder: io.Folder, name: Str) -> Bool {
+  claim never uses files except [files.read]
+  claim every contents: List<u8> {
+    if succeeds and result and io.holds(folder.name_of(name), contents) {
+      contents.starts_with(page.signature)
+    }
+  }
+
+  // What was read was a plain file, and not a link to one.
+  claim if succeeds and result {
+    any io.Folder.stat(_, asked) returned some(found) { asked == name and found.kind == :file }
+  }
+
   if folder.stat(name)?.kind != :file { return false }
   folder.open(name).read_exact(0, page.signature.size) is some(start) and start == page.signature
 }
@@ -21,8 +46,24 @@ fn is_our_card(folder: io.Folder, name: Str) -> Bool {
 // All of the old cards go before any new one is saved. One that was left behind, even by a crash,
 // could show a sentence that the teacher has since withdrawn.
 pub fn replace_cards(path: Path, cards: [Text]) {
-  claim before io.Folder.remove(_, name, _) { is_our_card(_, name) returned true }
+  claim io.Folder.open_or_create.calls.size <= 1
+  claim before io.Folder.open_or_create(opened) { opened == path }
+  claim before io.Folder.remove(_, name, _) {
+    is_numbered_svg(name) and is_our_card(_, name) returned true
+  }
+
   claim before io.Folder.remove(_, _, _) { io.Folder.save_new never called }
+  claim before io.Folder.save_new(_, _, _, _, _) {
+    any io.Folder.list_names(_, _) returned listed {
+      every name in listed {
+        not is_card_name(name) or io.Folder.remove(_, name, _) returned _
+      }
+    }
+  }
+
+  // Nothing is changed if anyone else's file has a card's name.
+  claim before io.Folder.remove(_, _, _) { not is_our_card returned false }
+  claim before io.Folder.save_new(_, _, _, _, _) { not is_our_card returned false }
   claim never uses files except [
     files.read,
     io.Folder.open_or_create,
@@ -33,11 +74,21 @@ pub fn replace_cards(path: Path, cards: [Text]) {
 
   folder = io.Folder.open_or_create(path)
   _lock = io.lock("{path}/")
-  old_names = folder.list_names().filter(is_card_name)
+  names = folder.list_names()
+  old_names = names.filter(is_card_name)
   for name in old_names {
     if not is_our_card(folder, name) { fail NotACard { name } }
   }
 
-  for name in old_names { folder.remove(name) }
+  for at, name in old_names {
+    invariant every gone in old_names[..at] { io.Folder.remove(_, gone, _) returned _ }
+
+    folder.remove(name)
+  }
+
+  prove every name in names {
+    not is_card_name(name) or io.Folder.remove(_, name, _) returned _
+  }
+
   for at, card in cards { folder.save_new(card_name(at + 1, cards.size), card) }
 }

@@ -1,5 +1,8 @@
 // These tests run the real main on a simulated machine.
-import server/scenarios { CommandResult, check_concurrent, read_file, run_command, write_file }
+import server/scenarios {
+  CommandResult, check_concurrent, main_host, power_loss, read_file, run_command, set_disk_fault,
+  write_file,
+}
 
 fn with_lesson(text: Str, scene: fn()) {
   scenarios.run(main, autostart: false, files: [("in", text)], scene)
@@ -49,6 +52,56 @@ test "a mistake in the sentences leaves the old cards" with scenarios {
 
 test "two runs at once leave one run's cards" with scenarios {
   with_lesson(three_sentences, () => check_concurrent("in -o out --rows 2", "in -o out"))
+}
+
+// Returns all that's in a folder, including any temporary file.
+fn files_in(folder: Str) -> Map<Text, List<u8>> {
+  main_host().edit_disk(disk => {
+    var found = Map<Text, List<u8>>()
+    for path, contents in disk.files {
+      if path.strip_prefix("{folder}/") is some(name) { found[name] = contents }
+    }
+
+    found
+  })
+}
+
+// Makes three cards beside a file of the teacher's, and then withdraws a sentence.
+fn with_old_cards(scene: fn()) {
+  with_lesson(three_sentences, () => {
+    for folder in ["out", "expected"] { write_file("{folder}/plan.txt", "mine") }
+    expect run_command("in -o out --rows 1").exit_code == 0
+    write_file("in", "a x = 1\nb x = 2\n")
+    expect run_command("in -o expected --rows 1").exit_code == 0
+    scene()
+  })
+}
+
+test "a run that's stopped anywhere leaves whole cards of one set, and can be run again"
+    with scenarios {
+  with_old_cards(() => {
+    (old_set, new_set) = (files_in("out"), files_in("expected"))
+    result = simulate(() => run_command("in -o out --rows 1"))
+    if each(false, true) { power_loss() }
+
+    left = files_in("out")
+    cards = left.filter((name, _) => name.starts_with("card-"))
+    expect [old_set, new_set].any(set => cards.all((name, card) => set.get(name) == card))
+    expect read_file("out/plan.txt") == "mine"
+    if result.exit_code == 0 { expect left == new_set }
+
+    expect run_command("in -o out --rows 1").exit_code == 0
+    expect files_in("out") == new_set
+  })
+}
+
+test "a save that fails is reported, and leaves no withdrawn sentence" with scenarios {
+  with_old_cards(() => {
+    set_disk_fault(:full)
+    stderr = "frames: couldn't save the cards: \"out/card-1.svg\": the disk is full\n"
+    expect run_command("in -o out --rows 1") == CommandResult { exit_code: 3, stderr }
+    expect files_in("out").keys() == ["plan.txt"]
+  })
 }
 
 test "refuses options that make no sense" with scenarios {

@@ -1,0 +1,106 @@
+import file_details
+import system { FakeDisk }
+
+with Fs, Disk, FileInfo, FileControl = FakeDisk.new()
+
+test card_name {
+  1, 9     => "card-1.svg"
+  1, 10    => "card-01.svg"
+  10, 10   => "card-10.svg"
+  99, 1000 => "card-0099.svg"
+}
+
+fn card(words: Str) -> Text { "{page.signature}<svg>{words}</svg>" }
+
+fn put(name: Str, contents: Str) { Fs.write_file("out/{name}", contents) }
+
+fn names() -> List<Text> { io.list_names("out") }
+
+test "an old card is removed, however its number is padded" {
+  put(each("card-0.svg", "card-2.svg", "card-01.svg", "card-0012.svg"), card("old"))
+  replace_cards("out", [card("new")])
+  expect names() == ["card-1.svg"] and io.read_text("out/card-1.svg") == card("new")
+}
+
+test "a card that has been renamed is kept" {
+  name = each(
+    "card-.svg",
+    "card.svg",
+    "card2.svg",
+    "card-2",
+    "card-two.svg",
+    "card-2a.svg",
+    "card--2.svg",
+    "card-+2.svg",
+    "card-2.5.svg",
+    "card-2_0.svg",
+    "card- 2.svg",
+    "card-2 (1).svg",
+    "card-٢.svg",
+    "card-2.svg.bak",
+    "card-2.svg.svg",
+    "card-2.SVG",
+    "Card-2.svg",
+    "my card-2.svg",
+    "card-card-2.svg",
+    ".card-2.svg",
+    "kept/card-2.svg",
+  )
+  put(name, card("edited"))
+  replace_cards("out", [card("new")])
+  expect Fs.files.get("out/{name}") == card("edited").bytes and Fs.files.size == 2
+}
+
+fn expect_refusal(name: Str) {
+  put("card-1.svg", card("old"))
+  put("card-3.svg", card("old"))
+  before = copy Fs.files
+  expect replace_cards("out", [card("new")]) fails NotACard { name }
+  expect Fs.files == before and names().has(name)
+}
+
+test "a file isn't a card unless the whole signature comes first" {
+  put("card-2.svg", each("", "<svg/>", " {card("")}", "\u{feff}{card("")}", "<?xml?>\n{card("")}"))
+  expect_refusal("card-2.svg")
+}
+
+test "a file isn't a card if its signature is cut short or changed anywhere" {
+  at = each(0..page.signature.size)
+  put("card-2.svg", page.signature[..at] + each("", "~{card("")[at + 1..]}"))
+  expect_refusal("card-2.svg")
+}
+
+test "a folder isn't a card" {
+  io.make_folders("out/card-2.svg")
+  expect_refusal("card-2.svg")
+}
+
+test "a link isn't a card, even if it leads to one" {
+  io.make_folders("out")
+  file_details.make_symlink(each("card-1.svg", "nowhere"), "out/card-2.svg")
+  expect_refusal("card-2.svg")
+}
+
+test "nothing is removed if an old card can't be read" {
+  put("card-1.svg", card("old"))
+  put("card-2.svg", card("old"))
+  Fs.denied = ["out/card-2.svg"]
+  expect replace_cards("out", [card("new")]) fails io.Error { reason: :denied, .. }
+  expect Fs.files.values() == [card("old").bytes, card("old").bytes]
+}
+
+test "a card that doesn't fit on the disk isn't left half saved" {
+  Fs.free_bytes = card("one").size + 10
+  expect replace_cards("out", [card("one"), card("two")]) fails io.Error { reason: :full, .. }
+  expect names() == ["card-1.svg"] and io.read_text("out/card-1.svg") == card("one")
+}
+
+// Changing the signature would make every folder of earlier cards be refused.
+test "a card from the first version is still known" {
+  put(
+    "card-2.svg",
+    "<!-- Made by Sentence Building Frames. A later run may replace this file. -->\n",
+  )
+  replace_cards("out", [card("new")])
+  expect names() == ["card-1.svg"]
+}
