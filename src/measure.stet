@@ -6,14 +6,19 @@ table char_width(char: Char) -> Int {
   ' ' or '!' or '\'' or '(' or ')' or ',' or '-' or '.' or ':' or ';' or 'I' => 40
   'f' or 'i' or 'j' or 'l' or 'r' or 't' => 42
   'm' or 'w' or 'M' or 'W' or '%' or '@' => 100
+  '©' or '®' or '¼'..='¾' or 'Æ' or 'æ' or '÷' or 'Ħ' or 'Œ' or 'œ' or 'Ŵ' => 110
   'a'..='z' or '0'..='9' or '?' or 'à'..='å' or 'ç'..='ÿ' or '’' => 65
-  '!'..='~' or '\u{a0}'..='\u{24f}'      => 85
+  '!'..='~' or '\u{a0}'..='\u{17f}'      => 85
   'ᑉ' or 'ᑦ' or 'ᒃ' or 'ᒡ' or 'ᒻ' or 'ᓐ' or 'ᔅ' or 'ᓪ' or 'ᔾ' or 'ᕝ' or 'ᕐ' or 'ᖦ' => 60
   'ᑫ'..='ᑳ' or 'ᒉ'..='ᒑ' or 'ᒣ'..='ᒫ' or 'ᓭ'..='ᓵ' or 'ᔦ'..='ᔮ' => 70
   'ᐁ'..='ᐋ' or 'ᐯ'..='ᐹ' or 'ᑌ'..='ᑖ' or 'ᕓ'..='ᕚ' or 'ᕼ' or 'ᖕ' => 80
   'ᓀ'..='ᓈ' or 'ᓓ'..='ᓛ' or 'ᕂ'..='ᕌ' or 'ᖠ'..='ᖥ' or 'ᖅ' => 92
-  'ᖎ'..='ᖔ' or 'ᙰ' or '\u{1f000}'..='\u{1faff}' => 132
+  'ᖎ'..='ᖔ' or 'ᙰ'                       => 132
   'ᙱ'..='ᙶ'                              => 165
+  'Ǆ' or 'ǅ' or 'Ǳ' or 'ǲ' or '\u{1680}'..='\u{169f}' or '\u{a640}'..='\u{a7ff}' => 145
+  // Symbols, ligatures and emoji
+  '‰' or '\u{20a0}'..='\u{2bff}' or '\u{fb00}'..='\u{feff}' or '\u{10000}'..='\u{1ffff}' => 160
+  '‱'                                    => 175
   _                                      => 115
 }
 

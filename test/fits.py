@@ -1,0 +1,124 @@
+#!/usr/bin/env python3
+"""Has Chromium lay out cards in a real font, and checks that everything keeps to its own place.
+
+The program only estimates how wide text is, so its own numbers can't show this.
+"""
+import itertools
+import json
+import os
+import pathlib
+import random
+import re
+import shutil
+import subprocess
+import sys
+import unicodedata
+import urllib.parse
+
+# Gives the rectangles of each card's parts, in the card's own units.
+MEASURE = """
+const cards = [...document.querySelectorAll("svg")].map(svg => {
+  const whole = svg.getBoundingClientRect(), scale = svg.viewBox.baseVal.width / whole.width;
+  const area = element => {
+    const { left, top, right, bottom } = element.getBoundingClientRect();
+    const edges = [left - whole.left, top - whole.top, right - whole.left, bottom - whole.top];
+    return { text: element.textContent.slice(0, 40), edges: edges.map(edge => edge * scale) };
+  };
+  const all = (selector, within = svg) => [...within.querySelectorAll(selector)].map(area);
+  const [border, badge] = all(":scope > rect");
+  return {
+    border, badge,
+    count: all(".count"),
+    parts: all(".title, .card_number, .frame, :scope > path, .example, .translation, .key > *"),
+    boxes: [...svg.querySelectorAll(".box")].map(box => [all("rect", box)[0], all("text", box)]),
+  };
+});
+document.body.textContent = encodeURIComponent(JSON.stringify(cards));
+"""
+
+
+def measured(lessons):
+    svgs = []
+    for at, lesson in enumerate(lessons):
+        pathlib.Path("in").write_text(lesson, encoding="utf-8")
+        command = [os.environ["PROGRAM"], "in", "-o", f"cards{at}", "--rows", "20", "--examples", "20"]
+        subprocess.run(command, check=True, stdout=subprocess.DEVNULL)
+        svgs += [path.read_text(encoding="utf-8") for path in pathlib.Path(f"cards{at}").iterdir()]
+
+    style = "svg { font-family: 'DejaVu Sans'; text-rendering: geometricPrecision }"
+    page = f"<meta charset=utf-8><style>{style}</style><body>{''.join(svgs)}<script>{MEASURE}</script>"
+    pathlib.Path("page.html").write_text(page, encoding="utf-8")
+    command = ["chromium", "--headless", "--no-sandbox", "--user-data-dir=profile", "--dump-dom", "page.html"]
+    printed = subprocess.run(command, check=True, capture_output=True, text=True, timeout=120).stdout
+    cards = json.loads(urllib.parse.unquote(re.search("<body>(.*)</body>", printed, re.S)[1]))
+    assert len(cards) == len(svgs)
+    return cards
+
+
+def is_inside(inner, outer):
+    (left, top, right, bottom), edges = inner["edges"], outer["edges"]
+    return edges[0] <= left and edges[1] <= top and right <= edges[2] and bottom <= edges[3]
+
+
+def overlaps(one, other):
+    a, b = one["edges"], other["edges"]
+    return a[0] < b[2] and b[0] < a[2] and a[1] < b[3] and b[1] < a[3]
+
+
+def faults(card):
+    parts = card["parts"] + [card["badge"]]
+    for outer, inners in [(card["border"], parts), (card["badge"], card["count"])] + card["boxes"]:
+        assert inners
+        yield from (f"{inner['text']!r} sticks out" for inner in inners if not is_inside(inner, outer))
+    for group in [parts] + [pieces for _, pieces in card["boxes"]]:
+        for one, other in itertools.combinations(group, 2):
+            if overlaps(one, other):
+                yield f"{one['text']!r} runs into {other['text']!r}"
+
+
+def characters_of_font():
+    command = ["fc-list", "--format=%{charset} ", "DejaVu Sans:style=Book"]
+    spans = [span.split("-") for span in subprocess.check_output(command, text=True).split()]
+    codes = {code for span in spans for code in range(int(span[0], 16), int(span[-1], 16) + 1)}
+    return [chr(code) for code in sorted(codes) if chr(code).isprintable() and code != 0x20]
+
+
+def on_a_letter(character):
+    """Gives an accent a letter to sit on. N'Ko's tone marks only sit on N'Ko letters."""
+    if unicodedata.category(character)[0] != "M":
+        return character
+    return ("\u07ca" if unicodedata.name(character).startswith("NKO") else "e") + character
+
+
+def repeated(characters):
+    """A long run of one character uses up the padding that could hide a low estimate of its width."""
+    letters = [on_a_letter(each) for each in characters]
+    words = [re.sub(r"([|=#\\])", r"\\\1", letter * 12) for letter in letters]
+    return "".join(f"{word} x{at} = x\n" for at, word in enumerate(words))
+
+
+def random_lesson(rng):
+    def phrase(most_words):
+        words = ["I", "sœur", "WWW", "ᙱᖏᑦ", "ᑕᑯ", "ᖃᐅᔨᓴᖅᑕᐅᓯᒪᙱᑦᑐᖅ"]
+        return " ".join(rng.choices(words, k=rng.randint(1, most_words)))
+
+    lines = [f"{phrase(5)} = {phrase(rng.choice([2, 40]))}\n" for _ in range(rng.randint(1, 15))]
+    return f"Title: {phrase(12)}\n" + "".join(lines)
+
+
+if not (shutil.which("chromium") and shutil.which("fc-list") and characters_of_font()):
+    pathlib.Path(os.environ["SKIP_FILE"]).write_text("it needs Chromium and DejaVu Sans")
+    sys.exit()
+
+long_word, long_text = "ᖃᐅᔨᓴᖅᑕᐅᓯᒪᙱᑦᑐᖅ" * 8, "Who will mow my WARM meadow? " * 12
+lessons = [
+    "a = b",
+    f"Title: {long_text}\n{long_text} = {long_text}",
+    f"Title: {long_word}\na|b = c",
+    f"{long_word} a = {long_word}\nb a = {long_text}",
+    "".join(f"ᓂᕆ{n}|ᔪᖓ = {long_text}\nᓂᕆ{n}|ᔪᖓ = again\n" for n in range(20)),
+    "".join(" ".join(each) + " = x\n" for each in itertools.product("0123456789", repeat=5)),
+    repeated(characters_of_font()),
+] + [random_lesson(random.Random(seed)) for seed in range(60)]
+found = [fault for card in measured(lessons) for fault in faults(card)]
+assert not found, "\n".join(found)
