@@ -29,27 +29,34 @@ pub spec fn has_no_crossing(column: [Node]) -> Bool {
   }
 }
 
-fn is_untangled(column: [Node]) -> Bool {
-  claim result == has_no_crossing(column)
-
-  for at, lower in column {
-    for upper in column[..at] {
-      if upper.next.any(a => lower.next.any(b => a > b)) { return false }
-    }
-  }
-
-  true
-}
-
 pub fn Node.pieces(self) -> [Piece] {
   if @shape is :box(pieces) { pieces } else { [] }
 }
 
 data Spot { column: Size, place: Size }
 
+// Reports whether every line ends at a node of the next column.
+spec fn are_joined_up(columns: [Column]) -> Bool {
+  every at, column in columns {
+    every node in column {
+      every next in node.next { at + 1 < columns.size and next < columns[at + 1].size }
+    }
+  }
+}
+
 type Draft { columns: List<Column> = [] }
+  claim are_joined_up(@columns)
+
+spec fn Draft.has(self, spot: Spot) -> Bool {
+  spot.column < @columns.size and spot.place < @columns[spot.column].size
+}
 
 fn Draft.add(edit self, column: Size, take shape: Shape) -> Spot {
+  claim result.column == column and @has(result)
+  claim every spot: Spot {
+    if (old self).has(spot) { @has(spot) }
+  }
+
   @columns.grow_to(column + 1, [])
   @columns[column].push(Node { shape })
   Spot { column, place: @columns[column].size - 1 }
@@ -57,6 +64,7 @@ fn Draft.add(edit self, column: Size, take shape: Shape) -> Spot {
 
 fn Draft.connect(edit self, from: Spot, to: Spot) {
   require from.column < to.column
+  require to.column < @columns.size and to.place < @columns[to.column].size
 
   var at = from
   while at != to {
@@ -113,19 +121,55 @@ fn Draft.of(frame: Frame) -> Draft {
   draft
 }
 
-// Moves each node to its new place in its column.
-fn reordered(columns: [Column], places: [List<Size>]) -> List<Column> {
-  var moved = copy columns
-  for at, column in columns {
-    for place, node in column {
-      moved[at][places[at][place]] = Node {
-        ..node,
-        next: node.next.map(next => places[at + 1][next]),
-      }
-    }
+spec fn is_moved(node: Node, moved: Node, next_places: [Size]) -> Bool {
+  moved.shape == node.shape and moved.next.size == node.next.size and every at, next in node.next {
+    next < next_places.size and moved.next[at] == next_places[next]
+  }
+}
+
+// Moves each node of a column to its new place.
+fn reordered(column: [Node], places: [Size], next_places: [Size]) -> Column {
+  proved require places.size == column.size and ordering.is_shuffle(places)
+  claim result.size == column.size
+  claim every place, node in column { is_moved(node, result[places[place]], next_places) }
+
+  var moved = copy column
+  for place, node in column {
+    invariant moved.size == column.size
+    invariant every done in 0..place { is_moved(column[done], moved[places[done]], next_places) }
+
+    moved[places[place]] = Node { ..node, next: node.next.map(next => next_places[next]) }
   }
 
   moved
+}
+
+proof fn every_place_is_taken(places: [Size]) {
+  require ordering.is_shuffle(places)
+  claim every place in 0..places.size { places.has(place) }
+
+  pigeonhole_in_range(places, place => place, 0, places.size)
+}
+
+proof fn keeps_clear(column: [Node], moved: [Node], places: [Size], next_places: [Size]) {
+  require places.size == column.size, moved.size == column.size, ordering.is_shuffle(places)
+  require ordering.keep_clear(column.map(node => node.next), places, next_places)
+  require every place, node in column { is_moved(node, moved[places[place]], next_places) }
+  claim has_no_crossing(moved)
+
+  every_place_is_taken(places)
+  prove every lower in 0..moved.size {
+    every upper in 0..lower {
+      every a in moved[upper].next {
+        every b in moved[lower].next { a <= b }
+      }
+    }
+  } by {
+    if places.find(upper) is some(from_upper) and places.find(lower) is some(from_lower) {
+      prove is_moved(column[from_upper], moved[upper], next_places)
+      prove is_moved(column[from_lower], moved[lower], next_places)
+    }
+  }
 }
 
 // Returns none if the frame is too tall or too tangled for one card.
@@ -134,7 +178,15 @@ pub fn arrange(frame: Frame, rows: Rows) -> Diagram? {
   if draft.any(column => column.sum(node => node.pieces().size) > rows) { return none }
 
   places = try ordering.untangle(draft.map(column => column.map(node => node.next)))
-  columns = reordered(draft, places)
-  if not columns.all(is_untangled) { panic("the lines were ordered wrongly") }
+  var columns = List<Column>()
+  for at, column in draft {
+    invariant every done in columns { has_no_crossing(done) }
+
+    next_places = places.get(at + 1) else []
+    moved = reordered(column, places[at], next_places)
+    proof keeps_clear(column, moved, places[at], next_places)
+    columns.push(moved)
+  }
+
   Diagram { columns }
 }

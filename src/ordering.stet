@@ -2,12 +2,57 @@
 //
 // Two lines that share no node keep clear only if they're in the same order at both ends. So
 // putting one node above another settles other pairs, and this follows up each such choice.
+part proofs/ordering
 
 // For each node of a column, the places in a neighboring column that it has lines to.
 pub type Lines = List<List<Size>>
 
+// Reports whether every line ends at a node of the next column.
+pub spec fn are_joined_up(columns: [Lines]) -> Bool {
+  every at, lines in columns {
+    every targets in lines {
+      every target in targets { at + 1 < columns.size and target < columns[at + 1].size }
+    }
+  }
+}
+
+// Reports whether each of a column's nodes has a place in it, and no two have the same one.
+pub spec fn is_shuffle(places: [Size]) -> Bool {
+  every a, place in places {
+    place < places.size and every b in 0..a { places[b] != place }
+  }
+}
+
+// Reports whether lines would keep their order at both ends, if the nodes had these places.
+pub spec fn keep_clear(lines: Lines, places: [Size], next_places: [Size]) -> Bool {
+  places.size == lines.size and every upper in 0..lines.size {
+    every lower in 0..lines.size {
+      if places[upper] < places[lower] {
+        every a in lines[upper] {
+          every b in lines[lower] {
+            a < next_places.size and b < next_places.size and next_places[a] <= next_places[b]
+          }
+        }
+      }
+    }
+  }
+}
+
+pub spec fn is_untangled_by(columns: [Lines], places: [List<Size>]) -> Bool {
+  places.size == columns.size and every at, lines in columns {
+    places[at].size == lines.size
+      and is_shuffle(places[at])
+      and (at + 1 == columns.size or keep_clear(lines, places[at], places[at + 1]))
+  }
+}
+
 // Returns the same lines as they're seen from the other column, which has `node_count` nodes.
 pub fn turned_around(lines: Lines, node_count: Size) -> Lines {
+  claim result.size == node_count
+  claim every sources in result {
+    every source in sources { source < lines.size }
+  }
+
   var sources = List.filled(node_count, List<Size>())
   for place, targets in lines {
     for target in targets { sources[target].push(place) }
@@ -19,8 +64,22 @@ pub fn turned_around(lines: Lines, node_count: Size) -> Lines {
 data Pair { column: Size, upper: Size, lower: Size }
 
 type Order { forward: [Lines], backward: List<Lines>, is_above: List<List<List<Bool>>> }
+  claim are_joined_up(@forward)
+  claim @backward.size == @forward.size and @is_above.size == @forward.size
+  claim every at, lines in @backward {
+    lines.size == @forward[at].size and every sources in lines {
+      every source in sources { at > 0 and source < @forward[at - 1].size }
+    }
+  }
+  claim every at, rows in @is_above {
+    rows.size == @forward[at].size and every row in rows { row.size == rows.size }
+  }
 
 fn Order.new(forward: [Lines]) -> Order {
+  proved require are_joined_up(forward)
+  claim result.forward == forward
+  claim every pair: Pair { not holds(result.is_above, pair) }
+
   backward = List.filled_by(forward.size, at => {
     turned_around(if at == 0 { [] } else { forward[at - 1] }, forward[at].size)
   })
@@ -30,6 +89,17 @@ fn Order.new(forward: [Lines]) -> Order {
 }
 
 fn add_far_ends(edit pairs: List<Pair>, pair: Pair, lines: Lines, far_column: Int) {
+  claim every far: Pair {
+    pairs.has(far)
+      == ((old pairs).has(far)
+        or (far.column == far_column
+          and far.upper != far.lower
+          and lines[pair.upper].has(far.upper)
+          and lines[pair.lower].has(far.lower)))
+  }
+
+  require pair.upper < lines.size, pair.lower < lines.size
+
   for upper in lines[pair.upper] {
     for lower in lines[pair.lower] {
       if upper != lower { pairs.push(Pair { column: far_column, upper, lower }) }
@@ -37,39 +107,134 @@ fn add_far_ends(edit pairs: List<Pair>, pair: Pair, lines: Lines, far_column: In
   }
 }
 
-// Puts one node above another, with all that follows. Returns false on a contradiction.
-fn Order.settle(edit self, choice: Pair) -> Bool {
-  var waiting: List<Pair> = [choice]
-  while waiting.pop() is some(pair) {
-    edit is_above = @is_above[pair.column]
-    if is_above[pair.lower][pair.upper] { return false }
-    if is_above[pair.upper][pair.lower] { continue }
-    is_above[pair.upper][pair.lower] = true
+fn add_neighbors(edit pairs: List<Pair>, pair: Pair, is_above: [List<Bool>]) {
+  proved require pair.upper < is_above.size and pair.lower < is_above.size
+  proved require every row in is_above { row.size == is_above.size }
+  claim every next: Pair {
+    pairs.has(next)
+      == ((old pairs).has(next)
+        or (next.column == pair.column
+          and ((next.lower == pair.lower
+              and next.upper < is_above.size
+              and is_above[next.upper][pair.upper])
+            or (next.upper == pair.upper
+              and next.lower < is_above.size
+              and is_above[pair.lower][next.lower]))))
+  }
 
-    for other in 0..is_above.size {
-      if is_above[other][pair.upper] { waiting.push(Pair { ..pair, upper: other }) }
-      if is_above[pair.lower][other] { waiting.push(Pair { ..pair, lower: other }) }
+  for other in 0..is_above.size {
+    invariant every next: Pair {
+      pairs.has(next)
+        == ((old pairs).has(next)
+          or (next.column == pair.column
+            and ((next.lower == pair.lower
+                and next.upper < other
+                and is_above[next.upper][pair.upper])
+              or (next.upper == pair.upper
+                and next.lower < other
+                and is_above[pair.lower][next.lower]))))
     }
 
-    add_far_ends(edit waiting, pair, @forward[pair.column], pair.column + 1)
-    add_far_ends(edit waiting, pair, @backward[pair.column], pair.column - 1)
+    if is_above[other][pair.upper] { pairs.push(Pair { ..pair, upper: other }) }
+    if is_above[pair.lower][other] { pairs.push(Pair { ..pair, lower: other }) }
+  }
+}
+
+// Puts one node above another, and adds the pairs that this settles to `waiting`.
+fn Order.put_above(edit self, pair: Pair, edit waiting: List<Pair>) {
+  proved require is_pair_of(@forward, pair) and every each in waiting { is_pair_of(@forward, each) }
+  proved require not holds(@is_above, Pair { ..pair, upper: pair.lower, lower: pair.upper })
+  proved require is_followed_up(@forward, @is_above, waiting + [pair])
+  claim @forward == old @forward
+  claim every each: Pair {
+    holds(@is_above, each) == (holds(old @is_above, each) or each == pair)
+  }
+
+  claim every each in waiting { is_pair_of(@forward, each) }
+  claim every each in old waiting { waiting.has(each) }
+  claim never_both_ways(@is_above)
+  claim is_transitive(@is_above, waiting)
+  claim follows_lines(@forward, @is_above, waiting)
+
+  @is_above[pair.column][pair.upper][pair.lower] = true
+  prove every each: Pair {
+    holds(@is_above, each) == (holds(old @is_above, each) or each == pair)
+  }
+
+  add_neighbors(edit waiting, pair, @is_above[pair.column])
+  add_far_ends(edit waiting, pair, @forward[pair.column], pair.column + 1)
+  add_far_ends(edit waiting, pair, @backward[pair.column], pair.column - 1)
+}
+
+// Puts one node above another, with all that follows. Returns false on a contradiction.
+fn Order.settle(edit self, choice: Pair) -> Bool {
+  proved require is_pair_of(@forward, choice) and is_followed_up(@forward, @is_above, [])
+  claim @forward == old @forward
+  claim every pair: Pair {
+    if holds(old @is_above, pair) { holds(@is_above, pair) }
+  }
+
+  claim if result {
+    holds(@is_above, choice) and is_followed_up(@forward, @is_above, [])
+  }
+
+  var waiting: List<Pair> = [choice]
+  while waiting.pop() is some(pair) {
+    invariant @forward == old @forward
+    invariant every each in waiting { is_pair_of(@forward, each) }
+    invariant every each: Pair {
+      if holds(old @is_above, each) { holds(@is_above, each) }
+    }
+
+    invariant holds(@is_above, choice) or waiting.has(choice)
+    invariant is_followed_up(@forward, @is_above, waiting)
+
+    if @is_above[pair.column][pair.lower][pair.upper] { return false }
+    if not @is_above[pair.column][pair.upper][pair.lower] { @put_above(pair, edit waiting) }
   }
 
   true
 }
 
+// Once every pair is settled, a node's place is the number of nodes above it.
+fn Order.places(self) -> List<List<Size>> {
+  proved require is_followed_up(@forward, @is_above, [])
+  proved require is_decided_up_to(@forward, @is_above, @forward.size, 0)
+  claim is_untangled_by(@forward, result)
+
+  places: List<List<Size>> =
+    @is_above.map(rows => List.filled_by(rows.size, place => rows.count(row => row[place])))
+  proof counts_give_the_order(self, places)
+  places
+}
+
 // Returns a new place for each node. Where it's free to choose, it keeps the order that it's given.
 // It never takes a choice back, so it can miss an order, which only costs an extra card.
 pub fn untangle(columns: [Lines]) -> List<List<Size>>? {
+  proved require are_joined_up(columns)
+  claim if result is some(places) { is_untangled_by(columns, places) }
+
   var order = Order(columns)
   for column, lines in columns {
+    invariant order.forward == columns and is_followed_up(columns, order.is_above, [])
+    invariant is_decided_up_to(columns, order.is_above, column, 0)
+
     for lower in 0..lines.size {
+      invariant order.forward == columns and is_followed_up(columns, order.is_above, [])
+      invariant is_decided_up_to(columns, order.is_above, column, lower)
+
       for upper in reverse 0..lower {
+        invariant order.forward == columns and is_followed_up(columns, order.is_above, [])
+        invariant is_decided_up_to(columns, order.is_above, column, lower)
+        invariant every other in upper..lower {
+          is_decided(order.is_above, Pair { column, upper: other, lower })
+        }
+
         if order.is_above[column][lower][upper] { continue }
         if not order.settle(Pair { column, upper, lower }) { return none }
       }
     }
   }
 
-  order.is_above.map(rows => List.filled_by(rows.size, place => rows.count(row => row[place])))
+  order.places()
 }
