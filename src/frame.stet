@@ -1,5 +1,5 @@
 // Stacks interchangeable pieces in boxes, and says what a learner can read from them.
-import ./junctions { Junction, Link, is_true_link }
+import ./junctions { Junction, Link, is_true_link, is_unambiguous }
 import ./sentence { Piece, Sentence }
 
 // A learner comes from any of the junctions in `from`, picks one piece and goes on to `to`.
@@ -17,6 +17,31 @@ pub type Frame { pub readonly junctions: List<Junction>, pub readonly boxes: Lis
       rest.size == 0 or any box in @boxes { box.from.has(at) and box.pieces.has(rest[0]) }
     }
   }
+  // From any junction, there's at most one way to read a given piece.
+  claim every box in @boxes { is_tidy(box) }
+  claim have_no_overlap(@boxes)
+
+pub spec fn has_no_repeat<T: Exact>(items: [T]) -> Bool { items.all_distinct(item => item) }
+
+// A card draws one knob for the whole box, so its pieces have to agree on `joins_on`.
+pub spec fn is_tidy(box: WordBox) -> Bool {
+  box.from.size > 0
+    and box.pieces.size > 0
+    and has_no_repeat(box.from)
+    and has_no_repeat(box.pieces)
+    and every piece in box.pieces { piece.joins_on == box.pieces[0].joins_on }
+}
+
+spec fn overlap(one: WordBox, other: WordBox) -> Bool {
+  (any from in one.from { other.from.has(from) })
+    and any piece in one.pieces { other.pieces.has(piece) }
+}
+
+spec fn have_no_overlap(boxes: [WordBox]) -> Bool {
+  every at, box in boxes {
+    every earlier in boxes[..at] { not overlap(earlier, box) }
+  }
+}
 
 pub fn Frame.sentences(self) -> [Sentence] { @junctions[0].continuations }
 
@@ -55,6 +80,8 @@ pub proof fn reads_continuations(frame: Frame, junction: Size, rest: [Piece]) {
 
 // Returns the junctions that each piece comes from, for each junction that it leads to.
 fn sources_of(links: [Link]) -> Map<(Piece, Size), List<Size>> {
+  proved require is_unambiguous(links)
+  claim every _, sources in result { sources.size > 0 and has_no_repeat(sources) }
   claim every key, sources in result {
     every from in sources { links.has(Link { from, piece: key.0, to: key.1 }) }
   }
@@ -64,7 +91,12 @@ fn sources_of(links: [Link]) -> Map<(Piece, Size), List<Size>> {
   }
 
   var sources = Map<(Piece, Size), List<Size>>()
-  for link in links {
+  for at, link in links {
+    invariant every _, listed in sources { listed.size > 0 and has_no_repeat(listed) }
+    invariant every key, listed in sources {
+      every from in listed { links[..at].has(Link { from, piece: key.0, to: key.1 }) }
+    }
+
     sources.get_or_insert((link.piece, link.to), []).push(link.from)
   }
 
@@ -76,8 +108,11 @@ fn sources_of(links: [Link]) -> Map<(Piece, Size), List<Size>> {
 data Role { from: List<Size>, to: Size, joins_on: Bool }
 
 fn pieces_by_role(sources: Map<(Piece, Size), List<Size>>) -> Map<Role, List<Piece>> {
+  claim every _, pieces in result { pieces.size > 0 and has_no_repeat(pieces) }
   claim every role, pieces in result {
-    every piece in pieces { sources.get((piece, role.to)) == role.from }
+    every piece in pieces {
+      sources.get((piece, role.to)) == role.from and piece.joins_on == role.joins_on
+    }
   }
 
   claim every key, from in sources {
@@ -87,6 +122,11 @@ fn pieces_by_role(sources: Map<(Piece, Size), List<Size>>) -> Map<Role, List<Pie
 
   var stacks = Map<Role, List<Piece>>()
   for (piece, to), from in sources {
+    invariant every _, pieces in stacks { pieces.size > 0 and has_no_repeat(pieces) }
+    invariant every role, pieces in stacks {
+      every stacked in pieces { not _rest.has((stacked, role.to)) }
+    }
+
     stacks.get_or_insert(Role { from, to, joins_on: piece.joins_on }, []).push(piece)
   }
 
@@ -94,6 +134,9 @@ fn pieces_by_role(sources: Map<(Piece, Size), List<Size>>) -> Map<Role, List<Pie
 }
 
 fn stack(links: [Link]) -> List<WordBox> {
+  proved require is_unambiguous(links)
+  claim every box in result { is_tidy(box) }
+  claim have_no_overlap(result)
   claim every box in result {
     every from in box.from {
       every piece in box.pieces { links.has(Link { from, piece, to: box.to }) }
@@ -104,12 +147,38 @@ fn stack(links: [Link]) -> List<WordBox> {
     any box in result { box.from.has(link.from) and box.pieces.has(link.piece) }
   }
 
+  sources = sources_of(links)
+  stacks = pieces_by_role(sources)
   var boxes = List<WordBox>()
-  for role, pieces in pieces_by_role(sources_of(links)) {
+  for role, pieces in stacks {
+    invariant every box in boxes {
+      is_tidy(box) and stacks.get(role_of(box)) == box.pieces and not _rest.has(role_of(box))
+    }
+
+    invariant boxes.all_distinct(box => role_of(box))
+
     boxes.push(WordBox { from: role.from, pieces, to: role.to })
   }
 
+  prove every one in boxes {
+    every other in boxes {
+      every from in one.from {
+        every piece in one.pieces {
+          if other.from.has(from) and other.pieces.has(piece) { role_of(one) == role_of(other) }
+        }
+      }
+    }
+  } by {
+    prove links.has(Link { from, piece, to: one.to })
+      and links.has(Link { from, piece, to: other.to })
+    prove one.to == other.to
+  }
+
   boxes
+}
+
+spec fn role_of(box: WordBox) -> Role {
+  Role { from: box.from, to: box.to, joins_on: box.pieces.size > 0 and box.pieces[0].joins_on }
 }
 
 pub fn Frame.of(sentences: [Sentence]) -> Frame {
@@ -124,6 +193,42 @@ pub proof fn reads_its_sentences(frame: Frame, sentence: [Piece]) {
   claim frame.reads(sentence) == frame.sentences().has(sentence)
 
   reads_continuations(frame, 0, sentence)
+}
+
+// Reports whether `rest` can be read by taking its first piece from this box.
+pub spec fn Frame.reads_through(self, box: WordBox, rest: [Piece]) -> Bool {
+  rest.size > 0
+    and box.pieces.has(rest[0])
+    and box.to < @junctions.size
+    and @junctions[box.to].continuations.has(rest[1..])
+}
+
+// Each continuation of a junction begins in exactly one of the boxes after it, and nothing else
+// does.
+pub proof fn goes_through_one_box(frame: Frame, junction: Size, rest: [Piece]) {
+  require junction < frame.junctions.size
+  claim frame.boxes.count(box => box.from.has(junction) and frame.reads_through(box, rest))
+    == Int(rest.size > 0 and frame.junctions[junction].continuations.has(rest))
+
+  if rest.size > 0 {
+    prove every box in frame.boxes {
+      if box.from.has(junction) and box.pieces.has(rest[0]) {
+        frame.reads_through(box, rest) == frame.junctions[junction].continuations.has(rest)
+      }
+    } by {
+      continues_after_piece(frame, junction, rest[0], box.to, rest[1..])
+    }
+
+    at_most_one_box(frame.boxes, junction, rest[0])
+  }
+}
+
+proof fn at_most_one_box(boxes: [WordBox], junction: Size, piece: Piece) {
+  decreases boxes.size
+  require have_no_overlap(boxes)
+  claim boxes.count(box => box.from.has(junction) and box.pieces.has(piece)) <= 1
+
+  if boxes.size > 0 { at_most_one_box(boxes[..boxes.size - 1], junction, piece) }
 }
 
 // Reports whether a learner can get from one junction to another by reading `pieces`.

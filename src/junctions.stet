@@ -33,9 +33,16 @@ pub spec fn has_its_links(junction: Junction, at: Int, links: [Link]) -> Bool {
   }
 }
 
+// Reports whether each piece leaves a junction by one link at most.
+pub spec fn is_unambiguous(links: [Link]) -> Bool {
+  every at, link in links {
+    every earlier in links[..at] { earlier.from != link.from or earlier.piece != link.piece }
+  }
+}
+
 // Groups sentences by their first piece, and leaves that piece off.
 fn by_first_piece(sentences: [Sentence]) -> Map<Piece, List<Sentence>> {
-  claim every piece, rests in result { follow(rests, piece, sentences) }
+  claim every piece, rests in result { rests.size > 0 and follow(rests, piece, sentences) }
   claim every sentence in sentences { sentence.size == 0 or result.has(sentence[0]) }
 
   var groups = Map<Piece, List<Sentence>>()
@@ -72,6 +79,7 @@ pub fn merge(sentences: [Sentence]) -> Network {
   }
 
   claim every at, junction in result.junctions { has_its_links(junction, at, result.links) }
+  claim is_unambiguous(result.links)
 
   var register = Register {
     junctions: [Junction { continuations: sentences }],
@@ -80,8 +88,26 @@ pub fn merge(sentences: [Sentence]) -> Network {
 
   var links = List<Link>(), from: Size = 0
   while from < register.junctions.size {
-    for piece, rests in by_first_piece(register.junctions[from].continuations) {
-      links.push(Link { from, piece, to: register.junction_for(rests) })
+    invariant every link in links {
+      is_true_link(register.junctions, link.from, link.piece, link.to)
+    }
+
+    invariant is_unambiguous(links) and every link in links { link.from < from }
+
+    groups = by_first_piece(register.junctions[from].continuations)
+    for piece, rests in groups {
+      invariant every link in links {
+        is_true_link(register.junctions, link.from, link.piece, link.to)
+      }
+
+      invariant is_unambiguous(links)
+      invariant every link in links {
+        link.from < from or (link.from == from and not _rest.has(link.piece))
+      }
+
+      to = register.junction_for(rests)
+      prove is_true_link(register.junctions, from, piece, to)
+      links.push(Link { from, piece, to })
     }
 
     from += 1
