@@ -5,6 +5,9 @@ import ./lesson { Lesson }
 import ./sentence { Piece, Sentence }
 
 pub type Card { pub readonly frame: Frame, pub readonly diagram: Diagram }
+  claim every sentence: Sentence {
+    @diagram.paths(sentence) == Int(@frame.sentences().has(sentence))
+  }
 
 // Returns none if the sentences are too many or too tangled for one card.
 fn Card.of(sentences: [Sentence], rows: Rows) -> Card? {
@@ -128,10 +131,16 @@ pub fn deal(lesson: Lesson, rows: Rows) -> List<Card> {
     result.count(card => card.frame.reads(sentence)) == Int(lesson.translations.has(sentence))
   }
 
+  // The same goes for what's drawn: on all of the cards together, a sentence has just one path.
+  claim every sentence: Sentence {
+    result.sum(card => card.diagram.paths(sentence)) == Int(lesson.translations.has(sentence))
+  }
+
   // A card's number counts a list that has what can be read on the card once each, and no more.
   claim every card in result {
     card.sentence_count() == card.frame.sentences().size and every sentence: Sentence {
       card.frame.sentences().count_of(sentence) == Int(card.frame.reads(sentence))
+        and card.frame.sentences().count_of(sentence) == card.diagram.paths(sentence)
     }
   }
 
@@ -146,8 +155,10 @@ pub fn deal(lesson: Lesson, rows: Rows) -> List<Card> {
 
 spec fn is_read_as_listed(cards: [Card], sentence: Sentence) -> Bool {
   cards.count(card => card.frame.reads(sentence)) == times_on(cards, sentence)
+    and cards.sum(card => card.diagram.paths(sentence)) == times_on(cards, sentence)
     and every card in cards {
       card.frame.sentences().count_of(sentence) == Int(card.frame.reads(sentence))
+        and card.frame.sentences().count_of(sentence) == card.diagram.paths(sentence)
     }
 }
 

@@ -1,13 +1,18 @@
 // Arranges a frame from left to right, so that no two lines cross.
-import ./frame { Frame }
+part draft, proofs/diagram
+
+import ./frame { Frame, WordBox, goes_through_one_box, has_no_repeat, is_tidy }
 import ./ordering
-import ./sentence { Piece }
+import ./sentence { Piece, Sentence }
 
 // A wire carries a line past a column where it has nothing to visit.
 pub type Shape = junction | box(List<Piece>) | stop | wire
 
+// The part of the frame that a node draws, or that a wire is on its way to.
+pub type Goal = junction(Size) | box(WordBox) | stop
+
 // `next` holds the places in the following column that this node has lines to.
-pub data Node { shape: Shape, next: List<Size> = [] }
+pub data Node { shape: Shape, next: List<Size> = [], goal: ProofOnly<Goal> }
 
 // A column's nodes go from top to bottom. Columns of junctions and of boxes take turns.
 pub type Column = List<Node>
@@ -17,6 +22,33 @@ pub type Rows = Int where it >= 1
 
 pub type Diagram { pub readonly columns: List<Column> }
   claim every column in @columns { has_no_crossing(column) }
+  claim @columns.size > 0 and @columns[0].size == 1
+
+// Counts the ways to read exactly `rest`, from a node to a stop, taking one piece from each box.
+pub spec fn paths_from(columns: [Column], column: Int, place: Int, rest: [Piece]) -> Int {
+  decreases (columns.size - column, 0)
+
+  if not (0 <= column < columns.size and 0 <= place < columns[column].size) { return 0 }
+  node = columns[column][place]
+  match node.shape {
+    :stop => Int(rest.size == 0)
+    :junction | :wire => paths_from_any(columns, column + 1, node.next, rest)
+    :box(pieces) => {
+      if rest.size == 0 { return 0 }
+      pieces.count_of(rest[0]) * paths_from_any(columns, column + 1, node.next, rest[1..])
+    }
+  }
+}
+
+pub spec fn paths_from_any(columns: [Column], column: Int, places: [Size], rest: [Piece]) -> Int {
+  decreases (columns.size - column, places.size)
+
+  if places.size == 0 or column >= columns.size { return 0 }
+  paths_from(columns, column, places[0], rest) + paths_from_any(columns, column, places[1..], rest)
+}
+
+// Counts the paths that spell a sentence, from the start to a stop.
+pub spec fn Diagram.paths(self, sentence: [Piece]) -> Int { paths_from(@columns, 0, 0, sentence) }
 
 // No line from a node ends below a line from a lower node.
 pub spec fn has_no_crossing(column: [Node]) -> Bool {
@@ -33,105 +65,10 @@ pub fn Node.pieces(self) -> [Piece] {
   if @shape is :box(pieces) { pieces } else { [] }
 }
 
-data Spot { column: Size, place: Size }
-
-// Reports whether every line ends at a node of the next column.
-spec fn are_joined_up(columns: [Column]) -> Bool {
-  every at, column in columns {
-    every node in column {
-      every next in node.next { at + 1 < columns.size and next < columns[at + 1].size }
-    }
-  }
-}
-
-type Draft { columns: List<Column> = [] }
-  claim are_joined_up(@columns)
-
-spec fn Draft.has(self, spot: Spot) -> Bool {
-  spot.column < @columns.size and spot.place < @columns[spot.column].size
-}
-
-fn Draft.add(edit self, column: Size, take shape: Shape) -> Spot {
-  claim result.column == column and @has(result)
-  claim every spot: Spot {
-    if (old self).has(spot) { @has(spot) }
-  }
-
-  @columns.grow_to(column + 1, [])
-  @columns[column].push(Node { shape })
-  Spot { column, place: @columns[column].size - 1 }
-}
-
-fn Draft.connect(edit self, from: Spot, to: Spot) {
-  require from.column < to.column
-  require to.column < @columns.size and to.place < @columns[to.column].size
-
-  var at = from
-  while at != to {
-    step = if at.column + 1 == to.column { to } else { @add(at.column + 1, :wire) }
-    @columns[at.column][at.place].next.push(step.place)
-    at = step
-  }
-}
-
-// Returns the column of each junction, which is as far to the left as it can be.
-fn junction_columns(frame: Frame) -> List<Size> {
-  // The longest continuation gets shorter with every box, so this puts each box after all of the
-  // boxes that lead to it.
-  longest = frame.junctions.map(junction => {
-    junction.continuations.map(rest => rest.size).max() else panic("a junction leads nowhere")
-  })
-
-  in_reading_order = frame.boxes.sorted_by(box => longest[box.to]).reversed()
-
-  var columns: List<Size> = List.filled(frame.junctions.size, 0)
-  for box in in_reading_order {
-    for from in box.from { columns[box.to] = max(columns[box.to], columns[from] + 2) }
-  }
-
-  columns
-}
-
-fn Draft.of(frame: Frame) -> Draft {
-  var draft = Draft {}
-  columns = junction_columns(frame)
-
-  // The junction where every sentence is over has no node. Each box that leads to it gets a stop of
-  // its own, which saves drawing long lines to a single one.
-  var junctions = List<Spot?>()
-  for at, junction in frame.junctions {
-    goes_on = junction.continuations.any(rest => not rest.is_empty())
-    junctions.push(if goes_on { draft.add(columns[at], :junction) } else { none })
-  }
-
-  for at, spot in junctions {
-    if spot is some(junction) and frame.can_stop_at(at) {
-      draft.connect(junction, draft.add(junction.column + 1, :stop))
-    }
-  }
-
-  for box in frame.boxes {
-    sources = box.from.map(from => junctions[from] else panic("a box follows the end"))
-    column = 1 + (sources.map(source => source.column).max() else panic("nothing leads to a box"))
-    spot = draft.add(column, :box(box.pieces))
-    for source in sources { draft.connect(source, spot) }
-    draft.connect(spot, junctions[box.to] else draft.add(column + 1, :stop))
-  }
-
-  draft
-}
-
-spec fn is_moved(node: Node, moved: Node, next_places: [Size]) -> Bool {
-  moved.shape == node.shape and moved.next.size == node.next.size and every at, next in node.next {
-    next < next_places.size and moved.next[at] == next_places[next]
-  }
-}
-
 // Moves each node of a column to its new place.
 fn reordered(column: [Node], places: [Size], next_places: [Size]) -> Column {
   proved require places.size == column.size and ordering.is_shuffle(places)
-  claim result.size == column.size
-  claim every place, node in column { is_moved(node, result[places[place]], next_places) }
+  claim is_column_moved(column, result, places, next_places)
 
   var moved = copy column
   for place, node in column {
@@ -144,48 +81,37 @@ fn reordered(column: [Node], places: [Size], next_places: [Size]) -> Column {
   moved
 }
 
-proof fn every_place_is_taken(places: [Size]) {
-  require ordering.is_shuffle(places)
-  claim every place in 0..places.size { places.has(place) }
-
-  pigeonhole_in_range(places, place => place, 0, places.size)
-}
-
-proof fn keeps_clear(column: [Node], moved: [Node], places: [Size], next_places: [Size]) {
-  require places.size == column.size, moved.size == column.size, ordering.is_shuffle(places)
-  require ordering.keep_clear(column.map(node => node.next), places, next_places)
-  require every place, node in column { is_moved(node, moved[places[place]], next_places) }
-  claim has_no_crossing(moved)
-
-  every_place_is_taken(places)
-  prove every lower in 0..moved.size {
-    every upper in 0..lower {
-      every a in moved[upper].next {
-        every b in moved[lower].next { a <= b }
-      }
-    }
-  } by {
-    if places.find(upper) is some(from_upper) and places.find(lower) is some(from_lower) {
-      prove is_moved(column[from_upper], moved[upper], next_places)
-      prove is_moved(column[from_lower], moved[lower], next_places)
-    }
-  }
-}
-
 // Returns none if the frame is too tall or too tangled for one card.
 pub fn arrange(frame: Frame, rows: Rows) -> Diagram? {
-  draft = Draft.of(frame).columns
+  // Each of the frame's sentences has exactly one path, and nothing else has any.
+  claim if result is some(diagram) {
+    every sentence: Sentence {
+      diagram.paths(sentence) == Int(frame.sentences().has(sentence))
+    }
+  }
+
+  draft = draft_columns(frame)
   if draft.any(column => column.sum(node => node.pieces().size) > rows) { return none }
 
   places = try ordering.untangle(draft.map(column => column.map(node => node.next)))
   var columns = List<Column>()
   for at, column in draft {
+    invariant columns.size == at
     invariant every done in columns { has_no_crossing(done) }
+    invariant every done in 0..at {
+      is_column_moved(draft[done], columns[done], places[done], places_after(places, done))
+    }
 
     next_places = places.get(at + 1) else []
     moved = reordered(column, places[at], next_places)
     proof keeps_clear(column, moved, places[at], next_places)
     columns.push(moved)
+  }
+
+  prove every sentence: Sentence {
+    paths_from(columns, 0, 0, sentence) == paths_from(draft, 0, 0, sentence)
+  } by {
+    moving_keeps_paths(draft, columns, places, 0, 0, sentence)
   }
 
   Diagram { columns }

@@ -1,5 +1,4 @@
 import ./samples { drafted, written }
-import ./sentence { Sentence }
 
 fn Node.sketch(self) -> Text {
   match @shape {
@@ -36,9 +35,9 @@ test "a column holds no more than the given number of pieces" {
   expect sketch("a x, b x, c y", rows: 2) is none
 }
 
-fn paths_from(diagram: Diagram, column: Size, place: Size) -> List<Sentence> {
+fn spelled_from(diagram: Diagram, column: Size, place: Size) -> List<Sentence> {
   node = diagram.columns[column][place]
-  rests = node.next.flat_map(next => paths_from(diagram, column + 1, next))
+  rests = node.next.flat_map(next => spelled_from(diagram, column + 1, next))
   match node.shape {
     :stop => [[]]
     :junction | :wire => rests
@@ -52,6 +51,6 @@ test "a diagram has the same paths as its frame" (
 ) {
   sentences = drafted(first, others)
   if arrange(Frame.of(sentences), 100) is some(diagram) {
-    expect paths_from(diagram, 0, 0).sorted() == sentences.sorted()
+    expect spelled_from(diagram, 0, 0).sorted() == sentences.sorted()
   }
 }

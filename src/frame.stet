@@ -17,6 +17,11 @@ pub type Frame { pub readonly junctions: List<Junction>, pub readonly boxes: Lis
       rest.size == 0 or any box in @boxes { box.from.has(at) and box.pieces.has(rest[0]) }
     }
   }
+  // Nothing leads back to the start, and each other junction lies on the way to a sentence.
+  claim every box in @boxes { box.to > 0 }
+  claim every at in 1..@junctions.size {
+    @junctions[at].continuations.size > 0 and any box in @boxes { box.to == at }
+  }
   // From any junction, there's at most one way to read a given piece.
   claim every box in @boxes { is_tidy(box) }
   claim have_no_overlap(@boxes)
@@ -144,7 +149,9 @@ fn stack(links: [Link]) -> List<WordBox> {
   }
 
   claim every link in links {
-    any box in result { box.from.has(link.from) and box.pieces.has(link.piece) }
+    any box in result {
+      box.from.has(link.from) and box.pieces.has(link.piece) and box.to == link.to
+    }
   }
 
   sources = sources_of(links)

@@ -55,14 +55,17 @@ fn by_first_piece(sentences: [Sentence]) -> Map<Piece, List<Sentence>> {
 
 // Only the keys are sorted, so that the junctions keep the teacher's order.
 type Register { junctions: List<Junction>, by_continuations: Map<List<Sentence>, Size> }
+  claim @junctions.size > 0
   claim every key, at in @by_continuations {
-    at < @junctions.size and is_permutation(key, @junctions[at].continuations)
+    0 < at < @junctions.size and is_permutation(key, @junctions[at].continuations)
   }
 
 // Returns the junction that has these continuations, which is added if it's new.
 fn Register.junction_for(edit self, continuations: [Sentence]) -> Size {
   claim (old @junctions).is_prefix_of(@junctions)
-  claim result < @junctions.size and is_permutation(@junctions[result].continuations, continuations)
+  claim @junctions.size == max(old @junctions.size, result + 1) and result <= old @junctions.size
+  claim 0 < result < @junctions.size
+    and is_permutation(@junctions[result].continuations, continuations)
 
   key = continuations.sorted()
   if @by_continuations.get(key) is some(known) { return known }
@@ -80,6 +83,12 @@ pub fn merge(sentences: [Sentence]) -> Network {
 
   claim every at, junction in result.junctions { has_its_links(junction, at, result.links) }
   claim is_unambiguous(result.links)
+
+  // Nothing leads back to the start, and each other junction lies on the way to a sentence.
+  claim every link in result.links { link.to > 0 }
+  claim every at in 1..result.junctions.size {
+    result.junctions[at].continuations.size > 0 and any link in result.links { link.to == at }
+  }
 
   var register = Register {
     junctions: [Junction { continuations: sentences }],

@@ -1,0 +1,230 @@
+// Puts a frame's junctions and boxes in columns and joins them up, before they're put in order.
+part of diagram
+
+data Spot { column: Size, place: Size }
+
+// `exits` lists what each junction has lines to so far.
+type Draft {
+  frame: read Frame,
+  columns: List<Column> = [],
+  junctions: List<Spot?> = [],
+  exits: ProofOnly<List<List<Goal>>> = proof_only([]),
+}
+  claim @exits.size == @junctions.size and @junctions.size <= @frame.junctions.size
+  claim every at, spot in @junctions {
+    if spot is some(junction) {
+      is_junction_at(@columns, junction, at) and not is_the_end(@frame, at)
+    } else {
+      is_the_end(@frame, at)
+    }
+  }
+  claim every column, nodes in @columns {
+    every place, node in nodes {
+      is_joined_right(@frame, @exits, node, column_after(@columns, column))
+        and if node.shape is :junction {
+          node.goal is :junction(at) and @junctions[at] == Spot { column, place }
+        }
+    }
+  }
+
+fn Draft.add_junction(edit self, column: Size) {
+  proved require @junctions.size < @frame.junctions.size
+  claim @junctions.size == old @junctions.size + 1
+  claim (old @junctions).is_prefix_of(@junctions)
+  claim @exits == old @exits + [[]]
+  claim if column > 0 {
+    first_column_size(@columns) == first_column_size(old @columns)
+  }
+
+  claim if old @columns.size == 0 and old @junctions.size == 0 and column == 0 {
+    first_column_size(@columns) == 1 and @junctions[0] == Spot { column: 0, place: 0 }
+  }
+
+  // The junction where every sentence is over has no node. Each box that leads to it gets a stop of
+  // its own, which saves drawing long lines to a single one.
+  at = @junctions.size
+  goes_on = at == 0 or @frame.junctions[at].continuations.any(rest => not rest.is_empty())
+  node = Node { shape: :junction, goal: proof_only(:junction(at)) }
+  @junctions.push(if goes_on { push_node(edit @columns, column, node) } else { none })
+  @exits = proof_only(@exits + [[]])
+}
+
+fn push_node(edit columns: List<Column>, column: Size, take node: Node) -> Spot {
+  claim result.column == column and is_pushed(old columns, columns, result, old node)
+
+  columns.grow_to(column + 1, [])
+  columns[column].push(node)
+  Spot { column, place: columns[column].size - 1 }
+}
+
+fn Draft.add(edit self, column: Size, take node: Node) -> Spot {
+  proved require column > 0 and node.shape is not :junction
+  proved require is_joined_right(@frame, @exits, node, column_after(@columns, column))
+  claim result.column == column and goal_at(@columns, result) == (old node).goal
+  claim only_grows(old @columns, @columns)
+
+  push_node(edit @columns, column, node)
+}
+
+// Returns a node of the given column that leads to `to`, after adding wires to bridge the gap.
+fn Draft.route(edit self, column: Size, to: Spot) -> Spot {
+  require column <= to.column
+  proved require column > 0 and goal_at(@columns, to) is not none
+  claim result.column == column and goal_at(@columns, result) == goal_at(old @columns, to)
+  claim only_grows(old @columns, @columns)
+
+  var at = to
+  while at.column > column {
+    invariant at.column >= column and goal_at(@columns, at) == goal_at(old @columns, to)
+    invariant only_grows(old @columns, @columns)
+
+    at = @add(at.column - 1, Node {
+      shape: :wire,
+      next: [at.place],
+      goal: @columns[at.column][at.place].goal,
+    })
+  }
+
+  at
+}
+
+fn Draft.spot_of(self, junction: Size) -> Spot {
+  @junctions[junction] else panic("a box follows the end")
+}
+
+fn Draft.connect(edit self, junction: Size, to: Spot) {
+  proved require goal_at(@columns, to) is not none
+  claim junction < @exits.size
+  claim goal_at(old @columns, to) is some(goal)
+    and @exits == (old @exits).with_item_at(junction, (old @exits)[junction] + [goal])
+  claim only_grows(old @columns, @columns)
+
+  from = @spot_of(junction)
+  next = @route(from.column + 1, to)
+  @exits = proof_only(
+    @exits.with_item_at(junction, @exits[junction] + [@columns[next.column][next.place].goal])
+  )
+  @columns[from.column][from.place].next.push(next.place)
+}
+
+// Adds a stop after a junction, if a sentence can end there while others go on.
+fn Draft.add_early_stop(edit self, junction: Size) {
+  claim junction < @exits.size
+  claim @exits
+    == (old @exits).with_item_at(junction, (old @exits)[junction] + early_stop(@frame, junction))
+  claim only_grows(old @columns, @columns)
+
+  if @junctions[junction] is some(spot) and @frame.can_stop_at(junction) {
+    @connect(junction, @add(spot.column + 1, Node { shape: :stop, goal: proof_only(:stop) }))
+  }
+}
+
+fn Draft.add_box(edit self, box: WordBox) {
+  proved require is_tidy(box)
+  claim @exits.size == old @exits.size
+  claim every at, exits in @exits {
+    exits == (old @exits)[at] + if box.from.has(at) { [Goal.box(box)] } else { [] }
+  }
+
+  claim only_grows(old @columns, @columns)
+
+  column =
+    1 + (box.from.map(from => @spot_of(from).column).max() else panic("nothing leads to a box"))
+  onward = match @junctions[box.to] {
+    some(junction) => @route(column + 1, junction)
+    none => @add(column + 1, Node { shape: :stop, goal: proof_only(:junction(box.to)) })
+  }
+
+  spot = @add(column, Node {
+    shape: :box(box.pieces),
+    next: [onward.place],
+    goal: proof_only(:box(box)),
+  })
+
+  for done, from in box.from {
+    invariant only_grows(old @columns, @columns) and goal_at(@columns, spot) == Goal.box(box)
+    invariant @exits.size == old @exits.size
+    invariant every at, exits in @exits {
+      exits == (old @exits)[at] + if box.from[..done].has(at) { [Goal.box(box)] } else { [] }
+    }
+
+    @connect(from, spot)
+  }
+}
+
+// Returns the column of each junction, which is as far to the left as it can be.
+fn junction_columns(frame: Frame) -> List<Size> {
+  claim result.size == frame.junctions.size and result[0] == 0
+  claim every at in 1..result.size { result[at] > 0 }
+
+  // The longest continuation gets shorter with every box, so this puts each box after all of the
+  // boxes that lead to it.
+  longest = frame.junctions.map(junction => {
+    junction.continuations.map(rest => rest.size).max() else panic("a junction leads nowhere")
+  })
+
+  in_reading_order = frame.boxes.sorted_by(box => longest[box.to]).reversed()
+
+  var columns: List<Size> = List.filled(frame.junctions.size, 0)
+  for at, box in in_reading_order {
+    invariant columns.size == frame.junctions.size and columns[0] == 0
+    invariant every done in in_reading_order[..at] { columns[done.to] > 0 }
+
+    prove frame.boxes.has(box)
+    for count, from in box.from {
+      invariant columns.size == frame.junctions.size and columns[0] == 0
+      invariant every done in in_reading_order[..at] { columns[done.to] > 0 }
+      invariant count == 0 or columns[box.to] > 0
+
+      columns[box.to] = max(columns[box.to], columns[from] + 2)
+    }
+  }
+
+  prove every box in frame.boxes { in_reading_order.has(box) }
+  columns
+}
+
+fn draft_columns(frame: Frame) -> List<Column> {
+  claim are_joined_up(result) and first_column_size(result) == 1
+  claim every sentence: Sentence {
+    paths_from(result, 0, 0, sentence) == Int(frame.sentences().has(sentence))
+  }
+
+  var draft = Draft { frame }
+  for at, column in junction_columns(frame) {
+    invariant draft.junctions.size == at and every exits in draft.exits { exits.size == 0 }
+    invariant if at == 0 {
+      draft.columns.size == 0
+    } else {
+      first_column_size(draft.columns) == 1 and draft.junctions[0] == Spot { column: 0, place: 0 }
+    }
+
+    draft.add_junction(column)
+  }
+
+  for at in 0..frame.junctions.size {
+    invariant first_column_size(draft.columns) == 1
+    invariant every junction, exits in draft.exits {
+      exits == if junction < at { early_stop(frame, junction) } else { [] }
+    }
+
+    draft.add_early_stop(at)
+  }
+
+  for at, box in frame.boxes {
+    invariant first_column_size(draft.columns) == 1
+    invariant every junction, exits in draft.exits {
+      exits == exits_of(frame, junction, frame.boxes[..at])
+    }
+
+    draft.add_box(box)
+  }
+
+  prove every sentence: Sentence {
+    paths_from(draft.columns, 0, 0, sentence) == Int(frame.sentences().has(sentence))
+  } by {
+    paths_reach_the_goal(draft, 0, 0, sentence)
+  }
+
+  draft.columns
+}
