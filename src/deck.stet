@@ -11,7 +11,9 @@ pub type Card { pub readonly frame: Frame, pub readonly diagram: Diagram }
 
 // Returns none if the sentences are too many or too tangled for one card.
 fn Card.of(sentences: [Sentence], rows: Rows) -> Card? {
-  claim if result is some(card) { card.frame.sentences() == sentences }
+  claim if result is some(card) {
+    card.frame.sentences() == sentences and card.diagram.fits_in(rows)
+  }
 
   merged = Frame.of(sentences)
   Card { diagram: try diagram.arrange(merged, rows), frame: merged }
@@ -87,6 +89,8 @@ data Offer { at: Size, joined: Card, added_pieces: Int }
 
 // Adds a part to the recent card that it shares the most pieces with, or else gives it its own.
 fn place(edit cards: List<Card>, take part: Card, rows: Rows) {
+  proved require all_fit(cards, rows) and part.diagram.fits_in(rows)
+  claim all_fit(cards, rows)
   claim every sentence: Sentence {
     times_on(cards, sentence)
       == times_on(old cards, sentence) + (old part).frame.sentences().count_of(sentence)
@@ -107,7 +111,12 @@ spec fn times_on(cards: [Card], sentence: Sentence) -> Int {
   cards.sum(card => card.frame.sentences().count_of(sentence))
 }
 
+spec fn all_fit(cards: [Card], rows: Int) -> Bool {
+  every card in cards { card.diagram.fits_in(rows) }
+}
+
 fn split(sentences: [Sentence], rows: Rows) -> List<Card> {
+  claim all_fit(result, rows)
   claim every sentence: Sentence { times_on(result, sentence) == sentences.count_of(sentence) }
 
   var cards = List<Card>(), waiting: List<List<Sentence>> = [sentences]
@@ -143,6 +152,9 @@ pub fn deal(lesson: Lesson, rows: Rows) -> List<Card> {
         and card.frame.sentences().count_of(sentence) == card.diagram.paths(sentence)
     }
   }
+
+  // No column of any card holds more than `rows` pieces.
+  claim all_fit(result, rows)
 
   cards = split(lesson.translations.keys(), rows)
 

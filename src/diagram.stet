@@ -50,6 +50,14 @@ pub spec fn paths_from_any(columns: [Column], column: Int, places: [Size], rest:
 // Counts the paths that spell a sentence, from the start to a stop.
 pub spec fn Diagram.paths(self, sentence: [Piece]) -> Int { paths_from(@columns, 0, 0, sentence) }
 
+pub spec fn Diagram.fits_in(self, rows: Int) -> Bool {
+  every column in @columns { pieces_in(column) <= rows }
+}
+
+pub spec fn pieces_in(column: [Node]) -> Int {
+  column.sum(node => if node.shape is :box(pieces) { pieces.size } else { 0 })
+}
+
 // No line from a node ends below a line from a lower node.
 pub spec fn has_no_crossing(column: [Node]) -> Bool {
   every lower in 0..column.size {
@@ -90,6 +98,8 @@ pub fn arrange(frame: Frame, rows: Rows) -> Diagram? {
     }
   }
 
+  claim if result is some(diagram) { diagram.fits_in(rows) }
+
   draft = draft_columns(frame)
   if draft.any(column => column.sum(node => node.pieces().size) > rows) { return none }
 
@@ -97,7 +107,7 @@ pub fn arrange(frame: Frame, rows: Rows) -> Diagram? {
   var columns = List<Column>()
   for at, column in draft {
     invariant columns.size == at
-    invariant every done in columns { has_no_crossing(done) }
+    invariant every done in columns { has_no_crossing(done) and pieces_in(done) <= rows }
     invariant every done in 0..at {
       is_column_moved(draft[done], columns[done], places[done], places_after(places, done))
     }
@@ -105,6 +115,7 @@ pub fn arrange(frame: Frame, rows: Rows) -> Diagram? {
     next_places = places.get(at + 1) else []
     moved = reordered(column, places[at], next_places)
     proof keeps_clear(column, moved, places[at], next_places)
+    proof moving_keeps_pieces(column, moved, places[at], next_places)
     columns.push(moved)
   }
 

@@ -258,6 +258,32 @@ proof fn every_place_is_taken(places: [Size]) {
   pigeonhole_in_range(places, place => place, 0, places.size)
 }
 
+proof fn moving_keeps_pieces(column: [Node], moved: [Node], places: [Size], next_places: [Size]) {
+  require is_column_moved(column, moved, places, next_places), ordering.is_shuffle(places)
+  claim pieces_in(moved) == pieces_in(column)
+
+  every_place_is_taken(places)
+  shuffled_sum(column, moved, places, node => if node.shape is :box(pieces) {
+    pieces.size
+  } else {
+    0
+  })
+}
+
+proof fn shuffled_sum(column: [Node], moved: [Node], places: [Size], f: fn(Node) -> Int) {
+  decreases column.size
+  require moved.size == column.size, places.size == column.size, ordering.is_shuffle(places)
+  require every at, node in column { f(node) == f(moved[places[at]]) }
+  claim moved.sum(f) == column.sum(f)
+
+  if places.last() is some(last) {
+    closed_up =
+      places[..places.size - 1].map(place => if place > last { Size(place - 1) } else { place })
+    shuffled_sum(column[..column.size - 1], moved.without(last), closed_up, f)
+    sum_without(moved, last, f)
+  }
+}
+
 proof fn keeps_clear(column: [Node], moved: [Node], places: [Size], next_places: [Size]) {
   require places.size == column.size, moved.size == column.size, ordering.is_shuffle(places)
   require ordering.keep_clear(column.map(node => node.next), places, next_places)
