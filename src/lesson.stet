@@ -1,11 +1,25 @@
 // Reads a teacher's file, which has a line such as `ᓂᕆ|ᔪᖓ = I am eating` for each sentence.
-import unicode
-import ./sentence { Piece, Sentence, spell }
+part format
+
+import ./sentence { Piece, Sentence, spell, spelling_of }
 
 pub data Lesson {
   title: Text?,
   // The approved sentences, in the teacher's order. Each has one translation or more.
   translations: Map<Sentence, List<Text>>,
+}
+
+pub spec fn Lesson.gives(self, sentence: Sentence, translation: Text) -> Bool {
+  @translations.get(sentence) is some(all) and all.has(translation)
+}
+
+// A sentence has a translation, and can't be counted twice by being divided in two ways.
+pub spec fn Lesson.is_sound(self) -> Bool {
+  every sentence, meanings in @translations {
+    meanings.size > 0 and every other, _ in @translations {
+      other == sentence or spelling_of(other) != spelling_of(sentence)
+    }
+  }
 }
 
 pub type Problem =
@@ -43,9 +57,14 @@ data Symbol { char: Char, is_escaped: Bool }
 
 fn Symbol.is_mark(self, mark: Char) -> Bool { @char == mark and not @is_escaped }
 
-fn symbols_of(line: Str) -> List<Symbol> {
+fn symbols_of(chars: [Char]) -> List<Symbol> {
+  claim if succeeds { result == symbols_in(chars) }
+
   var symbols = List<Symbol>(), is_escaped = false
-  for char in line.chars {
+  for at, char in chars {
+    invariant if is_escaped { at > 0 and chars[at - 1] == '\\' }
+    invariant symbols + symbols_in(chars[at - Int(is_escaped)..]) == symbols_in(chars)
+
     if is_escaped and char is not '|' | '=' | '#' | '\\' | ' ' { fail Problem.bad_escape }
     if char == '\\' and not is_escaped {
       is_escaped = true
@@ -60,21 +79,42 @@ fn symbols_of(line: Str) -> List<Symbol> {
 }
 
 fn text_of(symbols: [Symbol]) -> Text {
+  claim result == letters_in(symbols)
+
   var text = ""
   for symbol in symbols { text.push_char(symbol.char) }
   text
 }
 
-fn is_blank(symbols: [Symbol]) -> Bool { unicode.trim(text_of(symbols)).is_empty() }
+fn is_blank(symbols: [Symbol]) -> Bool { symbols.all(symbol => symbol.char.is_space()) }
+
+fn parse_word(word: [Symbol]) -> List<Piece> {
+  claim if succeeds { result.map(piece => as_typed(piece)) == parts_in(word) }
+
+  if word.is_empty() { return [] }
+  var pieces = List<Piece>()
+  parts = word.split_where(symbol => symbol.is_mark('|'))
+  for at, part in parts {
+    invariant pieces.size == at and every done, piece in pieces {
+      piece.text == letters_in(parts[done]) and piece.joins_on == (done > 0)
+    }
+
+    if is_blank(part) { fail Problem.empty_piece }
+    pieces.push(Piece { text: text_of(part), joins_on: at > 0 })
+  }
+
+  pieces
+}
 
 fn parse_sentence(symbols: [Symbol]) -> Sentence {
+  claim if succeeds { result.map(piece => as_typed(piece)) == pieces_in(symbols) }
+
   var pieces = List<Piece>()
-  for word in symbols.split_where(symbol => symbol.is_mark(' ')) {
-    if word.is_empty() { continue }
-    for at, part in word.split_where(symbol => symbol.is_mark('|')) {
-      if is_blank(part) { fail Problem.empty_piece }
-      pieces.push(Piece { text: text_of(part), joins_on: at > 0 })
-    }
+  words = symbols.split_where(symbol => symbol.is_mark(' '))
+  for at, word in words {
+    invariant pieces.map(piece => as_typed(piece)) == words[..at].flat_map(done => parts_in(done))
+
+    pieces.append(parse_word(word))
   }
 
   pieces
@@ -87,16 +127,27 @@ fn is_control(char: Char) -> Bool {
   char is '\u{0}'..='\u{8}' | '\u{a}'..='\u{1f}' | '\u{7f}'..='\u{9f}' | '\u{fffe}' | '\u{ffff}'
 }
 
-fn parse_line(bytes: [u8]) -> Line {
+fn parse_line(typed: [u8]) -> Line {
+  claim if succeeds and result is :approved(pieces, translation) {
+    states(typed, pieces, translation)
+  }
+
+  claim if succeeds and result is not :approved(_, _) {
+    columns_in(typed.strip_suffix("\r") else typed).size != 2
+  }
+
+  bytes = typed.strip_suffix("\r") else typed
   line = (bytes.utf8() else fail Problem.not_utf8).trim_chars(spaces)
-  for char in line.chars {
+  chars = line.char_list()
+  prove chars == chars_in(line)
+  for char in chars {
     if is_control(char) { fail Problem.control_character(char) }
   }
 
-  if unicode.trim(line).is_empty() or line == "#" or line.starts_with("# ") { return :note }
+  if chars.all(char => char.is_space()) or line == "#" or line.starts_with("# ") { return :note }
   if line.starts_with("#") { fail Problem.unclear_note }
 
-  symbols = symbols_of(line)
+  symbols = symbols_of(chars)
   fields = symbols.split_where(symbol => symbol.is_mark('=') or symbol.is_mark('\t'))
   if fields.size == 1 and text_of(symbols).strip_prefix("Title:") is some(title) {
     return :title(title.trim())
@@ -112,8 +163,32 @@ fn parse_line(bytes: [u8]) -> Line {
 const spaces = ascii_set(" \t")
 
 type Reader { lesson: Lesson, line_of_spelling: Map<Text, Int> }
+  claim @lesson.is_sound()
+  claim every sentence, _ in @lesson.translations {
+    any spelling, _ in @line_of_spelling { spelling == spelling_of(sentence) }
+  }
+
+proof fn states_one_thing(line: [u8], sentence: Sentence, translation: Text) {
+  require states(line, sentence, translation)
+  claim every other: Sentence {
+    every meaning: Text {
+      states(line, other, meaning) == (other == sentence and meaning == translation)
+    }
+  }
+}
 
 fn Reader.add(edit self, bytes: [u8], line_number: Int) {
+  proved require every _, line in @line_of_spelling { line < line_number }
+  claim every _, line in @line_of_spelling { line <= line_number }
+  claim if succeeds {
+    every sentence: Sentence {
+      every translation: Text {
+        @lesson.gives(sentence, translation)
+          == ((old @lesson).gives(sentence, translation) or states(bytes, sentence, translation))
+      }
+    }
+  }
+
   match parse_line(bytes) {
     :note => {}
     :title(title) => {
@@ -121,6 +196,7 @@ fn Reader.add(edit self, bytes: [u8], line_number: Int) {
       @lesson.title = title
     }
     :approved(pieces, translation) => {
+      proof states_one_thing(bytes, pieces, translation)
       first_line = @line_of_spelling.get_or_insert(spell(pieces), line_number)
       if first_line != line_number and not @lesson.translations.has(pieces) {
         fail Problem.divided_differently(first_line)
@@ -133,17 +209,37 @@ fn Reader.add(edit self, bytes: [u8], line_number: Int) {
 
 // Fails with all of the file's mistakes, so that the teacher can mend them in one go.
 pub fn parse(file: [u8]) -> Lesson {
+  // The lesson has each sentence and translation that a line of the file gives, and no others.
+  claim if succeeds {
+    every sentence: Sentence {
+      every translation: Text {
+        result.gives(sentence, translation)
+          == any line in lines_in(file) { states(line, sentence, translation) }
+      }
+    }
+  }
+
+  claim if succeeds { result.is_sound() and result.translations.size > 0 }
+
   var reader = Reader {
     lesson: Lesson { title: none, translations: Map() },
     line_of_spelling: Map(),
   }
 
-  var mistakes = List<Mistake>(), line = 0
-  for bytes in (file.strip_prefix("\u{feff}") else file).split('\n') {
-    line += 1
-    reader.add(bytes.strip_suffix("\r") else bytes, line) catch problem {
-      mistakes.push(Mistake { line, problem })
+  var mistakes = List<Mistake>()
+  lines = (file.strip_prefix("\u{feff}") else file).split('\n').list()
+  for at, bytes in lines {
+    invariant every _, line in reader.line_of_spelling { line <= at }
+    invariant if mistakes.is_empty() {
+      every sentence: Sentence {
+        every translation: Text {
+          reader.lesson.gives(sentence, translation)
+            == any line in lines[..at] { states(line, sentence, translation) }
+        }
+      }
     }
+
+    reader.add(bytes, at + 1) catch problem { mistakes.push(Mistake { line: at + 1, problem }) }
   }
 
   if not mistakes.is_empty() { fail LessonError.mistakes(mistakes) }

@@ -1,3 +1,5 @@
+import unicode
+
 fn word(text: Str) -> Piece { Piece { text } }
 
 fn ending(text: Str) -> Piece { Piece { text, joins_on: true } }

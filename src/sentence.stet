@@ -5,10 +5,24 @@ pub Piece is Ordered
 
 pub type Sentence = List<Piece>
 
+// The pieces' letters in order, with a space before each new word.
+pub spec fn spelling_of(sentence: [Piece]) -> [u8] {
+  first = sentence.first() else return []
+  first.text.bytes + sentence[1..].flat_map(piece => if piece.joins_on {
+    piece.text.bytes
+  } else {
+    [' '] + piece.text.bytes
+  })
+}
+
 // Returns the sentence as it's normally written.
 pub fn spell(sentence: [Piece]) -> Text {
+  claim result == spelling_of(sentence)
+
   var spelling = ""
   for at, piece in sentence {
+    invariant spelling == spelling_of(sentence[..at])
+
     if at > 0 and not piece.joins_on { spelling.add(" ") }
     spelling.add(piece.text)
   }

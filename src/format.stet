@@ -1,0 +1,61 @@
+// What a teacher's file says, for the claims on `parse`. It doesn't say which lines are refused.
+part of lesson
+
+spec fn lines_in(file: [u8]) -> [List<u8>] { (file.strip_prefix("\u{feff}") else file).parts('\n') }
+
+// Reports whether a line gives this sentence, letter for letter, with this translation.
+spec fn states(line: [u8], sentence: [Piece], translation: [u8]) -> Bool {
+  columns = columns_in(line.strip_suffix("\r") else line)
+  columns.size == 2
+    and sentence.map(piece => as_typed(piece)) == pieces_in(columns[0])
+    and translation == letters_in(columns[1]).trim()
+}
+
+// A blank line and a note have no columns.
+spec fn columns_in(line: [u8]) -> [List<Symbol>] {
+  decoded = line.utf8() else return []
+  text = decoded.trim_chars(spaces)
+  chars = chars_in(text)
+  if text.starts_with("#") or every char in chars { char.is_space() } { return [] }
+  symbols_in(chars)
+    .split_where(symbol => not symbol.is_escaped and symbol.char is '=' | '\t')
+    .filter(column => not column.all(symbol => symbol.char.is_space()))
+}
+
+spec fn chars_in(text: [u8]) -> [Char] {
+  utf8_chars(text).map(code => Char.of(u32.wrap(code)) else '?')
+}
+
+// A backslash stands for nothing itself, and escapes the character after it.
+spec fn symbols_in(chars: [Char]) -> [Symbol] {
+  decreases chars.size
+
+  if chars.size == 0 { return [] }
+  if chars[0] == '\\' and chars.size > 1 {
+    [Symbol { char: chars[1], is_escaped: true }] + symbols_in(chars[2..])
+  } else {
+    [Symbol { char: chars[0], is_escaped: false }] + symbols_in(chars[1..])
+  }
+}
+
+spec fn letters_in(symbols: [Symbol]) -> [u8] { symbols.flat_map(symbol => "{symbol.char}".bytes) }
+
+spec data TypedPiece { letters: List<u8>, joins_on: Bool }
+
+spec fn as_typed(piece: Piece) -> TypedPiece {
+  TypedPiece { letters: piece.text.bytes, joins_on: piece.joins_on }
+}
+
+spec fn pieces_in(symbols: [Symbol]) -> [TypedPiece] {
+  symbols
+    .split_where(symbol => not symbol.is_escaped and symbol.char == ' ')
+    .flat_map(word => parts_in(word))
+}
+
+// Each part of a word but the first joins on.
+spec fn parts_in(word: [Symbol]) -> [TypedPiece] {
+  if word.size == 0 { return [] }
+  parts = word.split_where(symbol => not symbol.is_escaped and symbol.char == '|')
+  [TypedPiece { letters: letters_in(parts[0]), joins_on: false }]
+    + parts[1..].map(part => TypedPiece { letters: letters_in(part), joins_on: true })
+}
