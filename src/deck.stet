@@ -22,6 +22,13 @@ fn Card.of(sentences: [Sentence], rows: Rows) -> Card? {
 // The number that's printed on the card.
 pub fn Card.sentence_count(self) -> Int { @frame.sentences().size }
 
+// Reports whether a card has only the lesson's sentences, and none of them twice.
+pub spec fn Card.is_from(self, lesson: Lesson) -> Bool {
+  every sentence: Sentence {
+    @frame.sentences().count_of(sentence) <= Int(lesson.translations.has(sentence))
+  }
+}
+
 fn Card.piece_count(self) -> Int { @frame.boxes.sum(box => box.pieces.size) }
 
 // Pieces that lead to the same junction are one branch, or several even shares if they're too many
@@ -152,6 +159,8 @@ pub fn deal(lesson: Lesson, rows: Rows) -> List<Card> {
         and card.frame.sentences().count_of(sentence) == card.diagram.paths(sentence)
     }
   }
+
+  claim every card in result { card.is_from(lesson) }
 
   // No column of any card holds more than `rows` pieces.
   claim all_fit(result, rows)

@@ -61,6 +61,17 @@ pub fn replace_cards(path: Path, cards: [Text]) {
     }
   }
 
+  // Each card is saved under its own number.
+  claim before io.Folder.save_new(_, name, contents, _, _) {
+    any at, card in cards { contents == card and name == card_name(at + 1, cards.size) }
+  }
+
+  claim if succeeds {
+    every card in cards {
+      any io.Folder.save_new(_, _, contents, _, _) returned _ { contents == card }
+    }
+  }
+
   // Nothing is changed if anyone else's file has a card's name.
   claim before io.Folder.remove(_, _, _) { not is_our_card returned false }
   claim before io.Folder.save_new(_, _, _, _, _) { not is_our_card returned false }

@@ -37,6 +37,24 @@ fn count_of(sentences: Int) -> Text { sentences.with_noun("sentence", "sentences
 fn main() -> u8 {
   claim never uses files except [files.read, folder.replace_cards]
 
+  // What's saved is each card that was dealt from the teacher's file, with the options given.
+  claim before folder.replace_cards(path, files) {
+    any cli.read<Options>(_, _, _, _, _) returned options {
+      path == options.out.path() and any io.read(from, _) returned file {
+        from == options.file.path() and any lesson.parse(parsed) returned approved {
+          parsed == file and any deck.deal(dealt, rows) returned cards {
+            identical(dealt, approved)
+              and rows == options.rows
+              and files.size == cards.size
+              and every at, svg in files {
+                svg == page.render(approved, cards, at, options.examples)
+              }
+          }
+        }
+      }
+    }
+  }
+
   options = cli.read<Options>("frames") catch e { return cli.report(e) }
   file = io.read(options.file.path()) catch e { return report(2, "{e}") }
   approved = lesson.parse(file) catch e { return report_lesson_error(e) }

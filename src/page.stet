@@ -2,11 +2,11 @@
 import markup
 import ./deck { Card }
 import ./drawing { faint_ink, ink, lines_of }
-import ./examples
+import ./examples { Example }
 import ./lesson { Lesson }
 import ./measure
 import ./placement { Point }
-import ./sentence { spell }
+import ./sentence { spell, spelling_of }
 
 // Every card's file begins with this, which is how an old card is told from anyone else's file.
 pub const signature =
@@ -68,21 +68,45 @@ fn badge(sentence_count: Int, right: Int) -> Html {
     """
 }
 
-// Puts the examples on the left and their translations on the right.
-fn example_table(card: Card, lesson: Lesson, count: Size, width: Int) -> Block {
-  chosen = examples.choose(card.frame.sentences(), count)
-  spellings = chosen.map(example => paragraph([spell(example)], :example, width * 3 / 5))
+fn spelled_out(example: Example, width: Int) -> Block {
+  paragraph([spell(example.sentence)], :example, width * 3 / 5)
+}
+
+// Puts an example on the left and its translations on the right.
+fn example_row(example: Example, second_column: Int, width: Int) -> Block {
+  claim paragraph.calls.size == 2
+  claim before paragraph(texts, style, _) {
+    if style is :example {
+      texts.size == 1 and texts[0] == spelling_of(example.sentence)
+    } else {
+      texts == example.translations
+    }
+  }
+
+  spelling = spelled_out(example, width)
+  meaning = paragraph(example.translations, :translation, width - second_column)
+  Block {
+    svg: "{spelling.svg}{meaning.at(second_column, 0)}",
+    width: second_column + meaning.width,
+    height: max(spelling.height, meaning.height) + 6,
+  }
+}
+
+fn example_table(shown: [Example], width: Int) -> Block {
+  claim before example_row(example, _, _) { shown.get(example_row.calls.size) == example }
+  claim example_row.calls.size == shown.size
+
   var second_column = 0
-  for spelling in spellings {
-    second_column = max(second_column, spelling.width + column_gap)
+  for example in shown {
+    second_column = max(second_column, spelled_out(example, width).width + column_gap)
   }
 
   var rows = List<Html>(), table_width = 0, height = 0
-  for at, spelling in spellings {
-    meaning = paragraph(lesson.translations[chosen[at]], :translation, width - second_column)
-    rows.push("{spelling.at(0, height)}{meaning.at(second_column, height)}")
-    table_width = max(table_width, second_column + meaning.width)
-    height += max(spelling.height, meaning.height) + 6
+  for example in shown {
+    row = example_row(example, second_column, width)
+    rows.push(row.at(0, height))
+    table_width = max(table_width, row.width)
+    height += row.height
   }
 
   Block { svg: lines_of(rows), width: table_width, height }
@@ -126,11 +150,27 @@ fn fitted_frame(placed: placement.Placement, top: Int, width: Int, height: Int) 
 // Returns the SVG file for `cards[at]`. Every card prints at 10 by 7.5 inches, which fits on Letter
 // and A4 paper, so one with more on it is drawn smaller.
 pub fn render(lesson: Lesson, cards: [Card], at: Size, example_count: Size) -> Text {
+  require at < cards.size
+  proved require cards[at].is_from(lesson)
+
+  // The frame, the number of sentences and the examples all come from the same card.
+  claim before placement.place(drawn) { drawn == cards[at].diagram }
+  claim before badge(count, _) { count == cards[at].sentence_count() }
+  claim before example_table(shown, _) { examples.suit(shown, cards[at], lesson, example_count) }
+  claim before heading(title, number, of, _) {
+    title == lesson.title and number == at + 1 and of == cards.size
+  }
+
+  claim placement.place called and badge called and example_table called and heading called
+
+  // A later run will know it for a card.
+  claim result.starts_with(signature)
+
   card = cards[at]
   placed = placement.place(card.diagram)
   text_width = max(min_width, placed.width + 2 * frame_padding)
   head = heading(lesson.title, at + 1, cards.size, text_width)
-  foot = example_table(card, lesson, example_count, text_width)
+  foot = example_table(examples.for_card(card, lesson, example_count), text_width)
 
   foot_height = 16 + foot.height + key_height
   needed_width = 2 * margin + max(text_width, max(head.width, foot.width))

@@ -1,3 +1,5 @@
+import ./samples { Draft, drafted, lesson_of }
+
 fn card_for(file: Str, example_count: Size = 3) -> Text {
   approved = lesson.parse(file) catch _ { panic("the sample has a mistake") }
   render(approved, deck.deal(approved, 10), 0, example_count)
@@ -36,4 +38,24 @@ test "a long translation is wrapped, and kept whole" {
   svg = card_for("a = {translation}")
   rows = texts(svg, "translation")
   expect rows.size > 1 and rows.join(" ") == translation
+}
+
+test "each card of a set shows its own number, count and examples" (
+  first: Draft,
+  others: List<Draft>,
+) {
+  approved = lesson_of(drafted(first, others.first_items(8)))
+  cards = deck.deal(approved, 2)
+  for at, card in cards {
+    svg = render(approved, cards, at, 2)
+    readable = card.frame.sentences().map(sentence => spell(sentence))
+    expect texts(svg, "card_number") == ["Card {at + 1} of {cards.size}"]
+    expect texts(svg, "count")[0].cut(' ').0 == "{readable.size}"
+
+    shown = texts(svg, "example")
+    expect shown.size == min(2, readable.size) and Set.of(shown).size == shown.size
+    expect shown.all(example => readable.has(example.replace("&lt;&amp;", "<&")))
+    expect texts(svg, "translation").map(text => copy text)
+      == shown.map(example => "meaning of {example}")
+  }
 }

@@ -51,13 +51,14 @@ def check(name, lines):
     pathlib.Path(name).write_text(file, encoding="utf-8")
 
     # The folder is the same each time, so a card that was left behind would show up.
-    subprocess.run([os.environ["PROGRAM"], name, "-o", "cards"], check=True, stdout=subprocess.DEVNULL)
+    printed = subprocess.check_output([os.environ["PROGRAM"], name, "-o", "cards"], text=True).splitlines()
     found = []
     for path in pathlib.Path("cards").iterdir():
         card = ElementTree.parse(path).getroot()
         sentences = list(readable(of_class(card, "frame")[0]))
         count = of_class(card, "count")[0].text
         assert int(count.split()[0].replace(",", "")) == len(sentences), path
+        assert f"{path.name}: {count}" in printed, path
         found += sentences
 
         shown = [element for element in card.iter() if element.get("class") in ("example", "translation")]
