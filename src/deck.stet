@@ -11,6 +11,7 @@ pub type Card { pub readonly frame: Frame, pub readonly diagram: Diagram }
 
 // Returns none if the sentences are too many or too tangled for one card.
 fn Card.of(sentences: [Sentence], rows: Rows) -> Card? {
+  require sentences.size > 0
   claim if result is some(card) {
     card.frame.sentences() == sentences and card.diagram.fits_in(rows)
   }
@@ -35,10 +36,30 @@ fn Card.piece_count(self) -> Int { @frame.boxes.sum(box => box.pieces.size) }
 // for a column.
 data Branch { to: Size, share: Int }
 
+// Groups the pieces that can come after a junction by where they lead.
+fn pieces_by_target(merged: Frame, junction: Size) -> Map<Size, List<Piece>> {
+  claim every to, pieces in result {
+    every piece in pieces { merged.has_step(junction, piece, to) }
+  }
+
+  var groups = Map<Size, List<Piece>>()
+  for box in merged.boxes {
+    invariant every to, pieces in groups {
+      every piece in pieces { merged.has_step(junction, piece, to) }
+    }
+
+    if box.from.has(junction) { groups.get_or_insert(box.to, []).extend(box.pieces) }
+  }
+
+  groups
+}
+
 fn branches_from(merged: Frame, junction: Size, rows: Rows) -> Map<Piece, Branch> {
+  claim every piece, branch in result { merged.has_step(junction, piece, branch.to) }
+
   var branches = Map<Piece, Branch>()
-  for to, boxes in merged.boxes.filter(box => box.from.has(junction)).group_by(box => box.to) {
-    pieces = boxes.flat_map(box => box.pieces)
+  groups = pieces_by_target(merged, junction)
+  for to, pieces in groups {
     share_count = pieces.size.ceil_div(rows)
     for at, piece in pieces {
       branches[piece] = Branch { to, share: at * share_count / pieces.size }
@@ -60,8 +81,12 @@ fn by_branch(
 ) -> List<List<Sentence>> {
   claim every sentence: Sentence { times_in(result, sentence) == sentences.count_of(sentence) }
 
+  claim result.sum(part => part.size) == sentences.size and every part in result { part.size > 0 }
+
   var parts = Map<Branch?, List<Sentence>>()
   for at, next in sentences {
+    invariant parts.values().sum(part => part.size) == at
+      and every _, part in parts { part.size > 0 }
     invariant every sentence: Sentence {
       parts.values().sum(part => part.count_of(sentence)) == sentences[..at].count_of(sentence)
     }
@@ -76,9 +101,16 @@ fn by_branch(
 fn divide(sentences: [Sentence], rows: Rows) -> List<List<Sentence>> {
   claim every sentence: Sentence { times_in(result, sentence) == sentences.count_of(sentence) }
 
+  claim result.size > 1
+  claim result.sum(part => part.size) == sentences.size and every part in result { part.size > 0 }
+
   merged = Frame.of(sentences)
+  proof frame.boxes_lead_onward(merged)
   var junction: Size = 0, depth = 0
   loop {
+    invariant junction < merged.junctions.size
+    decreases merged.longest_from(junction)
+
     branches = branches_from(merged, junction, rows)
     parts = by_branch(sentences, depth, branches)
     if parts.size > 1 { return parts }
@@ -123,11 +155,14 @@ spec fn all_fit(cards: [Card], rows: Int) -> Bool {
 }
 
 fn split(sentences: [Sentence], rows: Rows) -> List<Card> {
+  require sentences.size > 0
   claim all_fit(result, rows)
   claim every sentence: Sentence { times_on(result, sentence) == sentences.count_of(sentence) }
 
   var cards = List<Card>(), waiting: List<List<Sentence>> = [sentences]
   while waiting.pop() is some(part) {
+    invariant every waits in waiting { waits.size > 0 }
+    decreases waiting.sum(waits => 2 * waits.size - 1)
     invariant every sentence: Sentence {
       times_on(cards, sentence) + times_in(waiting, sentence) == sentences.count_of(sentence)
     }
@@ -164,6 +199,8 @@ pub fn deal(lesson: Lesson, rows: Rows) -> List<Card> {
 
   // No column of any card holds more than `rows` pieces.
   claim all_fit(result, rows)
+
+  claim terminates
 
   cards = split(lesson.translations.keys(), rows)
 

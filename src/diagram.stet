@@ -91,6 +91,8 @@ fn reordered(column: [Node], places: [Size], next_places: [Size]) -> Column {
 
 // Returns none if the frame is too tall or too tangled for one card.
 pub fn arrange(frame: Frame, rows: Rows) -> Diagram? {
+  claim terminates
+
   // Each of the frame's sentences has exactly one path, and nothing else has any.
   claim if result is some(diagram) {
     every sentence: Sentence {

@@ -6,7 +6,7 @@ import ./sentence { Piece, Sentence }
 pub data WordBox { from: List<Size>, pieces: List<Piece>, to: Size }
 
 pub type Frame { pub readonly junctions: List<Junction>, pub readonly boxes: List<WordBox> }
-  claim @junctions.size > 0
+  claim @junctions.size > 0 and @junctions[0].continuations.size > 0
   claim every box in @boxes {
     every from in box.from {
       every piece in box.pieces { is_true_link(@junctions, from, piece, box.to) }
@@ -52,6 +52,47 @@ pub fn Frame.sentences(self) -> [Sentence] { @junctions[0].continuations }
 
 pub fn Frame.can_stop_at(self, junction: Size) -> Bool {
   @junctions[junction].continuations.any(rest => rest.is_empty())
+}
+
+pub spec fn Frame.has_step(self, from: Size, piece: Piece, to: Size) -> Bool {
+  any box in @boxes {
+    box.from.has(from) and box.pieces.has(piece) and box.to == to
+  }
+}
+
+// The most pieces that a learner can still read from a junction.
+pub spec fn Frame.longest_from(self, junction: Int) -> Int {
+  if 0 <= junction < @junctions.size { longest(@junctions[junction].continuations) } else { 0 }
+}
+
+spec fn longest(rests: [Sentence]) -> Int {
+  claim result >= 0 and every rest in rests { rest.size <= result }
+  claim rests.size == 0 or any rest in rests { rest.size == result }
+
+  last = rests.last() else return 0
+  max(longest(rests[..rests.size - 1]), last.size)
+}
+
+// Each box brings the end nearer, so no path goes round in a circle.
+pub proof fn boxes_lead_onward(frame: Frame) {
+  claim every box in frame.boxes {
+    box.to < frame.junctions.size and every from in box.from {
+      from < frame.junctions.size and frame.longest_from(box.to) < frame.longest_from(from)
+    }
+  }
+
+  prove every box in frame.boxes {
+    every from in box.from { is_true_link(frame.junctions, from, box.pieces[0], box.to) }
+  }
+
+  prove every box in frame.boxes {
+    every from in box.from { frame.longest_from(box.to) < frame.longest_from(from) }
+  } by {
+    rests = frame.junctions[box.to].continuations
+    if rests.first_where(rest => rest.size == longest(rests)) is some(rest) {
+      continues_after_piece(frame, from, box.pieces[0], box.to, rest)
+    }
+  }
 }
 
 // Reports whether a learner at a junction can read `rest`, a box at a time, and then stop.
@@ -189,6 +230,9 @@ spec fn role_of(box: WordBox) -> Role {
 }
 
 pub fn Frame.of(sentences: [Sentence]) -> Frame {
+  require sentences.size > 0
+  claim never panics
+  claim terminates
   claim result.sentences() == sentences
 
   network = junctions.merge(sentences)

@@ -40,13 +40,28 @@ pub spec fn is_unambiguous(links: [Link]) -> Bool {
   }
 }
 
+// No more junctions than this can come of one that has these continuations, itself included.
+spec fn weight(continuations: [Sentence]) -> Int {
+  claim result > 0
+
+  1 + continuations.sum(rest => rest.size)
+}
+
 // Groups sentences by their first piece, and leaves that piece off.
 fn by_first_piece(sentences: [Sentence]) -> Map<Piece, List<Sentence>> {
   claim every piece, rests in result { rests.size > 0 and follow(rests, piece, sentences) }
   claim every sentence in sentences { sentence.size == 0 or result.has(sentence[0]) }
+  claim result.values().sum(rests => weight(rests)) < weight(sentences)
 
   var groups = Map<Piece, List<Sentence>>()
-  for sentence in sentences {
+  for at, sentence in sentences {
+    invariant groups.values().sum(rests => weight(rests)) < weight(sentences[..at])
+    invariant every piece, rests in groups {
+      rests.size > 0 and follow(rests, piece, sentences[..at])
+    }
+
+    invariant every done in sentences[..at] { done.size == 0 or groups.has(done[0]) }
+
     if sentence.size > 0 { groups.get_or_insert(sentence[0], []).push(sentence[1..]) }
   }
 
@@ -63,7 +78,10 @@ type Register { junctions: List<Junction>, by_continuations: Map<List<Sentence>,
 // Returns the junction that has these continuations, which is added if it's new.
 fn Register.junction_for(edit self, continuations: [Sentence]) -> Size {
   claim (old @junctions).is_prefix_of(@junctions)
-  claim @junctions.size == max(old @junctions.size, result + 1) and result <= old @junctions.size
+  claim @junctions == old @junctions
+    or (result == old @junctions.size
+      and @junctions.size == result + 1
+      and @junctions[result].continuations == continuations)
   claim 0 < result < @junctions.size
     and is_permutation(@junctions[result].continuations, continuations)
 
@@ -73,6 +91,16 @@ fn Register.junction_for(edit self, continuations: [Sentence]) -> Size {
   @junctions.push(Junction { continuations })
   @by_continuations[key] = at
   at
+}
+
+spec fn weight_from(junctions: [Junction], from: Int) -> Int {
+  claim result >= 0
+
+  if 0 <= from <= junctions.size {
+    junctions[from..].sum(junction => weight(junction.continuations))
+  } else {
+    0
+  }
 }
 
 pub fn merge(sentences: [Sentence]) -> Network {
@@ -102,9 +130,15 @@ pub fn merge(sentences: [Sentence]) -> Network {
     }
 
     invariant is_unambiguous(links) and every link in links { link.from < from }
+    decreases weight_from(register.junctions, from)
 
     groups = by_first_piece(register.junctions[from].continuations)
+    spec before = register.junctions
+    spec var done = 0
     for piece, rests in groups {
+      invariant before.is_prefix_of(register.junctions) and done + _rest.size() == groups.size
+      invariant weight_from(register.junctions, from + 1)
+        <= weight_from(before, from + 1) + groups.values()[..done].sum(group => weight(group))
       invariant every link in links {
         is_true_link(register.junctions, link.from, link.piece, link.to)
       }
@@ -117,6 +151,7 @@ pub fn merge(sentences: [Sentence]) -> Network {
       to = register.junction_for(rests)
       prove is_true_link(register.junctions, from, piece, to)
       links.push(Link { from, piece, to })
+      spec done += 1
     }
 
     from += 1

@@ -153,6 +153,10 @@ fn Order.put_above(edit self, pair: Pair, edit waiting: List<Pair>) {
   claim every each in waiting { is_pair_of(@forward, each) }
   claim every each in old waiting { waiting.has(each) }
   claim never_both_ways(@is_above)
+  claim if not holds(old @is_above, pair) {
+    left_to_settle(@is_above) < left_to_settle(old @is_above)
+  }
+
   claim is_transitive(@is_above, waiting)
   claim follows_lines(@forward, @is_above, waiting)
 
@@ -188,6 +192,7 @@ fn Order.settle(edit self, choice: Pair) -> Bool {
 
     invariant holds(@is_above, choice) or waiting.has(choice)
     invariant is_followed_up(@forward, @is_above, waiting)
+    decreases (left_to_settle(@is_above), waiting.size)
 
     if @is_above[pair.column][pair.lower][pair.upper] { return false }
     if not @is_above[pair.column][pair.upper][pair.lower] { @put_above(pair, edit waiting) }
@@ -212,6 +217,8 @@ fn Order.places(self) -> List<List<Size>> {
 // It never takes a choice back, so it can miss an order, which only costs an extra card.
 pub fn untangle(columns: [Lines]) -> List<List<Size>>? {
   proved require are_joined_up(columns)
+  claim never panics
+  claim terminates
   claim if result is some(places) { is_untangled_by(columns, places) }
 
   var order = Order(columns)

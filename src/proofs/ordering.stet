@@ -61,6 +61,12 @@ spec fn leads_to(columns: [Lines], near: Pair, far: Pair) -> Bool {
     and columns[near.column][near.lower].has(far.lower)
 }
 
+spec fn left_to_settle(is_above: [List<List<Bool>>]) -> Int {
+  claim result >= 0
+
+  is_above.sum(rows => rows.sum(row => row.count(is_set => not is_set)))
+}
+
 spec fn is_decided(is_above: [List<List<Bool>>], pair: Pair) -> Bool {
   holds(is_above, pair) or holds(is_above, Pair { ..pair, upper: pair.lower, lower: pair.upper })
 }
