@@ -1,7 +1,7 @@
 // Arranges a frame from left to right, so that no two lines cross.
 part draft, proofs/diagram
 
-import ./frame { Frame, WordBox, goes_through_one_box, has_no_repeat, is_tidy }
+import ./frame { Frame, WordBox, boxes_lead_onward, goes_through_one_box, has_no_repeat, is_tidy }
 import ./ordering
 import ./sentence { Piece, Sentence }
 
@@ -76,6 +76,10 @@ pub fn Node.pieces(self) -> [Piece] {
 // Moves each node of a column to its new place.
 fn reordered(column: [Node], places: [Size], next_places: [Size]) -> Column {
   proved require places.size == column.size and ordering.is_shuffle(places)
+  proved require every node in column {
+    every next in node.next { next < next_places.size }
+  }
+
   claim is_column_moved(column, result, places, next_places)
 
   var moved = copy column
@@ -92,6 +96,7 @@ fn reordered(column: [Node], places: [Size], next_places: [Size]) -> Column {
 // Returns none if the frame is too tall or too tangled for one card.
 pub fn arrange(frame: Frame, rows: Rows) -> Diagram? {
   claim terminates
+  claim never panics except [prelude.Slice.sum]
 
   // Each of the frame's sentences has exactly one path, and nothing else has any.
   claim if result is some(diagram) {

@@ -6,14 +6,18 @@ data Spot { column: Size, place: Size }
 // `exits` lists what each junction has lines to so far.
 type Draft {
   frame: read Frame,
+  junction_columns: List<Size>,
   columns: List<Column> = [],
   junctions: List<Spot?> = [],
   exits: ProofOnly<List<List<Goal>>> = proof_only([]),
 }
+  claim is_layered(@frame, @junction_columns)
   claim @exits.size == @junctions.size and @junctions.size <= @frame.junctions.size
   claim every at, spot in @junctions {
     if spot is some(junction) {
-      is_junction_at(@columns, junction, at) and not is_the_end(@frame, at)
+      is_junction_at(@columns, junction, at)
+        and junction.column == @junction_columns[at]
+        and not is_the_end(@frame, at)
     } else {
       is_the_end(@frame, at)
     }
@@ -27,25 +31,20 @@ type Draft {
     }
   }
 
-fn Draft.add_junction(edit self, column: Size) {
+fn Draft.add_junction(edit self) {
   proved require @junctions.size < @frame.junctions.size
-  claim @junctions.size == old @junctions.size + 1
-  claim (old @junctions).is_prefix_of(@junctions)
-  claim @exits == old @exits + [[]]
-  claim if column > 0 {
-    first_column_size(@columns) == first_column_size(old @columns)
-  }
-
-  claim if old @columns.size == 0 and old @junctions.size == 0 and column == 0 {
-    first_column_size(@columns) == 1 and @junctions[0] == Spot { column: 0, place: 0 }
-  }
+  proved require @junctions.size > 0 or @columns.size == 0
+  claim @junctions.size == old @junctions.size + 1 and @exits == old @exits + [[]]
+  claim if old @junctions.size == 0 or has_one_start(old @columns) { has_one_start(@columns) }
 
   // The junction where every sentence is over has no node. Each box that leads to it gets a stop of
   // its own, which saves drawing long lines to a single one.
   at = @junctions.size
   goes_on = at == 0 or @frame.junctions[at].continuations.any(rest => not rest.is_empty())
   node = Node { shape: :junction, goal: proof_only(:junction(at)) }
-  @junctions.push(if goes_on { push_node(edit @columns, column, node) } else { none })
+  @junctions.push(
+    if goes_on { push_node(edit @columns, @junction_columns[at], node) } else { none }
+  )
   @exits = proof_only(@exits + [[]])
 }
 
@@ -88,18 +87,16 @@ fn Draft.route(edit self, column: Size, to: Spot) -> Spot {
   at
 }
 
-fn Draft.spot_of(self, junction: Size) -> Spot {
-  @junctions[junction] else panic("a box follows the end")
-}
-
 fn Draft.connect(edit self, junction: Size, to: Spot) {
+  proved require junction < @junctions.size
+    and @junctions[junction] is some(spot)
+    and spot.column < to.column
   proved require goal_at(@columns, to) is not none
-  claim junction < @exits.size
   claim goal_at(old @columns, to) is some(goal)
     and @exits == (old @exits).with_item_at(junction, (old @exits)[junction] + [goal])
   claim only_grows(old @columns, @columns)
 
-  from = @spot_of(junction)
+  from = @junctions[junction] else panic("a box follows the end")
   next = @route(from.column + 1, to)
   @exits = proof_only(
     @exits.with_item_at(junction, @exits[junction] + [@columns[next.column][next.place].goal])
@@ -109,7 +106,7 @@ fn Draft.connect(edit self, junction: Size, to: Spot) {
 
 // Adds a stop after a junction, if a sentence can end there while others go on.
 fn Draft.add_early_stop(edit self, junction: Size) {
-  claim junction < @exits.size
+  proved require junction < @junctions.size
   claim @exits
     == (old @exits).with_item_at(junction, (old @exits)[junction] + early_stop(@frame, junction))
   claim only_grows(old @columns, @columns)
@@ -120,7 +117,7 @@ fn Draft.add_early_stop(edit self, junction: Size) {
 }
 
 fn Draft.add_box(edit self, box: WordBox) {
-  proved require is_tidy(box)
+  proved require @junctions.size == @frame.junctions.size and @frame.boxes.has(box)
   claim @exits.size == old @exits.size
   claim every at, exits in @exits {
     exits == (old @exits)[at] + if box.from.has(at) { [Goal.box(box)] } else { [] }
@@ -128,8 +125,8 @@ fn Draft.add_box(edit self, box: WordBox) {
 
   claim only_grows(old @columns, @columns)
 
-  column =
-    1 + (box.from.map(from => @spot_of(from).column).max() else panic("nothing leads to a box"))
+  proof boxes_follow_junctions(@frame, box)
+  column = last_source(box, @junction_columns) + 1
   onward = match @junctions[box.to] {
     some(junction) => @route(column + 1, junction)
     none => @add(column + 1, Node { shape: :stop, goal: proof_only(:junction(box.to)) })
@@ -154,8 +151,7 @@ fn Draft.add_box(edit self, box: WordBox) {
 
 // Returns the column of each junction, which is as far to the left as it can be.
 fn junction_columns(frame: Frame) -> List<Size> {
-  claim result.size == frame.junctions.size and result[0] == 0
-  claim every at in 1..result.size { result[at] > 0 }
+  claim is_layered(frame, result)
 
   // The longest continuation gets shorter with every box, so this puts each box after all of the
   // boxes that lead to it.
@@ -163,47 +159,56 @@ fn junction_columns(frame: Frame) -> List<Size> {
     junction.continuations.map(rest => rest.size).max() else panic("a junction leads nowhere")
   })
 
+  proof boxes_lead_onward(frame)
+  prove every at, size in longest { size == frame.longest_from(at) }
   in_reading_order = frame.boxes.sorted_by(box => longest[box.to]).reversed()
 
   var columns: List<Size> = List.filled(frame.junctions.size, 0)
   for at, box in in_reading_order {
     invariant columns.size == frame.junctions.size and columns[0] == 0
-    invariant every done in in_reading_order[..at] { columns[done.to] > 0 }
+    invariant every column in columns { column <= 2 * at }
+    invariant every done in in_reading_order[..at] { is_given_room(done, columns) }
 
     prove frame.boxes.has(box)
-    for count, from in box.from {
-      invariant columns.size == frame.junctions.size and columns[0] == 0
-      invariant every done in in_reading_order[..at] { columns[done.to] > 0 }
-      invariant count == 0 or columns[box.to] > 0
-
-      columns[box.to] = max(columns[box.to], columns[from] + 2)
+    prove every done in in_reading_order[..at] {
+      longest[done.to] >= longest[box.to] and not done.from.has(box.to)
     }
+
+    columns[box.to] = max(columns[box.to], last_source(box, columns) + 2)
   }
 
   prove every box in frame.boxes { in_reading_order.has(box) }
   columns
 }
 
+// Returns the rightmost column of the junctions that lead to a box.
+fn last_source(box: WordBox, junction_columns: [Size]) -> Size {
+  claim every from in box.from {
+    from < junction_columns.size and junction_columns[from] <= result
+  }
+
+  claim any from in box.from { junction_columns[from] == result }
+
+  box.from.map(from => junction_columns[from]).max() else panic("nothing leads to a box")
+}
+
 fn draft_columns(frame: Frame) -> List<Column> {
-  claim are_joined_up(result) and first_column_size(result) == 1
+  claim are_joined_up(result) and has_one_start(result)
+  claim never panics
   claim every sentence: Sentence {
     paths_from(result, 0, 0, sentence) == Int(frame.sentences().has(sentence))
   }
 
-  var draft = Draft { frame }
-  for at, column in junction_columns(frame) {
+  var draft = Draft { frame, junction_columns: junction_columns(frame) }
+  for at in 0..frame.junctions.size {
     invariant draft.junctions.size == at and every exits in draft.exits { exits.size == 0 }
-    invariant if at == 0 {
-      draft.columns.size == 0
-    } else {
-      first_column_size(draft.columns) == 1 and draft.junctions[0] == Spot { column: 0, place: 0 }
-    }
+    invariant if at == 0 { draft.columns.size == 0 } else { has_one_start(draft.columns) }
 
-    draft.add_junction(column)
+    draft.add_junction()
   }
 
   for at in 0..frame.junctions.size {
-    invariant first_column_size(draft.columns) == 1
+    invariant has_one_start(draft.columns)
     invariant every junction, exits in draft.exits {
       exits == if junction < at { early_stop(frame, junction) } else { [] }
     }
@@ -212,7 +217,7 @@ fn draft_columns(frame: Frame) -> List<Column> {
   }
 
   for at, box in frame.boxes {
-    invariant first_column_size(draft.columns) == 1
+    invariant has_one_start(draft.columns)
     invariant every junction, exits in draft.exits {
       exits == exits_of(frame, junction, frame.boxes[..at])
     }

@@ -14,8 +14,25 @@ spec fn column_after(columns: [Column], column: Int) -> [Node] {
   if 0 <= column + 1 < columns.size { columns[column + 1] } else { [] }
 }
 
-spec fn first_column_size(columns: [Column]) -> Int {
-  if columns.size > 0 { columns[0].size } else { 0 }
+spec fn has_one_start(columns: [Column]) -> Bool { columns.size > 0 and columns[0].size == 1 }
+
+// Reports whether there's a column for a box between the junctions before it and the one after it.
+spec fn is_given_room(box: WordBox, columns: [Size]) -> Bool {
+  box.to < columns.size
+    and every from in box.from { from < columns.size and columns[from] + 2 <= columns[box.to] }
+}
+
+spec fn is_layered(frame: Frame, columns: [Size]) -> Bool {
+  columns.size == frame.junctions.size
+    and (every at, column in columns { (column == 0) == (at == 0) and column <= 1 << 50 })
+    and every box in frame.boxes { is_given_room(box, columns) }
+}
+
+proof fn boxes_follow_junctions(frame: Frame, box: WordBox) {
+  require frame.boxes.has(box)
+  claim every from in box.from { not is_the_end(frame, from) }
+
+  boxes_lead_onward(frame)
 }
 
 spec fn has_spot(columns: [Column], spot: Spot) -> Bool {
@@ -50,7 +67,7 @@ spec fn is_pushed(before: [Column], after: [Column], spot: Spot, node: Node) -> 
 
 // Reports whether each node is still there with the same goal, and none has joined the start.
 spec fn only_grows(before: [Column], after: [Column]) -> Bool {
-  first_column_size(after) == first_column_size(before) and every spot: Spot {
+  (has_one_start(after) or not has_one_start(before)) and every spot: Spot {
     if has_spot(before, spot) { goal_at(after, spot) == goal_at(before, spot) }
   }
 }
