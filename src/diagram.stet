@@ -1,7 +1,9 @@
 // Arranges a frame from left to right, so that no two lines cross.
-part draft, proofs/diagram
+part draft, proofs/diagram, proofs/row
 
-import ./frame { Frame, WordBox, boxes_lead_onward, goes_through_one_box, has_no_repeat, is_tidy }
+import ./frame {
+  Frame, WordBox, boxes_lead_onward, goes_through_one_box, has_no_repeat, pieces_after,
+}
 import ./ordering
 import ./sentence { Piece, Sentence }
 
@@ -107,7 +109,18 @@ pub fn arrange(frame: Frame, rows: Rows) -> Diagram? {
 
   claim if result is some(diagram) { diagram.fits_in(rows) }
 
+  // Splitting relies on this, since such a frame can't be split any further.
+  claim if frame.is_one_row()
+      and every junction: Size { pieces_after(frame.boxes, junction) <= rows } {
+    result is not none
+  }
+
   draft = draft_columns(frame)
+  prove every column in draft { column.sum(node => node.pieces().size) == pieces_in(column) }
+  prove if frame.is_one_row() {
+    ordering.are_in_order(draft.map(column => column.map(node => node.next)))
+  }
+
   if draft.any(column => column.sum(node => node.pieces().size) > rows) { return none }
 
   places = try ordering.untangle(draft.map(column => column.map(node => node.next)))

@@ -30,10 +30,15 @@ type Draft {
         }
     }
   }
+  claim if @frame.is_one_row() { is_straight(@columns) }
+  claim if @frame.is_one_row() and @junctions.size < @frame.junctions.size {
+    @columns.size <= 2 * @junctions.size
+  }
 
 fn Draft.add_junction(edit self) {
   proved require @junctions.size < @frame.junctions.size
   proved require @junctions.size > 0 or @columns.size == 0
+  claim has_same_pieces(old @columns, @columns)
   claim @junctions.size == old @junctions.size + 1 and @exits == old @exits + [[]]
   claim if old @junctions.size == 0 or has_one_start(old @columns) { has_one_start(@columns) }
 
@@ -50,6 +55,10 @@ fn Draft.add_junction(edit self) {
 
 fn push_node(edit columns: List<Column>, column: Size, take node: Node) -> Spot {
   claim result.column == column and is_pushed(old columns, columns, result, old node)
+  claim every at: Int {
+    pieces_at(columns, at)
+      == pieces_at(old columns, at) + if at == column { pieces_in([old node]) } else { 0 }
+  }
 
   columns.grow_to(column + 1, [])
   columns[column].push(node)
@@ -57,7 +66,14 @@ fn push_node(edit columns: List<Column>, column: Size, take node: Node) -> Spot 
 }
 
 fn Draft.add(edit self, column: Size, take node: Node) -> Spot {
-  proved require column > 0 and node.shape is not :junction
+  proved require @is_ready() and column > 0 and node.shape is not :junction
+  proved require if @frame.is_one_row() { stays_straight(@columns, column, node) }
+  claim is_pushed(old @columns, @columns, result, old node)
+  claim every at: Int {
+    pieces_at(@columns, at)
+      == pieces_at(old @columns, at) + if at == column { pieces_in([old node]) } else { 0 }
+  }
+
   proved require is_joined_right(@frame, @exits, node, column_after(@columns, column))
   claim result.column == column and goal_at(@columns, result) == (old node).goal
   claim only_grows(old @columns, @columns)
@@ -68,14 +84,18 @@ fn Draft.add(edit self, column: Size, take node: Node) -> Spot {
 // Returns a node of the given column that leads to `to`, after adding wires to bridge the gap.
 fn Draft.route(edit self, column: Size, to: Spot) -> Spot {
   require column <= to.column
-  proved require column > 0 and goal_at(@columns, to) is not none
+  proved require @is_ready() and column > 0 and goal_at(@columns, to) is not none
+  proved require if @frame.is_one_row() { column == to.column }
+  claim if column == to.column { result == to and identical(@columns, old @columns) }
+  claim has_same_pieces(old @columns, @columns)
   claim result.column == column and goal_at(@columns, result) == goal_at(old @columns, to)
   claim only_grows(old @columns, @columns)
 
   var at = to
   while at.column > column {
     invariant at.column >= column and goal_at(@columns, at) == goal_at(old @columns, to)
-    invariant only_grows(old @columns, @columns)
+    invariant only_grows(old @columns, @columns) and has_same_pieces(old @columns, @columns)
+    invariant if column == to.column { at == to and identical(@columns, old @columns) }
 
     at = @add(at.column - 1, Node {
       shape: :wire,
@@ -91,7 +111,9 @@ fn Draft.connect(edit self, junction: Size, to: Spot) {
   proved require junction < @junctions.size
     and @junctions[junction] is some(spot)
     and spot.column < to.column
-  proved require goal_at(@columns, to) is not none
+  proved require @is_ready() and goal_at(@columns, to) is not none
+  proved require if @frame.is_one_row() { to.column == 2 * junction + 1 }
+  claim has_same_pieces(old @columns, @columns)
   claim goal_at(old @columns, to) is some(goal)
     and @exits == (old @exits).with_item_at(junction, (old @exits)[junction] + [goal])
   claim only_grows(old @columns, @columns)
@@ -106,7 +128,8 @@ fn Draft.connect(edit self, junction: Size, to: Spot) {
 
 // Adds a stop after a junction, if a sentence can end there while others go on.
 fn Draft.add_early_stop(edit self, junction: Size) {
-  proved require junction < @junctions.size
+  proved require @is_ready() and junction < @junctions.size
+  claim has_same_pieces(old @columns, @columns)
   claim @exits
     == (old @exits).with_item_at(junction, (old @exits)[junction] + early_stop(@frame, junction))
   claim only_grows(old @columns, @columns)
@@ -117,7 +140,14 @@ fn Draft.add_early_stop(edit self, junction: Size) {
 }
 
 fn Draft.add_box(edit self, box: WordBox) {
-  proved require @junctions.size == @frame.junctions.size and @frame.boxes.has(box)
+  proved require @is_ready() and @frame.boxes.has(box)
+  claim if @frame.is_one_row() {
+    every at: Int {
+      pieces_at(@columns, at)
+        == pieces_at(old @columns, at) + if at == 2 * box.to - 1 { box.pieces.size } else { 0 }
+    }
+  }
+
   claim @exits.size == old @exits.size
   claim every at, exits in @exits {
     exits == (old @exits)[at] + if box.from.has(at) { [Goal.box(box)] } else { [] }
@@ -138,7 +168,9 @@ fn Draft.add_box(edit self, box: WordBox) {
     goal: proof_only(:box(box)),
   })
 
+  spec with_box = @columns
   for done, from in box.from {
+    invariant has_same_pieces(with_box, @columns)
     invariant only_grows(old @columns, @columns) and goal_at(@columns, spot) == Goal.box(box)
     invariant @exits.size == old @exits.size
     invariant every at, exits in @exits {
@@ -167,6 +199,10 @@ fn junction_columns(frame: Frame) -> List<Size> {
   for at, box in in_reading_order {
     invariant columns.size == frame.junctions.size and columns[0] == 0
     invariant every column in columns { column <= 2 * at }
+    invariant if frame.is_one_row() {
+      every junction, column in columns { column <= 2 * junction }
+    }
+
     invariant every done in in_reading_order[..at] { is_given_room(done, columns) }
 
     prove frame.boxes.has(box)
@@ -178,6 +214,13 @@ fn junction_columns(frame: Frame) -> List<Size> {
   }
 
   prove every box in frame.boxes { in_reading_order.has(box) }
+  prove every at in 1..columns.size { columns[at] > 0 } by { is_reached(frame, columns, at) }
+  prove if frame.is_one_row() {
+    every at, column in columns { column >= 2 * at }
+  } by {
+    row_spreads_out(frame, columns, columns.size)
+  }
+
   columns
 }
 
@@ -195,6 +238,7 @@ fn last_source(box: WordBox, junction_columns: [Size]) -> Size {
 fn draft_columns(frame: Frame) -> List<Column> {
   claim are_joined_up(result) and has_one_start(result)
   claim never panics
+  claim if frame.is_one_row() { is_straight(result) and has_row_pieces(result, frame.boxes) }
   claim every sentence: Sentence {
     paths_from(result, 0, 0, sentence) == Int(frame.sentences().has(sentence))
   }
@@ -203,6 +247,8 @@ fn draft_columns(frame: Frame) -> List<Column> {
   for at in 0..frame.junctions.size {
     invariant draft.junctions.size == at and every exits in draft.exits { exits.size == 0 }
     invariant if at == 0 { draft.columns.size == 0 } else { has_one_start(draft.columns) }
+
+    invariant has_row_pieces(draft.columns, [])
 
     draft.add_junction()
   }
@@ -213,6 +259,8 @@ fn draft_columns(frame: Frame) -> List<Column> {
       exits == if junction < at { early_stop(frame, junction) } else { [] }
     }
 
+    invariant has_row_pieces(draft.columns, [])
+
     draft.add_early_stop(at)
   }
 
@@ -221,6 +269,8 @@ fn draft_columns(frame: Frame) -> List<Column> {
     invariant every junction, exits in draft.exits {
       exits == exits_of(frame, junction, frame.boxes[..at])
     }
+
+    invariant if frame.is_one_row() { has_row_pieces(draft.columns, frame.boxes[..at]) }
 
     draft.add_box(box)
   }
@@ -231,5 +281,6 @@ fn draft_columns(frame: Frame) -> List<Column> {
     paths_reach_the_goal(draft, 0, 0, sentence)
   }
 
+  proof is_joined_up(draft)
   draft.columns
 }

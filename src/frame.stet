@@ -60,6 +60,17 @@ pub spec fn Frame.has_step(self, from: Size, piece: Piece, to: Size) -> Bool {
   }
 }
 
+// Reports whether the frame has no branches, so that every path visits each junction in turn.
+pub spec fn Frame.is_one_row(self) -> Bool {
+  every box in @boxes {
+    every from in box.from { box.to == from + 1 }
+  }
+}
+
+pub spec fn pieces_after(boxes: [WordBox], junction: Int) -> Int {
+  boxes.sum(box => if box.from.any(from => from == junction) { box.pieces.size } else { 0 })
+}
+
 // The most pieces that a learner can still read from a junction.
 pub spec fn Frame.longest_from(self, junction: Int) -> Int {
   if 0 <= junction < @junctions.size { longest(@junctions[junction].continuations) } else { 0 }

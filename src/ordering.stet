@@ -46,11 +46,24 @@ pub spec fn is_untangled_by(columns: [Lines], places: [List<Size>]) -> Bool {
   }
 }
 
+// Reports whether no lines cross as the nodes stand.
+pub spec fn are_in_order(columns: [Lines]) -> Bool {
+  every lines in columns {
+    every lower in 0..lines.size {
+      every upper in 0..lower {
+        every a in lines[upper] {
+          every b in lines[lower] { a <= b }
+        }
+      }
+    }
+  }
+}
+
 // Returns the same lines as they're seen from the other column, which has `node_count` nodes.
 pub fn turned_around(lines: Lines, node_count: Size) -> Lines {
   claim result.size == node_count
-  claim every sources in result {
-    every source in sources { source < lines.size }
+  claim every target, sources in result {
+    every source in sources { source < lines.size and lines[source].has(target) }
   }
 
   var sources = List.filled(node_count, List<Size>())
@@ -67,8 +80,10 @@ type Order { forward: [Lines], backward: List<Lines>, is_above: List<List<List<B
   claim are_joined_up(@forward)
   claim @backward.size == @forward.size and @is_above.size == @forward.size
   claim every at, lines in @backward {
-    lines.size == @forward[at].size and every sources in lines {
-      every source in sources { at > 0 and source < @forward[at - 1].size }
+    lines.size == @forward[at].size and every node, sources in lines {
+      every source in sources {
+        at > 0 and source < @forward[at - 1].size and @forward[at - 1][source].has(node)
+      }
     }
   }
   claim every at, rows in @is_above {
@@ -153,6 +168,10 @@ fn Order.put_above(edit self, pair: Pair, edit waiting: List<Pair>) {
   claim every each in waiting { is_pair_of(@forward, each) }
   claim every each in old waiting { waiting.has(each) }
   claim never_both_ways(@is_above)
+  claim if is_unchanged(@forward, old @is_above, old waiting + [pair]) {
+    is_unchanged(@forward, @is_above, waiting)
+  }
+
   claim if not holds(old @is_above, pair) {
     left_to_settle(@is_above) < left_to_settle(old @is_above)
   }
@@ -165,9 +184,26 @@ fn Order.put_above(edit self, pair: Pair, edit waiting: List<Pair>) {
     holds(@is_above, each) == (holds(old @is_above, each) or each == pair)
   }
 
+  spec keeps_order = is_unchanged(@forward, old @is_above, old waiting + [pair])
+  prove if keeps_order { pair.upper < pair.lower }
   add_neighbors(edit waiting, pair, @is_above[pair.column])
+  prove every each in waiting {
+    if keeps_order { each.upper < each.lower }
+  } by {
+    prove holds(@is_above, Pair { ..each, lower: pair.upper })
+      or holds(@is_above, Pair { ..each, upper: pair.lower })
+      or (old waiting).has(each)
+  }
+
   add_far_ends(edit waiting, pair, @forward[pair.column], pair.column + 1)
+  prove if keeps_order {
+    every each in waiting { each.upper < each.lower }
+  }
+
   add_far_ends(edit waiting, pair, @backward[pair.column], pair.column - 1)
+  prove if keeps_order {
+    every each in waiting { each.upper < each.lower }
+  }
 }
 
 // Puts one node above another, with all that follows. Returns false on a contradiction.
@@ -182,6 +218,10 @@ fn Order.settle(edit self, choice: Pair) -> Bool {
     holds(@is_above, choice) and is_followed_up(@forward, @is_above, [])
   }
 
+  claim if is_unchanged(@forward, old @is_above, [choice]) {
+    result and is_unchanged(@forward, @is_above, [])
+  }
+
   var waiting: List<Pair> = [choice]
   while waiting.pop() is some(pair) {
     invariant @forward == old @forward
@@ -192,6 +232,10 @@ fn Order.settle(edit self, choice: Pair) -> Bool {
 
     invariant holds(@is_above, choice) or waiting.has(choice)
     invariant is_followed_up(@forward, @is_above, waiting)
+    invariant if is_unchanged(@forward, old @is_above, [choice]) {
+      is_unchanged(@forward, @is_above, waiting)
+    }
+
     decreases (left_to_settle(@is_above), waiting.size)
 
     if @is_above[pair.column][pair.lower][pair.upper] { return false }
@@ -219,19 +263,20 @@ pub fn untangle(columns: [Lines]) -> List<List<Size>>? {
   proved require are_joined_up(columns)
   claim never panics
   claim terminates
+  claim if are_in_order(columns) { result is not none }
   claim if result is some(places) { is_untangled_by(columns, places) }
 
   var order = Order(columns)
   for column, lines in columns {
-    invariant order.forward == columns and is_followed_up(columns, order.is_above, [])
+    invariant order.forward == columns and is_going_well(columns, order.is_above)
     invariant is_decided_up_to(columns, order.is_above, column, 0)
 
     for lower in 0..lines.size {
-      invariant order.forward == columns and is_followed_up(columns, order.is_above, [])
+      invariant order.forward == columns and is_going_well(columns, order.is_above)
       invariant is_decided_up_to(columns, order.is_above, column, lower)
 
       for upper in reverse 0..lower {
-        invariant order.forward == columns and is_followed_up(columns, order.is_above, [])
+        invariant order.forward == columns and is_going_well(columns, order.is_above)
         invariant is_decided_up_to(columns, order.is_above, column, lower)
         invariant every other in upper..lower {
           is_decided(order.is_above, Pair { column, upper: other, lower })

@@ -25,7 +25,18 @@ spec fn is_given_room(box: WordBox, columns: [Size]) -> Bool {
 spec fn is_layered(frame: Frame, columns: [Size]) -> Bool {
   columns.size == frame.junctions.size
     and (every at, column in columns { (column == 0) == (at == 0) and column <= 1 << 50 })
+    and (not frame.is_one_row() or every at, column in columns { column == 2 * at })
     and every box in frame.boxes { is_given_room(box, columns) }
+}
+
+proof fn is_reached(frame: Frame, columns: [Size], junction: Int) {
+  require 0 < junction < frame.junctions.size,
+    every box in frame.boxes { is_given_room(box, columns) }
+  claim junction < columns.size and columns[junction] > 0
+
+  if frame.boxes.first_where(box => box.to == junction) is some(box) {
+    prove columns[box.from[0]] + 2 <= columns[junction]
+  }
 }
 
 proof fn boxes_follow_junctions(frame: Frame, box: WordBox) {
@@ -34,6 +45,8 @@ proof fn boxes_follow_junctions(frame: Frame, box: WordBox) {
 
   boxes_lead_onward(frame)
 }
+
+spec fn Draft.is_ready(self) -> Bool { @junctions.size == @frame.junctions.size }
 
 spec fn has_spot(columns: [Column], spot: Spot) -> Bool {
   spot.column < columns.size and spot.place < columns[spot.column].size
@@ -138,6 +151,8 @@ proof fn counts_once(pieces: [Piece], piece: Piece) {
   require has_no_repeat(pieces)
   claim pieces.count_of(piece) == Int(pieces.has(piece))
 }
+
+proof fn is_joined_up(draft: Draft) { claim are_joined_up(draft.columns) }
 
 // From any node of a finished draft, there's one path for each ending that its goal allows.
 proof fn paths_reach_the_goal(draft: Draft, column: Size, place: Size, rest: [Piece]) {

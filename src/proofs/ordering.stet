@@ -61,6 +61,18 @@ spec fn leads_to(columns: [Lines], near: Pair, far: Pair) -> Bool {
     and columns[near.column][near.lower].has(far.lower)
 }
 
+// Reports whether the given order has no crossing, and nothing settled or waiting goes against it.
+spec fn is_unchanged(columns: [Lines], is_above: [List<List<Bool>>], waiting: [Pair]) -> Bool {
+  are_in_order(columns) and every pair: Pair {
+    if holds(is_above, pair) or waiting.has(pair) { pair.upper < pair.lower }
+  }
+}
+
+spec fn is_going_well(columns: [Lines], is_above: [List<List<Bool>>]) -> Bool {
+  is_followed_up(columns, is_above, [])
+    and (is_unchanged(columns, is_above, []) or not are_in_order(columns))
+}
+
 spec fn left_to_settle(is_above: [List<List<Bool>>]) -> Int {
   claim result >= 0
 
