@@ -1,6 +1,9 @@
 // Splits a collection of sentences into frames that each fit on a card, untangled.
+part proofs/deck
+
 import ./diagram { Diagram, Rows }
-import ./frame { Frame }
+import ./frame { Frame, WordBox, has_no_repeat, pieces_after }
+import ./junctions { is_true_link }
 import ./lesson { Lesson }
 import ./sentence { Piece, Sentence }
 
@@ -9,14 +12,14 @@ pub type Card { pub readonly frame: Frame, pub readonly diagram: Diagram }
     @diagram.paths(sentence) == Int(@frame.sentences().has(sentence))
   }
 
-// Returns none if the sentences are too many or too tangled for one card.
-fn Card.of(sentences: [Sentence], rows: Rows) -> Card? {
-  require sentences.size > 0
+// Returns none if the frame is too tall or too tangled for one card.
+fn Card.of(take merged: Frame, rows: Rows) -> Card? {
   claim if result is some(card) {
-    card.frame.sentences() == sentences and card.diagram.fits_in(rows)
+    card.frame.sentences() == (old merged).sentences() and card.diagram.fits_in(rows)
   }
 
-  merged = Frame.of(sentences)
+  claim if is_short_row(old merged, rows) { result is not none }
+
   Card { diagram: try diagram.arrange(merged, rows), frame: merged }
 }
 
@@ -38,34 +41,65 @@ data Branch { to: Size, share: Int }
 
 // Groups the pieces that can come after a junction by where they lead.
 fn pieces_by_target(merged: Frame, junction: Size) -> Map<Size, List<Piece>> {
-  claim every to, pieces in result {
-    every piece in pieces { merged.has_step(junction, piece, to) }
-  }
+  claim is_grouped(merged.boxes, junction, result)
 
   var groups = Map<Size, List<Piece>>()
-  for box in merged.boxes {
-    invariant every to, pieces in groups {
-      every piece in pieces { merged.has_step(junction, piece, to) }
-    }
+  for at, box in merged.boxes {
+    invariant is_grouped(merged.boxes[..at], junction, groups)
 
-    if box.from.has(junction) { groups.get_or_insert(box.to, []).extend(box.pieces) }
+    if box.from.has(junction) {
+      proof has_new_pieces(merged, at, junction, groups)
+      groups.get_or_insert(box.to, []).extend(box.pieces)
+    }
   }
 
   groups
 }
 
+// Divides `count` pieces evenly into the fewest shares that fit, and says which one a piece is in.
+fn share_of(at: Size, count: Size, rows: Rows) -> Int {
+  require at < count
+  claim never panics
+  claim if at == 0 { result == 0 }
+  claim if at == count - 1 and count > rows { result > 0 }
+
+  Int(i128(at) * count.ceil_div(rows) / count)
+}
+
 fn branches_from(merged: Frame, junction: Size, rows: Rows) -> Map<Piece, Branch> {
-  claim every piece, branch in result { merged.has_step(junction, piece, branch.to) }
+  claim are_branches_from(merged, junction, rows, result)
 
   var branches = Map<Piece, Branch>()
   groups = pieces_by_target(merged, junction)
+  proof groups_are_apart(merged, junction, groups)
   for to, pieces in groups {
-    share_count = pieces.size.ceil_div(rows)
+    invariant every piece, branch in branches {
+      groups.get(branch.to) is some(group) and group.has(piece)
+    }
+
+    invariant every target, group in groups {
+      _rest.has(target) or is_shared_out(group, target, rows, branches)
+    }
+
+    spec before = branches
     for at, piece in pieces {
-      branches[piece] = Branch { to, share: at * share_count / pieces.size }
+      invariant every other: Piece {
+        pieces.has(other) or branches.get(other) == before.get(other)
+      }
+
+      invariant every added, branch in branches {
+        before.get(added) == branch or (branch.to == to and pieces.has(added))
+      }
+
+      invariant every done in 0..at {
+        branches.get(pieces[done]) == Branch { to, share: share_of(done, pieces.size, rows) }
+      }
+
+      branches[piece] = Branch { to, share: share_of(at, pieces.size, rows) }
     }
   }
 
+  proof shares_are_branches(merged, junction, rows, groups, branches)
   branches
 }
 
@@ -76,15 +110,21 @@ spec fn times_in(parts: [List<Sentence>], sentence: Sentence) -> Int {
 // Groups sentences by the branch that they take after `depth` pieces, or by stopping there.
 fn by_branch(
   sentences: [Sentence],
-  depth: Int,
+  depth: Size,
   branches: Map<Piece, Branch>,
 ) -> List<List<Sentence>> {
+  proved require every sentence in sentences {
+    sentence.size <= depth or branches.has(sentence[depth])
+  }
+
+  claim if result.size <= 1 { go_one_way(sentences, depth, branches) }
   claim every sentence: Sentence { times_in(result, sentence) == sentences.count_of(sentence) }
 
   claim result.sum(part => part.size) == sentences.size and every part in result { part.size > 0 }
 
   var parts = Map<Branch?, List<Sentence>>()
   for at, next in sentences {
+    invariant every done in sentences[..at] { parts.has(branch_of(done, depth, branches)) }
     invariant parts.values().sum(part => part.size) == at
       and every _, part in parts { part.size > 0 }
     invariant every sentence: Sentence {
@@ -98,26 +138,29 @@ fn by_branch(
 }
 
 // Divides sentences at the first place where their paths part.
-fn divide(sentences: [Sentence], rows: Rows) -> List<List<Sentence>> {
-  claim every sentence: Sentence { times_in(result, sentence) == sentences.count_of(sentence) }
+fn divide(merged: Frame, rows: Rows) -> List<List<Sentence>> {
+  proved require not is_short_row(merged, rows)
+  claim every sentence: Sentence {
+    times_in(result, sentence) == merged.sentences().count_of(sentence)
+  }
 
-  claim result.size > 1
-  claim result.sum(part => part.size) == sentences.size and every part in result { part.size > 0 }
+  claim result.size > 1 and every part in result { part.size > 0 }
+  claim result.sum(part => part.size) == merged.sentences().size
 
-  merged = Frame.of(sentences)
-  proof frame.boxes_lead_onward(merged)
-  var junction: Size = 0, depth = 0
+  // Junctions are numbered as they're reached, so until the paths part, the nth comes after n
+  // pieces.
+  var junction: Size = 0
   loop {
-    invariant junction < merged.junctions.size
-    decreases merged.longest_from(junction)
+    invariant is_row_up_to(merged, rows, junction) and all_pass_through(merged, junction)
+    decreases merged.junctions.size - junction
 
     branches = branches_from(merged, junction, rows)
-    parts = by_branch(sentences, depth, branches)
+    proof has_every_branch(merged, junction, rows, branches)
+    parts = by_branch(merged.sentences(), junction, branches)
     if parts.size > 1 { return parts }
 
-    // A frame that never branches is a plain row of short boxes, which always fits.
-    junction = (branches.values().first() else panic("a frame with no branches didn't fit")).to
-    depth += 1
+    proof row_goes_on(merged, junction, rows, branches)
+    junction += 1
   }
 }
 
@@ -137,7 +180,8 @@ fn place(edit cards: List<Card>, take part: Card, rows: Rows) {
 
   var best: Offer? = none
   for at in max(cards.size - cards_to_try, 0)..cards.size {
-    joined = Card.of(cards[at].frame.sentences() + part.frame.sentences(), rows) else continue
+    joined =
+      Card.of(Frame.of(cards[at].frame.sentences() + part.frame.sentences()), rows) else continue
     added_pieces = joined.piece_count() - cards[at].piece_count()
     if best is some(offer) and offer.added_pieces <= added_pieces { continue }
     best = Offer { at, joined, added_pieces }
@@ -167,9 +211,10 @@ fn split(sentences: [Sentence], rows: Rows) -> List<Card> {
       times_on(cards, sentence) + times_in(waiting, sentence) == sentences.count_of(sentence)
     }
 
-    match Card.of(part, rows) {
+    merged = Frame.of(part)
+    match Card.of(merged, rows) {
       some(card) => place(edit cards, card, rows)
-      none => waiting.append(divide(part, rows).reversed())
+      none => waiting.append(divide(merged, rows).reversed())
     }
   }
 
@@ -177,6 +222,8 @@ fn split(sentences: [Sentence], rows: Rows) -> List<Card> {
 }
 
 pub fn deal(lesson: Lesson, rows: Rows) -> List<Card> {
+  proved require lesson.translations.size > 0
+
   // Each approved sentence can be read on exactly one card, and nothing else can be read on any.
   claim every sentence: Sentence {
     result.count(card => card.frame.reads(sentence)) == Int(lesson.translations.has(sentence))
@@ -201,6 +248,7 @@ pub fn deal(lesson: Lesson, rows: Rows) -> List<Card> {
   claim all_fit(result, rows)
 
   claim terminates
+  claim never panics except [prelude.Slice.sum]
 
   cards = split(lesson.translations.keys(), rows)
 

@@ -27,6 +27,15 @@ test "a part joins the card that it has most in common with" {
   expect dealt("a x, b x, c y, d y, e z y", rows: 3) == ["a x, b x", "c y, d y, e z y"]
 }
 
+test "a row of boxes with no branches stays on one card" {
+  text = each("a", "a b c d", "a x, a|y, b x, b|y", "a x p, a|y p, a x|q, a|y|q")
+  expect dealt(text, rows: each(2, Int.max_value())).size == 1
+}
+
+test "with one row, each sentence gets a card unless it begins another" {
+  expect dealt("a x, a|y, b x, b x z", rows: 1) == ["a x", "ay", "b x, b x z"]
+}
+
 type FewRows = Int where 1 <= it <= 5
 
 test "every sentence is dealt once, on a card that fits" (

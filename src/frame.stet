@@ -20,7 +20,9 @@ pub type Frame { pub readonly junctions: List<Junction>, pub readonly boxes: Lis
   // Nothing leads back to the start, and each other junction lies on the way to a sentence.
   claim every box in @boxes { box.to > 0 }
   claim every at in 1..@junctions.size {
-    @junctions[at].continuations.size > 0 and any box in @boxes { box.to == at }
+    @junctions[at].continuations.size > 0 and any box in @boxes {
+      box.to == at and any from in box.from { from < at }
+    }
   }
   // From any junction, there's at most one way to read a given piece.
   claim every box in @boxes { is_tidy(box) }

@@ -115,7 +115,8 @@ pub fn merge(sentences: [Sentence]) -> Network {
   // Nothing leads back to the start, and each other junction lies on the way to a sentence.
   claim every link in result.links { link.to > 0 }
   claim every at in 1..result.junctions.size {
-    result.junctions[at].continuations.size > 0 and any link in result.links { link.to == at }
+    result.junctions[at].continuations.size > 0
+      and any link in result.links { link.from < at and link.to == at }
   }
 
   var register = Register {
