@@ -151,7 +151,6 @@ fn divide(merged: Frame, rows: Rows) -> List<List<Sentence>> {
   // pieces.
   var junction: Size = 0
   loop {
-    invariant is_row_up_to(merged, rows, junction) and all_pass_through(merged, junction)
     decreases merged.junctions.size - junction
 
     branches = branches_from(merged, junction, rows)

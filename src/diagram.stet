@@ -86,9 +86,6 @@ fn reordered(column: [Node], places: [Size], next_places: [Size]) -> Column {
 
   var moved = copy column
   for place, node in column {
-    invariant moved.size == column.size
-    invariant every done in 0..place { is_moved(column[done], moved[places[done]], next_places) }
-
     moved[places[place]] = Node { ..node, next: node.next.map(next => next_places[next]) }
   }
 

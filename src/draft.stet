@@ -93,8 +93,6 @@ fn Draft.route(edit self, column: Size, to: Spot) -> Spot {
 
   var at = to
   while at.column > column {
-    invariant at.column >= column and goal_at(@columns, at) == goal_at(old @columns, to)
-    invariant only_grows(old @columns, @columns) and has_same_pieces(old @columns, @columns)
     invariant if column == to.column { at == to and identical(@columns, old @columns) }
 
     at = @add(at.column - 1, Node {
@@ -259,13 +257,13 @@ fn draft_columns(frame: Frame) -> List<Column> {
       exits == if junction < at { early_stop(frame, junction) } else { [] }
     }
 
-    invariant has_row_pieces(draft.columns, [])
-
     draft.add_early_stop(at)
   }
 
   for at, box in frame.boxes {
     invariant has_one_start(draft.columns)
+
+    // A junction has a line to its stop, if any, and one to each box so far that follows it.
     invariant every junction, exits in draft.exits {
       exits == exits_of(frame, junction, frame.boxes[..at])
     }

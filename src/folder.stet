@@ -97,9 +97,5 @@ pub fn replace_cards(path: Path, cards: [Text]) {
     folder.remove(name)
   }
 
-  prove every name in names {
-    not is_card_name(name) or io.Folder.remove(_, name, _) returned _
-  }
-
   for at, card in cards { folder.save_new(card_name(at + 1, cards.size), card) }
 }

@@ -95,10 +95,6 @@ pub proof fn boxes_lead_onward(frame: Frame) {
   }
 
   prove every box in frame.boxes {
-    every from in box.from { is_true_link(frame.junctions, from, box.pieces[0], box.to) }
-  }
-
-  prove every box in frame.boxes {
     every from in box.from { frame.longest_from(box.to) < frame.longest_from(from) }
   } by {
     rests = frame.junctions[box.to].continuations
@@ -212,10 +208,6 @@ fn stack(links: [Link]) -> List<WordBox> {
   stacks = pieces_by_role(sources)
   var boxes = List<WordBox>()
   for role, pieces in stacks {
-    invariant every box in boxes {
-      is_tidy(box) and stacks.get(role_of(box)) == box.pieces and not _rest.has(role_of(box))
-    }
-
     invariant boxes.all_distinct(box => role_of(box))
 
     boxes.push(WordBox { from: role.from, pieces, to: role.to })
@@ -229,10 +221,6 @@ fn stack(links: [Link]) -> List<WordBox> {
         }
       }
     }
-  } by {
-    prove links.has(Link { from, piece, to: one.to })
-      and links.has(Link { from, piece, to: other.to })
-    prove one.to == other.to
   }
 
   boxes
@@ -282,17 +270,7 @@ pub proof fn goes_through_one_box(frame: Frame, junction: Size, rest: [Piece]) {
     } by {
       continues_after_piece(frame, junction, rest[0], box.to, rest[1..])
     }
-
-    at_most_one_box(frame.boxes, junction, rest[0])
   }
-}
-
-proof fn at_most_one_box(boxes: [WordBox], junction: Size, piece: Piece) {
-  decreases boxes.size
-  require have_no_overlap(boxes)
-  claim boxes.count(box => box.from.has(junction) and box.pieces.has(piece)) <= 1
-
-  if boxes.size > 0 { at_most_one_box(boxes[..boxes.size - 1], junction, piece) }
 }
 
 // Reports whether a learner can get from one junction to another by reading `pieces`.

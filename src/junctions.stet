@@ -140,9 +140,6 @@ pub fn merge(sentences: [Sentence]) -> Network {
       invariant before.is_prefix_of(register.junctions) and done + _rest.size() == groups.size
       invariant weight_from(register.junctions, from + 1)
         <= weight_from(before, from + 1) + groups.values()[..done].sum(group => weight(group))
-      invariant every link in links {
-        is_true_link(register.junctions, link.from, link.piece, link.to)
-      }
 
       invariant is_unambiguous(links)
       invariant every link in links {

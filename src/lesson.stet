@@ -229,7 +229,6 @@ pub fn parse(file: [u8]) -> Lesson {
   var mistakes = List<Mistake>()
   lines = (file.strip_prefix("\u{feff}") else file).split('\n').list()
   for at, bytes in lines {
-    invariant every _, line in reader.line_of_spelling { line <= at }
     invariant if mistakes.is_empty() {
       every sentence: Sentence {
         every translation: Text {

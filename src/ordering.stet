@@ -138,18 +138,6 @@ fn add_neighbors(edit pairs: List<Pair>, pair: Pair, is_above: [List<Bool>]) {
   }
 
   for other in 0..is_above.size {
-    invariant every next: Pair {
-      pairs.has(next)
-        == ((old pairs).has(next)
-          or (next.column == pair.column
-            and ((next.lower == pair.lower
-                and next.upper < other
-                and is_above[next.upper][pair.upper])
-              or (next.upper == pair.upper
-                and next.lower < other
-                and is_above[pair.lower][next.lower]))))
-    }
-
     if is_above[other][pair.upper] { pairs.push(Pair { ..pair, upper: other }) }
     if is_above[pair.lower][other] { pairs.push(Pair { ..pair, lower: other }) }
   }
@@ -180,12 +168,8 @@ fn Order.put_above(edit self, pair: Pair, edit waiting: List<Pair>) {
   claim follows_lines(@forward, @is_above, waiting)
 
   @is_above[pair.column][pair.upper][pair.lower] = true
-  prove every each: Pair {
-    holds(@is_above, each) == (holds(old @is_above, each) or each == pair)
-  }
 
   spec keeps_order = is_unchanged(@forward, old @is_above, old waiting + [pair])
-  prove if keeps_order { pair.upper < pair.lower }
   add_neighbors(edit waiting, pair, @is_above[pair.column])
   prove every each in waiting {
     if keeps_order { each.upper < each.lower }
@@ -196,14 +180,7 @@ fn Order.put_above(edit self, pair: Pair, edit waiting: List<Pair>) {
   }
 
   add_far_ends(edit waiting, pair, @forward[pair.column], pair.column + 1)
-  prove if keeps_order {
-    every each in waiting { each.upper < each.lower }
-  }
-
   add_far_ends(edit waiting, pair, @backward[pair.column], pair.column - 1)
-  prove if keeps_order {
-    every each in waiting { each.upper < each.lower }
-  }
 }
 
 // Puts one node above another, with all that follows. Returns false on a contradiction.
@@ -224,12 +201,7 @@ fn Order.settle(edit self, choice: Pair) -> Bool {
 
   var waiting: List<Pair> = [choice]
   while waiting.pop() is some(pair) {
-    invariant @forward == old @forward
     invariant every each in waiting { is_pair_of(@forward, each) }
-    invariant every each: Pair {
-      if holds(old @is_above, each) { holds(@is_above, each) }
-    }
-
     invariant holds(@is_above, choice) or waiting.has(choice)
     invariant is_followed_up(@forward, @is_above, waiting)
     invariant if is_unchanged(@forward, old @is_above, [choice]) {
@@ -268,13 +240,7 @@ pub fn untangle(columns: [Lines]) -> List<List<Size>>? {
 
   var order = Order(columns)
   for column, lines in columns {
-    invariant order.forward == columns and is_going_well(columns, order.is_above)
-    invariant is_decided_up_to(columns, order.is_above, column, 0)
-
     for lower in 0..lines.size {
-      invariant order.forward == columns and is_going_well(columns, order.is_above)
-      invariant is_decided_up_to(columns, order.is_above, column, lower)
-
       for upper in reverse 0..lower {
         invariant order.forward == columns and is_going_well(columns, order.is_above)
         invariant is_decided_up_to(columns, order.is_above, column, lower)

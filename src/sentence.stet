@@ -21,8 +21,6 @@ pub fn spell(sentence: [Piece]) -> Text {
 
   var spelling = ""
   for at, piece in sentence {
-    invariant spelling == spelling_of(sentence[..at])
-
     if at > 0 and not piece.joins_on { spelling.add(" ") }
     spelling.add(piece.text)
   }

@@ -196,17 +196,10 @@ proof fn has_a_next_junction(merged: Frame, junction: Size, rows: Rows) {
   claim any box in merged.boxes { box.to == junction + 1 and box.from.has(junction) }
 
   frame.boxes_lead_onward(merged)
-  if junction + 1 == merged.junctions.size {
-    prove every box in merged.boxes {
-      every from in box.from { from < junction }
-    }
 
-    prove every later: Size { later < junction or pieces_after(merged.boxes, later) == 0 }
-  } else {
+  // If this were the last junction, the whole frame would be a short row.
+  if junction + 1 < merged.junctions.size {
     prove merged.junctions[junction + 1].continuations.size > 0
-    prove any box in merged.boxes {
-      box.to == junction + 1 and any from in box.from { from < junction + 1 }
-    }
   }
 }
 
@@ -220,11 +213,6 @@ proof fn all_take_a_step(merged: Frame, junction: Size) {
   claim all_pass_through(merged, junction + 1)
 
   piece = merged.sentences()[0][junction]
-  prove every sentence in merged.sentences() {
-    merged.junctions[junction + 1].continuations.has(sentence[junction + 1..])
-  } by {
-    prove sentence[junction..][1..] == sentence[junction + 1..]
-  }
 
   prove every rest in merged.junctions[junction + 1].continuations {
     any sentence in merged.sentences() {
@@ -232,9 +220,5 @@ proof fn all_take_a_step(merged: Frame, junction: Size) {
     }
   } by {
     prove merged.junctions[junction].continuations.has([piece] + rest)
-    if merged.sentences().first_where(sentence => sentence[junction..] == [piece] + rest)
-        is some(sentence) {
-      prove sentence[junction + 1..] == sentence[junction..][1..]
-    }
   }
 }

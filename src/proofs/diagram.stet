@@ -33,10 +33,6 @@ proof fn is_reached(frame: Frame, columns: [Size], junction: Int) {
   require 0 < junction < frame.junctions.size,
     every box in frame.boxes { is_given_room(box, columns) }
   claim junction < columns.size and columns[junction] > 0
-
-  if frame.boxes.first_where(box => box.to == junction) is some(box) {
-    prove columns[box.from[0]] + 2 <= columns[junction]
-  }
 }
 
 proof fn boxes_follow_junctions(frame: Frame, box: WordBox) {
@@ -239,30 +235,12 @@ proof fn moving_keeps_paths(
   node = draft[column][place]
   after = moved[column][places[column][place]]
   onward = if node.shape is :box(_) and rest.size > 0 { rest[1..] } else { rest }
-  prove is_moved(node, after, places_after(places, column))
   prove every at, next in node.next {
     paths_from(moved, column + 1, after.next[at], onward)
       == paths_from(draft, column + 1, next, onward)
   } by {
     moving_keeps_paths(draft, moved, places, column + 1, next, onward)
   }
-
-  adds_up(
-    moved,
-    column + 1,
-    after.next,
-    onward,
-    node.next,
-    next => paths_from(draft, column + 1, next, onward),
-  )
-  adds_up(
-    draft,
-    column + 1,
-    node.next,
-    onward,
-    node.next,
-    next => paths_from(draft, column + 1, next, onward),
-  )
 }
 
 proof fn adds_up<T: Exact>(
@@ -294,7 +272,6 @@ proof fn moving_keeps_pieces(column: [Node], moved: [Node], places: [Size], next
   require is_column_moved(column, moved, places, next_places), ordering.is_shuffle(places)
   claim pieces_in(moved) == pieces_in(column)
 
-  every_place_is_taken(places)
   shuffled_sum(column, moved, places, node => if node.shape is :box(pieces) {
     pieces.size
   } else {
@@ -312,7 +289,6 @@ proof fn shuffled_sum(column: [Node], moved: [Node], places: [Size], f: fn(Node)
     closed_up =
       places[..places.size - 1].map(place => if place > last { Size(place - 1) } else { place })
     shuffled_sum(column[..column.size - 1], moved.without(last), closed_up, f)
-    sum_without(moved, last, f)
   }
 }
 
@@ -323,16 +299,4 @@ proof fn keeps_clear(column: [Node], moved: [Node], places: [Size], next_places:
   claim has_no_crossing(moved)
 
   every_place_is_taken(places)
-  prove every lower in 0..moved.size {
-    every upper in 0..lower {
-      every a in moved[upper].next {
-        every b in moved[lower].next { a <= b }
-      }
-    }
-  } by {
-    if places.find(upper) is some(from_upper) and places.find(lower) is some(from_lower) {
-      prove is_moved(column[from_upper], moved[upper], next_places)
-      prove is_moved(column[from_lower], moved[lower], next_places)
-    }
-  }
 }

@@ -115,9 +115,9 @@ proof fn counts_give_the_order(order: Order, places: [List<Size>]) {
         == (places[pair.column][pair.upper] < places[pair.column][pair.lower])
     }
   } by {
-    fewer_above(order, pair)
-    fewer_above(order, Pair { ..pair, upper: pair.lower, lower: pair.upper })
+    // One of the two nodes is above the other, and that one has the lower count.
     prove is_decided(order.is_above, pair)
+    fewer_above(order, pair)
   }
 
   prove every column in 0..places.size {
@@ -173,19 +173,8 @@ proof fn fewer_above(order: Order, pair: Pair) {
       if row[pair.upper] { row[pair.lower] }
     } by {
       prove holds(order.is_above, Pair { ..pair, upper: at, lower: pair.upper })
-      prove holds(order.is_above, Pair { ..pair, upper: at })
     }
 
     prove not holds(order.is_above, Pair { ..pair, lower: pair.upper })
-    counts_more(rows, pair.upper, pair.lower)
   }
-}
-
-proof fn counts_more(rows: [List<Bool>], a: Int, b: Int) {
-  require every row in rows {
-    0 <= a < row.size and 0 <= b < row.size and (row[b] or not row[a])
-  }
-
-  require any row in rows { row[b] and not row[a] }
-  claim rows.count(row => row[a]) < rows.count(row => row[b])
 }

@@ -36,10 +36,5 @@ proof fn row_spreads_out(frame: Frame, columns: [Size], count: Size) {
   require every box in frame.boxes { is_given_room(box, columns) }
   claim every at in 0..count { columns[at] >= 2 * at }
 
-  if count > 1 {
-    row_spreads_out(frame, columns, count - 1)
-    if frame.boxes.first_where(box => box.to == count - 1) is some(box) {
-      prove box.from[0] == count - 2
-    }
-  }
+  if count > 1 { row_spreads_out(frame, columns, count - 1) }
 }
