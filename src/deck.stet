@@ -119,7 +119,6 @@ fn by_branch(
 
   claim if result.size <= 1 { go_one_way(sentences, depth, branches) }
   claim every sentence: Sentence { times_in(result, sentence) == sentences.count_of(sentence) }
-
   claim result.sum(part => part.size) == sentences.size and every part in result { part.size > 0 }
 
   var parts = Map<Branch?, List<Sentence>>()
@@ -147,10 +146,10 @@ fn divide(merged: Frame, rows: Rows) -> List<List<Sentence>> {
   claim result.size > 1 and every part in result { part.size > 0 }
   claim result.sum(part => part.size) == merged.sentences().size
 
-  // Junctions are numbered as they're reached, so until the paths part, the nth comes after n
-  // pieces.
   var junction: Size = 0
   loop {
+    // Junctions are numbered as they're reached, so until the paths part, the nth follows n pieces.
+    invariant is_row_up_to(merged, rows, junction) and all_pass_through(merged, junction)
     decreases merged.junctions.size - junction
 
     branches = branches_from(merged, junction, rows)
@@ -246,6 +245,7 @@ pub fn deal(lesson: Lesson, rows: Rows) -> List<Card> {
   // No column of any card holds more than `rows` pieces.
   claim all_fit(result, rows)
 
+  // Splitting always ends. It could only panic on a count of pieces that overflows 64 bits.
   claim terminates
   claim never panics except [prelude.Slice.sum]
 

@@ -3,7 +3,8 @@ part of diagram
 
 data Spot { column: Size, place: Size }
 
-// `exits` lists what each junction has lines to so far.
+// Each node is complete when it's added, apart from a junction. `exits` lists what each of those
+// has lines to so far. What's claimed about one row and about pieces is for proofs/row.stet.
 type Draft {
   frame: read Frame,
   junction_columns: List<Size>,
@@ -55,10 +56,7 @@ fn Draft.add_junction(edit self) {
 
 fn push_node(edit columns: List<Column>, column: Size, take node: Node) -> Spot {
   claim result.column == column and is_pushed(old columns, columns, result, old node)
-  claim every at: Int {
-    pieces_at(columns, at)
-      == pieces_at(old columns, at) + if at == column { pieces_in([old node]) } else { 0 }
-  }
+  claim gains_pieces(old columns, columns, column, pieces_in([old node]))
 
   columns.grow_to(column + 1, [])
   columns[column].push(node)
@@ -67,16 +65,11 @@ fn push_node(edit columns: List<Column>, column: Size, take node: Node) -> Spot 
 
 fn Draft.add(edit self, column: Size, take node: Node) -> Spot {
   proved require @is_ready() and column > 0 and node.shape is not :junction
-  proved require if @frame.is_one_row() { stays_straight(@columns, column, node) }
-  claim is_pushed(old @columns, @columns, result, old node)
-  claim every at: Int {
-    pieces_at(@columns, at)
-      == pieces_at(old @columns, at) + if at == column { pieces_in([old node]) } else { 0 }
-  }
-
   proved require is_joined_right(@frame, @exits, node, column_after(@columns, column))
+  proved require if @frame.is_one_row() { stays_straight(@columns, column, node) }
   claim result.column == column and goal_at(@columns, result) == (old node).goal
-  claim only_grows(old @columns, @columns)
+  claim is_pushed(old @columns, @columns, result, old node) and only_grows(old @columns, @columns)
+  claim gains_pieces(old @columns, @columns, column, pieces_in([old node]))
 
   push_node(edit @columns, column, node)
 }
@@ -140,10 +133,7 @@ fn Draft.add_early_stop(edit self, junction: Size) {
 fn Draft.add_box(edit self, box: WordBox) {
   proved require @is_ready() and @frame.boxes.has(box)
   claim if @frame.is_one_row() {
-    every at: Int {
-      pieces_at(@columns, at)
-        == pieces_at(old @columns, at) + if at == 2 * box.to - 1 { box.pieces.size } else { 0 }
-    }
+    gains_pieces(old @columns, @columns, 2 * box.to - 1, box.pieces.size)
   }
 
   claim @exits.size == old @exits.size
@@ -245,7 +235,6 @@ fn draft_columns(frame: Frame) -> List<Column> {
   for at in 0..frame.junctions.size {
     invariant draft.junctions.size == at and every exits in draft.exits { exits.size == 0 }
     invariant if at == 0 { draft.columns.size == 0 } else { has_one_start(draft.columns) }
-
     invariant has_row_pieces(draft.columns, [])
 
     draft.add_junction()

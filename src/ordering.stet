@@ -104,6 +104,7 @@ fn Order.new(forward: [Lines]) -> Order {
 }
 
 fn add_far_ends(edit pairs: List<Pair>, pair: Pair, lines: Lines, far_column: Int) {
+  require pair.upper < lines.size, pair.lower < lines.size
   claim every far: Pair {
     pairs.has(far)
       == ((old pairs).has(far)
@@ -113,8 +114,6 @@ fn add_far_ends(edit pairs: List<Pair>, pair: Pair, lines: Lines, far_column: In
           and lines[pair.lower].has(far.lower)))
   }
 
-  require pair.upper < lines.size, pair.lower < lines.size
-
   for upper in lines[pair.upper] {
     for lower in lines[pair.lower] {
       if upper != lower { pairs.push(Pair { column: far_column, upper, lower }) }
@@ -122,6 +121,7 @@ fn add_far_ends(edit pairs: List<Pair>, pair: Pair, lines: Lines, far_column: In
   }
 }
 
+// What's above the upper node is above the lower one too, and likewise for what's below.
 fn add_neighbors(edit pairs: List<Pair>, pair: Pair, is_above: [List<Bool>]) {
   proved require pair.upper < is_above.size and pair.lower < is_above.size
   proved require every row in is_above { row.size == is_above.size }

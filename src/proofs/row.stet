@@ -1,7 +1,7 @@
 // Why a frame with no branches always fits on a card.
 part of diagram
 
-// Reports whether no lines cross, and each junction has an even column to itself.
+// Reports whether no lines cross, and each junction has a column to itself.
 spec fn is_straight(columns: [Column]) -> Bool {
   every column in columns {
     has_no_crossing(column)
@@ -21,6 +21,12 @@ spec fn pieces_at(columns: [Column], at: Int) -> Int {
 
 spec fn has_same_pieces(before: [Column], after: [Column]) -> Bool {
   every at: Int { pieces_at(after, at) == pieces_at(before, at) }
+}
+
+spec fn gains_pieces(before: [Column], after: [Column], column: Int, count: Int) -> Bool {
+  every at: Int {
+    pieces_at(after, at) == pieces_at(before, at) + if at == column { count } else { 0 }
+  }
 }
 
 // Reports whether each odd column has the boxes after one junction, and the others have none.
