@@ -12,14 +12,14 @@ pub type Card { pub readonly frame: Frame, pub readonly diagram: Diagram }
     @diagram.paths(sentence) == Int(@frame.sentences().has(sentence))
   }
 
-// Returns none if the frame is too tall or too tangled for one card.
-fn Card.of(take merged: Frame, rows: Rows) -> Card? {
+// Returns none if the sentences are too many or too tangled for one card.
+fn Card.of(sentences: [Sentence], rows: Rows) -> Card? {
+  require sentences.size > 0
   claim if result is some(card) {
-    card.frame.sentences() == (old merged).sentences() and card.diagram.fits_in(rows)
+    card.frame.sentences() == sentences and card.diagram.fits_in(rows)
   }
 
-  claim if is_short_row(old merged, rows) { result is not none }
-
+  merged = Frame.of(sentences)
   Card { diagram: try diagram.arrange(merged, rows), frame: merged }
 }
 
@@ -178,8 +178,7 @@ fn place(edit cards: List<Card>, take part: Card, rows: Rows) {
 
   var best: Offer? = none
   for at in max(cards.size - cards_to_try, 0)..cards.size {
-    joined =
-      Card.of(Frame.of(cards[at].frame.sentences() + part.frame.sentences()), rows) else continue
+    joined = Card.of(cards[at].frame.sentences() + part.frame.sentences(), rows) else continue
     added_pieces = joined.piece_count() - cards[at].piece_count()
     if best is some(offer) and offer.added_pieces <= added_pieces { continue }
     best = Offer { at, joined, added_pieces }
@@ -210,8 +209,8 @@ fn split(sentences: [Sentence], rows: Rows) -> List<Card> {
     }
 
     merged = Frame.of(part)
-    match Card.of(merged, rows) {
-      some(card) => place(edit cards, card, rows)
+    match diagram.arrange(merged, rows) {
+      some(arranged) => place(edit cards, Card { frame: merged, diagram: arranged }, rows)
       none => waiting.append(divide(merged, rows).reversed())
     }
   }
