@@ -13,8 +13,8 @@
 3. Pieces share a box only when the same continuations suit them all.
 4. My spelling and my characters come out exactly as I typed them.
 5. The number on a card is how many sentences can be read on it, and its examples are among them,
-   with my translations.
-6. Lines never cross each other or run through a box.
+   with my translations and none twice.
+6. Lines never cross each other or run through a box, and text keeps to its own place on the card.
 7. Making cards never harms a file that isn't a card.
 
 ## Other rules
@@ -33,4 +33,5 @@
 - A card's own wording is in English, and its title is "Build a sentence" unless the file gives one.
 - With ten cards or more, the numbers in the files' names are padded, as in card-01.svg.
 - If the folder has something named like a card that this program didn't make, nothing is changed.
-- A run that's interrupted may leave only some of the cards, but never old and new ones together.
+- A run that's interrupted, or can't save a card, may leave only some of the cards or none, but never
+  old and new ones together.

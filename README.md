@@ -37,25 +37,54 @@ The exit code is 1 for mistakes in the file, which are listed by line, 2 for a w
 that can't be read, and 3 if the cards can't be saved.
 
 ## What's proved
-These hold for the sentences as they've been read from the file, and the frames before they're drawn:
-- Each approved sentence can be read in exactly one frame, piece for piece, and nothing else can be
-  read in any.
+The proofs follow the teacher's file as far as each card's *diagram*, which is its boxes in their
+columns and the lines between them. Turning that into coordinates and SVG is only tested.
+
+**Reading the file**
+- If a file is accepted, the lesson has just the sentences that its lines give, each with its own
+  translations, letter for letter. src/format.stet says what a line gives.
+- No two of those sentences are spelled the same, so none is counted twice.
+
+**The diagrams**
+- On all of the cards together, each approved sentence has exactly one path, piece for piece, and
+  nothing else has any.
 - However a learner gets to a box, an ending that suits one of its pieces suits them all, among that
-  frame's sentences.
-- A frame's count is the number of different sentences in it, and its examples are chosen from them.
+  card's sentences. This is proved of the frame that the diagram is made from.
+- The boxes are in an order in which no lines cross, and no column has more pieces than `--rows`.
+- Splitting always ends, and doesn't panic. That leaves out running out of memory, and a count of
+  pieces that overflows 64 bits.
 
-It's also proved that a file is only removed after it has passed the test for being one of this
-program's cards, that old cards go before new ones are saved, and that no file is overwritten.
+**What's handed to the drawing code**
+- A card's diagram, count and examples all come from the same card, and the count is the number of
+  sentences that its diagram spells.
+- It has as many examples as were asked for, or all of its sentences if it has fewer. Each is a
+  different sentence of that card, with the teacher's spelling and that sentence's translations.
 
-**Checked on every run:** the boxes of each card are in an order in which no lines cross.
+**Saving**
+- What's saved is the cards made from the given file and options, and saving only succeeds once each
+  has been written. No file is overwritten.
+- A file is only removed if it's named card-DIGITS.svg, and was found to be a plain file that begins
+  with this program's signature. Nothing is removed or saved after a file has failed that test.
+- Every card that's made has such a name and signature. All of the old ones that the folder listed
+  are removed before any new one is saved.
+
+The proofs take Stet's libraries on trust, and don't cover another program changing the folder
+during a run.
 
 **Only tested:**
-- Reading the file, and keeping its spelling on the cards.
-- That the picture has the same paths as the frame, and shows the right count and translations. The
-  tests follow the SVG's lines by their coordinates, for up to 100,000 sentences.
-- That drawn lines and boxes keep clear of each other, and that columns keep to `--rows`.
-- That everything which can be merged or stacked within a frame is, and that splitting always ends.
-- Telling a card from another file, by its name and its first line.
+- Which files are accepted, the messages for those that aren't, and reading the title.
+- That the SVG has the same paths as the diagram, and shows the spelling, count and translations that
+  it was handed, without a panic. The tests follow its lines by their coordinates, for up to 100,000
+  sentences.
+- That drawn lines and boxes keep clear of each other.
+- That text stays in its box and on the card, and that the title, count, frame, examples and key
+  keep clear of each other. test/fits.py measures that in Chromium, for every character of DejaVu
+  Sans, and is skipped on a machine without those.
+- That everything which can be merged or stacked within a frame is, and which examples are chosen.
+- That a kill, a power cut or a failing disk leaves only whole cards of one set, harms no other file
+  and is put right by running again, and that two runs at once leave one run's cards.
+- The list of cards that the command prints.
 
-The number of cards isn't always the fewest possible. Text widths are estimates, which were only
-checked by eye, in DejaVu Sans. A 20,000-line file of unrelated sentences takes about half a minute.
+The number of cards isn't always the fewest possible. Text widths are estimates, and no font but
+DejaVu Sans has been measured. A tall pile of accents on one letter can stick out of its row. A
+20,000-line file of unrelated sentences can take half a minute.
