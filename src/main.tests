@@ -122,6 +122,14 @@ test "names each line that has a mistake" with scenarios {
   })
 }
 
+test "a title that has a translation isn't put on a card as a sentence" with scenarios {
+  title = each("Title: ᐆᒪᔪᑦ = Animals", "Title: ᐆᒪᔪᑦ\tAnimals", "Title:\tAnimals")
+  with_lesson("{title}\na b = x\n", () => {
+    expect run_command("in -o out").exit_code == 1
+    expect read_file("out/card-1.svg") is none
+  })
+}
+
 test "refuses a file that's empty or missing" with scenarios {
   with_lesson("", () => {
     expect run_command("in -o out")
