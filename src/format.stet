@@ -11,12 +11,13 @@ spec fn states(line: [u8], sentence: [Piece], translation: [u8]) -> Bool {
     and translation == letters_in(columns[1]).trim()
 }
 
-// A blank line and a note have no columns.
+// A blank line, a note and a title have no columns, whatever else is in them.
 spec fn columns_in(line: [u8]) -> [List<Symbol>] {
   decoded = line.utf8() else return []
   text = decoded.trim_chars(spaces)
   chars = chars_in(text)
-  if text.starts_with("#") or every char in chars { char.is_space() } { return [] }
+  if text.starts_with("#") or text.starts_with("Title:") { return [] }
+  if every char in chars { char.is_space() } { return [] }
   symbols_in(chars)
     .split_where(symbol => not symbol.is_escaped and symbol.char is '=' | '\t')
     .filter(column => not column.all(symbol => symbol.char.is_space()))
