@@ -30,8 +30,10 @@ translation. Two columns pasted from a spreadsheet will do.
 
 - A space divides words, and `|` divides the parts of a word. On a card, a part that joins on to the
   piece before it has a jigsaw knob.
-- A backslash makes the next `|`, `=`, `#`, `\` or space part of the spelling, so `polar\ bear` is
-  one piece.
+- A backslash makes the next `|`, `=`, `#`, `:`, `\` or space part of the spelling, so `polar\ bear`
+  is one piece.
+- A title with `=` or a tab in it is refused, since it could be a sentence. Write `\=` in a title,
+  and `Title\:` to begin a sentence with that word.
 
 The exit code is 1 for mistakes in the file, which are listed by line, 2 for a wrong option or a file
 that can't be read, and 3 if the cards can't be saved.

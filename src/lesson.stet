@@ -27,6 +27,7 @@ pub type Problem =
   | control_character(Char)
   | bad_escape
   | unclear_note
+  | unclear_title
   | no_translation
   | extra_separator
   | empty_piece
@@ -41,9 +42,11 @@ pub fn Problem.message(self) -> Text {
   match self {
     :not_utf8 => "this isn't UTF-8 text, so save the file as UTF-8"
     :control_character(c) => "a card can't show the character U+{Int(c).hex(4).upper_ascii()}"
-    :bad_escape => `a \ has to be followed by one of | = # \ or a space`
+    :bad_escape => `a \ has to be followed by one of | = # : \ or a space`
     :unclear_note =>
       `put a space after the # to make a note, or write \# to begin a sentence with it`
+    :unclear_title =>
+      `take the = or tab out of this title, or write Title\: to begin a sentence with that word`
     :no_translation => "expected a sentence, then = or a tab, and then its translation"
     :extra_separator => `more than one = or tab divides this line (write \= for an equals sign)`
     :empty_piece => "a piece is blank, or a | doesn't have a word part on both sides"
@@ -65,7 +68,7 @@ fn symbols_of(chars: [Char]) -> List<Symbol> {
     invariant if is_escaped { at > 0 and chars[at - 1] == '\\' }
     invariant symbols + symbols_in(chars[at - Int(is_escaped)..]) == symbols_in(chars)
 
-    if is_escaped and char is not '|' | '=' | '#' | '\\' | ' ' { fail Problem.bad_escape }
+    if is_escaped and char is not '|' | '=' | '#' | ':' | '\\' | ' ' { fail Problem.bad_escape }
     if char == '\\' and not is_escaped {
       is_escaped = true
     } else {
@@ -149,8 +152,9 @@ fn parse_line(typed: [u8]) -> Line {
 
   symbols = symbols_of(chars)
   fields = symbols.split_where(symbol => symbol.is_mark('=') or symbol.is_mark('\t'))
-  if fields.size == 1 and text_of(symbols).strip_prefix("Title:") is some(title) {
-    return :title(title.trim())
+  if line.starts_with("Title:") {
+    if fields.size > 1 { fail Problem.unclear_title }
+    return :title(text_of(symbols).trim_prefix("Title:").trim())
   }
 
   match fields.filter(field => not is_blank(field)) {

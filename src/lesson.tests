@@ -41,8 +41,9 @@ test "a backslash makes a mark part of the spelling" {
   expect lesson.translations.values() == [["x = y|z"]]
 }
 
-test "a line that has a translation is a sentence, even if it begins like a title" {
-  expect parse("Title: x = y").translations.keys() == [[word("Title:"), word("x")]]
+test "a backslash settles whether a line is a title or a sentence" {
+  expect parse("Title: 1 + 1 \\= 2\na = b").title == "1 + 1 = 2"
+  expect parse(`Title\: x = y`).translations.keys() == [[word("Title:"), word("x")]]
 }
 
 test "a line that could be misread is refused" {
@@ -53,6 +54,7 @@ test "a line that could be misread is refused" {
     == :empty_piece
   expect problem_in(each(`a\b = x`, `a = x\`)) == :bad_escape
   expect problem_in("#a = x") == :unclear_note
+  expect problem_in(each("Title: a = b", "Title:\ta", "Title: a =")) == :unclear_title
   expect problem_in("a\rb = x") == :control_character('\r')
   expect problem_in("a = x\u{ffff}") == :control_character('\u{ffff}')
   expect problem_in([0xff, 0xfe, 'a', 0]) == :not_utf8
@@ -75,7 +77,7 @@ test "any piece reads back exactly as it was typed" (text: Text) {
   }
 
   var typed = text.replace(`\`, `\\`)
-  for mark in ["|", "=", "#", " "] { typed = typed.replace(mark, `\` + mark) }
+  for mark in ["|", "=", "#", ":", " "] { typed = typed.replace(mark, `\` + mark) }
 
   // It's on the second line, since U+FEFF at the start of a file is a byte-order mark.
   expect parse("\n{typed}|{typed} = x").translations.keys() == [[word(text), ending(text)]]
