@@ -26,6 +26,21 @@ test "a file from Windows or a spreadsheet reads the same" {
   expect parse("\u{feff}a b\tone\r\nc\t=\ttwo\t\r\n") == plain
 }
 
+test "files that were joined read as one, though each began with a byte-order mark" {
+  second = each("# ᔪᖓ = I\nc = two", "a b = one", "Title: t")
+  expect parse("\u{feff}a b = one\n\u{feff}{second}") == parse("a b = one\n{second}")
+}
+
+test "a note or a title may be indented with no-break spaces" {
+  line = each("# ᔪᖓ = I", "Title: t")
+  expect parse("\u{a0}\u{a0}{line}\na = b") == parse("{line}\na = b")
+}
+
+test "a zero-width space isn't a piece or a translation" {
+  expect problem_in("a \u{200b} b = x") == :empty_piece
+  expect problem_in("a = \u{200b}") == :no_translation
+}
+
 test "a repeated sentence counts once, and keeps each different translation" {
   expect parse("a = one\na = two\na = one").translations.values() == [["one", "two"]]
 }
