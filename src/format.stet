@@ -1,7 +1,7 @@
 // What a teacher's file says, for the claims on `parse`. It doesn't say which lines are refused.
 part of lesson
 
-spec fn lines_in(file: [u8]) -> [List<u8>] { (file.strip_prefix("\u{feff}") else file).parts('\n') }
+spec fn lines_in(file: [u8]) -> [List<u8>] { file.parts('\n') }
 
 // Reports whether a line gives this sentence, letter for letter, with this translation.
 spec fn states(line: [u8], sentence: [Piece], translation: [u8]) -> Bool {
@@ -11,16 +11,20 @@ spec fn states(line: [u8], sentence: [Piece], translation: [u8]) -> Bool {
     and translation == letters_in(columns[1]).trim()
 }
 
-// A blank line, a note and a title have no columns, whatever else is in them.
+// A blank line, a note and a title have no columns, whatever else is in them. They're known by
+// what can be seen of them, and any line may begin with a byte-order mark.
 spec fn columns_in(line: [u8]) -> [List<Symbol>] {
   decoded = line.utf8() else return []
-  text = decoded.trim_chars(spaces)
-  chars = chars_in(text)
-  if text.starts_with("#") or text.starts_with("Title:") { return [] }
-  if every char in chars { char.is_space() } { return [] }
+  chars = chars_in(decoded.trim_prefix("\u{feff}").trim_chars(spaces))
+  start = chars.find_where(char => can_be_seen(char)) else return []
+  if chars[start] == '#' or chars[start..].starts_with(['T', 'i', 't', 'l', 'e', ':']) { return [] }
   symbols_in(chars)
     .split_where(symbol => not symbol.is_escaped and symbol.char is '=' | '\t')
-    .filter(column => not column.all(symbol => symbol.char.is_space()))
+    .filter(column => column.any(symbol => can_be_seen(symbol.char)))
+}
+
+spec fn can_be_seen(char: Char) -> Bool {
+  not char.is_space() and not unicode.is_default_ignorable(char)
 }
 
 spec fn chars_in(text: [u8]) -> [Char] {

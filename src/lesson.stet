@@ -1,6 +1,7 @@
 // Reads a teacher's file, which has a line such as `ᓂᕆ|ᔪᖓ = I am eating` for each sentence.
 part format
 
+import unicode
 import ./sentence { Piece, Sentence, spell, spelling_of }
 
 pub data Lesson {

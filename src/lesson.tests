@@ -41,6 +41,16 @@ test "a zero-width space isn't a piece or a translation" {
   expect problem_in("a = \u{200b}") == :no_translation
 }
 
+test "whatever can't be seen is blank, and doesn't hide a note or a title" {
+  for code in 0..0x110000 {
+    char = Char.of(u32(code)) else continue
+    if is_control(char) or not (char.is_space() or unicode.is_default_ignorable(char)) { continue }
+    expect parse("a = b\n{char}\n{char}# c = d\n{char}Title: t") == parse("a = b\nTitle: t")
+    expect problem_in("a|{char}|b = x") is not none
+    expect problem_in("a = {char}") == :no_translation
+  }
+}
+
 test "a repeated sentence counts once, and keeps each different translation" {
   expect parse("a = one\na = two\na = one").translations.values() == [["one", "two"]]
 }
