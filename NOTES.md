@@ -20,6 +20,9 @@
 ## Other rules
 - Pieces are the same only if their characters are. Case, accents and Unicode forms aren't folded.
 - A run of spaces between words is one word break, and spaces around a translation are dropped.
+- Any line may begin with a byte-order mark, which is dropped, so that files can be joined.
+- Text is blank if it has only spaces and invisible characters. A note or a title may be indented
+  with those.
 - A repeated sentence counts once. If it's an example, each of its different translations is shown.
 - A line is refused if it has no translation, a third column, a blank piece, a control character, an
   unknown backslash escape, a second title, or a `#` at its start with no space after it.

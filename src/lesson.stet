@@ -90,7 +90,10 @@ fn text_of(symbols: [Symbol]) -> Text {
   text
 }
 
-fn is_blank(symbols: [Symbol]) -> Bool { symbols.all(symbol => symbol.char.is_space()) }
+// Pasted text often has no-break or zero-width spaces, which the teacher can't see.
+fn is_invisible(char: Char) -> Bool { char.is_space() or unicode.is_default_ignorable(char) }
+
+fn is_blank(symbols: [Symbol]) -> Bool { symbols.all(symbol => is_invisible(symbol.char)) }
 
 fn parse_word(word: [Symbol]) -> List<Piece> {
   claim if succeeds { result.map(piece => as_typed(piece)) == parts_in(word) }
@@ -141,21 +144,25 @@ fn parse_line(typed: [u8]) -> Line {
   }
 
   bytes = typed.strip_suffix("\r") else typed
-  line = (bytes.utf8() else fail Problem.not_utf8).trim_chars(spaces)
+  text = bytes.utf8() else fail Problem.not_utf8
+
+  // Any line may have a byte-order mark, since it may have begun a file that was joined to another.
+  line = text.trim_prefix("\u{feff}").trim_chars(spaces)
   chars = line.char_list()
   prove chars == chars_in(line)
   for char in chars {
     if is_control(char) { fail Problem.control_character(char) }
   }
 
-  if chars.all(char => char.is_space()) or line == "#" or line.starts_with("# ") { return :note }
-  if line.starts_with("#") { fail Problem.unclear_note }
+  start = chars.find_where(char => not is_invisible(char)) else return :note
+  if chars[start..] is ['#'] | ['#', ' ', ..] { return :note }
+  if chars[start] == '#' { fail Problem.unclear_note }
 
   symbols = symbols_of(chars)
   fields = symbols.split_where(symbol => symbol.is_mark('=') or symbol.is_mark('\t'))
-  if line.starts_with("Title:") {
+  if chars[start..] is ['T', 'i', 't', 'l', 'e', ':', ..] {
     if fields.size > 1 { fail Problem.unclear_title }
-    return :title(text_of(symbols).trim_prefix("Title:").trim())
+    return :title(text_of(symbols[start..]).trim_prefix("Title:").trim())
   }
 
   match fields.filter(field => not is_blank(field)) {
@@ -232,7 +239,7 @@ pub fn parse(file: [u8]) -> Lesson {
   }
 
   var mistakes = List<Mistake>()
-  lines = (file.strip_prefix("\u{feff}") else file).split('\n').list()
+  lines = file.split('\n').list()
   for at, bytes in lines {
     invariant if mistakes.is_empty() {
       every sentence: Sentence {

@@ -1,5 +1,3 @@
-import unicode
-
 fn word(text: Str) -> Piece { Piece { text } }
 
 fn ending(text: Str) -> Piece { Piece { text, joins_on: true } }
@@ -97,15 +95,14 @@ test "every mistake is reported, with its line" {
 expect parse("Title: Nothing yet\n") fails LessonError.no_sentences
 
 test "any piece reads back exactly as it was typed" (text: Text) {
-  if unicode.trim(text).is_empty() or text.char_list().any(c => c == '\t' or is_control(c)) {
-    return
-  }
+  chars = text.char_list()
+  if chars.all(is_invisible) or chars.any(c => c == '\t' or is_control(c)) { return }
 
   var typed = text.replace(`\`, `\\`)
   for mark in ["|", "=", "#", ":", " "] { typed = typed.replace(mark, `\` + mark) }
 
-  // It's on the second line, since U+FEFF at the start of a file is a byte-order mark.
-  expect parse("\n{typed}|{typed} = x").translations.keys() == [[word(text), ending(text)]]
+  // It's indented, since U+FEFF at the start of a line is a byte-order mark.
+  expect parse(" {typed}|{typed} = x").translations.keys() == [[word(text), ending(text)]]
 }
 
 test "a damaged file is read or refused, without a panic" (position: u8, new_byte: u8?) {
