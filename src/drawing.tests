@@ -1,7 +1,7 @@
 // These tests read a picture as a learner does, by following its lines from the start to a stop.
 import ./deck
 import ./samples { Draft, drafted, lesson_of, written }
-import ./sentence { spell }
+import ./sentence { Piece, Sentence, spell }
 
 // Returns each stretch of text that comes between the two markers.
 fn between(text: Str, before: Str, after: Str) -> List<Str> {
@@ -61,4 +61,74 @@ test "the pictures spell exactly the approved sentences" (first: Draft, others: 
   sentences = drafted(first, others)
   expect readable_on(deck.deal(lesson_of(sentences), 10))
     == sentences.map(each => spell(each)).sorted()
+}
+
+data Dot { x: F64, y: F64 }
+
+// The bend of a drawn line, as a row of dots that are joined by straight strokes.
+data Bend { from: Point, to: Point, dots: List<Dot> }
+
+fn bend_of(path: Str) -> Bend {
+  numbers = numbers_in(path)
+  dots = List.filled_by(17, step => {
+    t = F64(step) / 16.0
+    weights = [(1.0 - t).powi(3), 3.0 * t * (1.0 - t).powi(2), 3.0 * t * t * (1.0 - t), t.powi(3)]
+    var dot = Dot { x: 0.0, y: 0.0 }
+    for at, weight in weights {
+      dot.x += weight * F64(numbers[2 * at])
+      dot.y += weight * F64(numbers[2 * at + 1])
+    }
+
+    dot
+  })
+
+  Bend {
+    from: Point { x: numbers[0], y: numbers[1] },
+    to: Point { x: numbers[8], y: numbers[7] },
+    dots,
+  }
+}
+
+fn Dot.distance_to_stroke(self, from: Dot, to: Dot) -> F64 {
+  (dx, dy) = (to.x - from.x, to.y - from.y)
+  along = (((@x - from.x) * dx + (@y - from.y) * dy) / (dx * dx + dy * dy)).clamp(0.0, 1.0)
+  (from.x + along * dx - @x).hypot(from.y + along * dy - @y)
+}
+
+fn Bend.distance_to(self, other: Bend) -> F64 {
+  var least = F64.infinity()
+  for dot in @dots {
+    for at in 1..other.dots.size {
+      least = min(least, dot.distance_to_stroke(other.dots[at - 1], other.dots[at]))
+    }
+  }
+
+  least
+}
+
+// Returns the least blank paper between two lines that share neither end, in widths of a line.
+fn least_clearance(card: deck.Card) -> F64 {
+  svg = draw(placement.place(card.diagram), Point { x: 0, y: 0 }).xml()
+  width = between(svg, "stroke-width='", "'")[0].to_float() else panic("the lines have no width")
+  var least = F64.infinity()
+  for _, bends in between(svg, "class='line' d='", "'").map(bend_of).group_by(bend => bend.from.x) {
+    stacked = bends.sorted_by(bend => (bend.from.y, bend.to.y))
+    for at, upper in stacked {
+      lower = stacked[at..].first_where(bend => bend.from != upper.from and bend.to != upper.to)
+      if lower is some(bend) { least = min(least, upper.distance_to(bend) / width - 1.0) }
+    }
+  }
+
+  least
+}
+
+// Returns sentences that all part after the given beginning, and so make a tall column.
+fn fan(beginning: Sentence, count: Size) -> List<Sentence> {
+  List.filled_by(count, at => beginning + [Piece { text: "w{at}" }, Piece { text: "x{at}" }])
+}
+
+test "lines that climb past a tall column don't run together" {
+  sentences = written("o o p, p, q e, a w q e") + fan(written("a")[0], 40)
+  [card] = deck.deal(lesson_of(sentences), 50) else panic("the sample fits on one card")
+  expect least_clearance(card) > 0.0
 }
