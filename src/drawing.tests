@@ -132,3 +132,16 @@ test "lines that climb past a tall column don't run together" {
   [card] = deck.deal(lesson_of(sentences), 50) else panic("the sample fits on one card")
   expect least_clearance(card) > 0.0
 }
+
+type FanSize = Int where 0 <= it <= 60
+
+test "separate lines have at least a line's width of paper between them" (
+  first: Draft,
+  others: List<Draft>,
+  fan_size: FanSize,
+) {
+  sentences = drafted(first, others)
+  for card in deck.deal(lesson_of(sentences + fan(sentences[0], fan_size)), 100) {
+    expect least_clearance(card) >= 1.0
+  }
+}
