@@ -14,7 +14,8 @@
 4. My spelling and my characters come out exactly as I typed them.
 5. The number on a card is how many sentences can be read on it, and its examples are among them,
    with my translations and none twice.
-6. Lines never cross each other or run through a box, and text keeps to its own place on the card.
+6. Lines never cross, touch only where they part or meet, and never run through a box. Text keeps
+   to its own place on the card.
 7. Making cards never harms a file that isn't a card.
 
 ## Other rules

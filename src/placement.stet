@@ -11,6 +11,10 @@ const box_padding = 18
 const min_box_width = 64
 const vertical_gap = 18
 
+// Neighboring lines are 26 pixels apart or more, top to bottom. At this slope that's still 5 from
+// side to side, which is twice a line's width.
+const max_slope = 5
+
 pub data Point { x: Int, y: Int }
 
 // The last `run_in` pixels are level, so that the line meets an arrowhead or a knob head on.
@@ -109,7 +113,8 @@ fn gap_after(columns: [Column], levels: [List<Int>], at: Size) -> Int {
     }
   }
 
-  14 + 5 * climb.isqrt() + run_in_after(at)
+  // In the middle, a curve is twice as steep as a straight line would be.
+  max(14 + 5 * climb.isqrt(), (2 * climb).ceil_div(max_slope)) + run_in_after(at)
 }
 
 // Only the even columns, which hold the junctions, lead to boxes.
