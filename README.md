@@ -21,7 +21,7 @@ The samples only show the format, and no fluent speaker has checked them.
 
 ## Writing the sentences
 Save a UTF-8 text file with a line for each sentence: its pieces, then `=` or a tab, then its
-translation. Two columns pasted from a spreadsheet will do.
+translation. Two columns pasted from a spreadsheet will do, without their heading row.
 
     Title: Animals
     # A line that begins like this is a note.
@@ -45,7 +45,9 @@ columns and the lines between them. Turning that into coordinates and SVG is onl
 **Reading the file**
 - If a file is accepted, the lesson has just the sentences that its lines give, each with its own
   translations, letter for letter. src/format.stet says what a line gives.
-- No two of those sentences are spelled the same, so none is counted twice.
+  A note or a title never gives a sentence.
+- No two of those sentences have the same characters, so none is counted twice. Two that only look
+  alike count as two.
 
 **The diagrams**
 - On all of the cards together, each approved sentence has exactly one path, piece for piece, and
@@ -74,15 +76,18 @@ The proofs take Stet's libraries on trust, and don't cover another program chang
 during a run.
 
 **Only tested:**
-- Which files are accepted, the messages for those that aren't, and reading the title.
+- Which files are accepted, that a line with a mistake is reported and not just skipped, and reading
+  the title.
 - That the SVG has the same paths as the diagram, and shows the spelling, count and translations that
   it was handed, without a panic. The tests follow its lines by their coordinates, for up to 100,000
   sentences.
-- That drawn lines and boxes keep clear of each other.
+- That drawn lines keep clear of the boxes and of each other, and that none ends without a stop.
 - That text stays in its box and on the card, and that the title, count, frame, examples and key
   keep clear of each other. test/fits.py measures that in Chromium, for every character of DejaVu
   Sans, and is skipped on a machine without those.
-- That everything which can be merged or stacked within a frame is, and which examples are chosen.
+- That sentences are merged at all, since the proofs would allow a card for each. The tests check
+  that a small untangled collection stays on one card, and that all that can be stacked on it is.
+- Which examples are chosen.
 - That a kill, a power cut or a failing disk leaves only whole cards of one set, harms no other file
   and is put right by running again, and that two runs at once leave one run's cards.
 - The list of cards that the command prints.
