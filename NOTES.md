@@ -1,28 +1,16 @@
 # Notes
 
 ## Open questions
-- **What counts as tangled?** The spec doesn't say. Here a frame is tangled if two of its lines
-  would cross, since a learner could change lines there and read a sentence that nobody approved.
-  A frame is also split if a column would hold more pieces than fit on a card.
-- **May one spelling be divided in two ways?** Here it's refused, with both line numbers. Keeping
-  both would count one sentence twice, and keeping one would overrule the teacher.
 - **Are spellings that only look alike one sentence?** Here they're two, since characters are kept
   exactly. So `é` typed in two ways, or a stray no-break space, can show a word twice in a box and
   add to the count. They could be refused, with both line numbers.
-- **Must a box's pieces have the same continuations in the whole file?** Here it's just on that card.
-  `a` and `b` may share a box before `x` and `y`, while another card has `a z` and none has `b z`.
-  Nothing unapproved can be read, but a learner may generalize. The stricter rule takes more cards.
-- **Should a spreadsheet's heading row and quoting be understood?** Here they aren't, so `Inuktitut`
-  beside `English` is a sentence, and the quotes that an export adds are part of the spelling.
 - **How small may the print get?** Here there's no limit, and one sentence of 20 words brings its
   card's boxes below 6 points. It could be refused, or be given a card of its own.
-- **Should the old cards survive a failed save?** Here they go first, so that a withdrawn sentence
-  can't linger, and a full disk leaves none. A card that was edited and not renamed goes too.
 
 ## Rules that must always hold
 1. A learner can never read a sentence that I didn't approve.
 2. Every sentence that I gave can be read on exactly one card.
-3. Pieces share a box only when the same continuations suit them all.
+3. Pieces share a box only when the same continuations suit them all, among that card's sentences.
 4. My spelling and my characters come out exactly as I typed them.
 5. The number on a card is how many sentences can be read on it, and its examples are among them,
    with my translations and none twice.
@@ -39,10 +27,12 @@
 - A repeated sentence counts once. If it's an example, each of its different translations is shown.
 - A line is refused if it has no translation, a third column, a blank piece, a control character, an
   unknown backslash escape, a second title, or a `#` at its start with no space after it.
+- One spelling that's divided in two ways is refused, with both line numbers.
 - If any line is refused, or there are no sentences, the folder isn't touched.
 - A whole word and a word part that joins on never share a box.
 - Pieces in a box come in the order in which they follow the first of its shortest beginnings. That's
   the file's order, unless splitting has regrouped the sentences.
+- A frame is tangled, and is split, if two of its lines would cross or a column would be too tall.
 - A box that's too tall is shared out evenly among cards.
 - Each example in turn shows as many new pieces as it can. The same file and options always give the
   same cards.
@@ -50,6 +40,7 @@
 - A card's own wording is in English, and its title is "Build a sentence" unless the file gives one.
 - With ten cards or more, the numbers in the files' names are padded, as in card-01.svg.
 - If the folder has something named like a card that this program didn't make, nothing is changed.
+- The old cards go first, even if saving then fails, so that a withdrawn sentence can't linger.
 - A run that's interrupted, or can't save a card, may leave only some of the cards or none, but never
   old and new ones together. A kill may also leave a hidden temporary file, which only goes when a
   card of the same name is saved.

@@ -21,7 +21,9 @@ The samples only show the format, and no fluent speaker has checked them.
 
 ## Writing the sentences
 Save a UTF-8 text file with a line for each sentence: its pieces, then `=` or a tab, then its
-translation. Two columns pasted from a spreadsheet will do, without their heading row.
+translation. Two columns pasted from a spreadsheet will do, but they're taken literally. Leave out
+the heading row, which would become a sentence. Take out any quotes that the spreadsheet adds around
+a cell or doubles inside it, which would be printed as part of the spelling.
 
     Title: Animals
     # A line that begins like this is a note.
