@@ -130,6 +130,21 @@ test "a title that has a translation isn't put on a card as a sentence" with sce
   })
 }
 
+test "a title in capitals isn't put on a card as a sentence" with scenarios {
+  with_lesson("TITLE: ᐆᒪᔪᑦ = Animals\nᓂᕆ|ᔪᖓ = I am eating.\n", () => {
+    result = run_command("in -o out")
+    expect result.exit_code == 1 and result.stdout == "" and result.stderr.contains("line 1")
+  })
+}
+
+test "a title may be in small letters, and a sentence may begin with TITLE" with scenarios {
+  with_lesson("title: Animals\nTITLE\\: x = y\nᓂᕆ|ᔪᖓ = I am eating.\n", () => {
+    stdout = "card-1.svg: 2 sentences\n2 sentences on 1 card\n"
+    expect run_command("in -o out") == CommandResult { stdout }
+    expect read_file("out/card-1.svg")?.contains(each(">Animals<", ">TITLE: x<")) == true
+  })
+}
+
 test "refuses a file that's empty or missing" with scenarios {
   with_lesson("", () => {
     expect run_command("in -o out")
