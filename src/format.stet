@@ -17,10 +17,14 @@ spec fn columns_in(line: [u8]) -> [List<Symbol>] {
   decoded = line.utf8() else return []
   chars = chars_in(decoded.trim_prefix("\u{feff}").trim_chars(spaces))
   start = chars.find_where(char => can_be_seen(char)) else return []
-  if chars[start..] is ['#', ..] | ['T', 'i', 't', 'l', 'e', ':', ..] { return [] }
+  if chars[start] == '#' or is_title(chars[start..]) { return [] }
   symbols_in(chars)
     .split_where(symbol => not symbol.is_escaped and symbol.char is '=' | '\t')
     .filter(column => column.any(symbol => can_be_seen(symbol.char)))
+}
+
+spec fn is_title(chars: [Char]) -> Bool {
+  chars is ['T' | 't', 'I' | 'i', 'T' | 't', 'L' | 'l', 'E' | 'e', ':', ..]
 }
 
 spec fn can_be_seen(char: Char) -> Bool {

@@ -69,6 +69,16 @@ test "a backslash settles whether a line is a title or a sentence" {
   expect parse(`Title\: x = y`).translations.keys() == [[word("Title:"), word("x")]]
 }
 
+test "a title follows the same rules in every mix of capitals" {
+  label = [each("T", "t"), each("I", "i"), each("T", "t"), each("L", "l"), each("E", "e")].join("")
+  expect parse("\u{a0}{label}: Title: ᐆᒪᔪᑦ\na = b").title == "Title: ᐆᒪᔪᑦ"
+  expect problem_in("{label}: a = b") == :unclear_title
+  expect problem_in("{label}:\ta") == :unclear_title
+  expect problem_in("Title: a\n{label}: b") == :second_title
+  expect parse("{label}\\: x = y").translations.keys() == [[word("{label}:"), word("x")]]
+  expect parse("{label} = y").translations.keys() == [[word(label)]]
+}
+
 test "a line that could be misread is refused" {
   expect problem_in(each("a", "a =", "= a", "=")) == :no_translation
   expect problem_in("1 + 1 = 2 = sum") == :extra_separator
