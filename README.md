@@ -34,8 +34,9 @@ a cell or doubles inside it, which would be printed as part of the spelling.
   piece before it has a jigsaw knob.
 - A backslash makes the next `|`, `=`, `#`, `:`, `\` or space part of the spelling, so `polar\ bear`
   is one piece.
-- A title with `=` or a tab in it is refused, since it could be a sentence. Write `\=` in a title,
-  and `Title\:` to begin a sentence with that word.
+- `Title:` may have any mix of capitals and small letters. A title with `=` or a tab in it is
+  refused, since it could be a sentence. Write `\=` in a title, and `Title\:` or `TITLE\:` to begin
+  a sentence with that word.
 
 The exit code is 1 for mistakes in the file, which are listed by line, 2 for a wrong option or a file
 that can't be read, and 3 if the cards can't be saved.

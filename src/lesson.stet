@@ -160,9 +160,9 @@ fn parse_line(typed: [u8]) -> Line {
 
   symbols = symbols_of(chars)
   fields = symbols.split_where(symbol => symbol.is_mark('=') or symbol.is_mark('\t'))
-  if chars[start..] is ['T', 'i', 't', 'l', 'e', ':', ..] {
+  if chars[start..] is ['T' | 't', 'I' | 'i', 'T' | 't', 'L' | 'l', 'E' | 'e', ':', ..] {
     if fields.size > 1 { fail Problem.unclear_title }
-    return :title(text_of(symbols[start..]).trim_prefix("Title:").trim())
+    return :title(text_of(symbols[start + "Title:".size..]).trim())
   }
 
   match fields.filter(field => not is_blank(field)) {
