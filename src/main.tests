@@ -145,6 +145,38 @@ test "a title may be in small letters, and a sentence may begin with TITLE" with
   })
 }
 
+test "a spelling that only looks like an earlier one is refused" with scenarios {
+  (file, line, spelling, first_line) = each(
+    ("un café = a coffee\nun cafe\u{301} = a coffee\n", 2, "cafe\u{301}", 1),
+    ("je vois = I see\nje\u{a0}vois = I see\n", 2, "je\u{a0}vois", 1),
+    (
+      "ᓂᕆ|ᔪᖓ = I am eating.\nᓂᕆ|ᔪᑎᑦ = You are eating.\nᐊᓂ|ᔪᖓ = I am going out.\nᐊᓂ|ᔪᑎᑦ\u{200b} = You are going out.\n",
+      4,
+      "ᔪᑎᑦ",
+      2,
+    ),
+  )
+  with_lesson(file, () => {
+    result = run_command("in -o out")
+    expect result.exit_code == 1 and result.stdout == "" and files_in("out").is_empty()
+    [message] = result.stderr.lines() else panic("there should be one mistake")
+    expect message.starts_with("frames: line {line}: ")
+    expect message.contains(spelling) and message.contains("line {first_line}")
+  })
+}
+
+test "an unusual spelling is kept if it's typed the same way throughout" with scenarios {
+  cafe = "cafe\u{301}"
+  file =
+    "un {cafe} = a coffee\nle {cafe} = the coffee\nLe {cafe} = The coffee\nun cafe = no accent\n"
+  with_lesson(file, () => {
+    stdout = "card-1.svg: 4 sentences\n4 sentences on 1 card\n"
+    expect run_command("in -o out") == CommandResult { stdout }
+    card = read_file("out/card-1.svg") else panic("there's no card")
+    expect card.contains(">{cafe}<") and not card.contains("\u{e9}")
+  })
+}
+
 test "refuses a file that's empty or missing" with scenarios {
   with_lesson("", () => {
     expect run_command("in -o out")
