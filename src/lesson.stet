@@ -1,5 +1,5 @@
 // Reads a teacher's file, which has a line such as `ᓂᕆ|ᔪᖓ = I am eating` for each sentence.
-part format
+part format, lookalikes
 
 import unicode
 import ./sentence { Piece, Sentence, spell, spelling_of }
@@ -232,6 +232,7 @@ pub fn parse(file: [u8]) -> Lesson {
   }
 
   claim if succeeds { result.is_sound() and result.translations.size > 0 }
+  claim if succeeds { result.has_no_lookalikes() }
 
   var reader = Reader {
     lesson: Lesson { title: none, translations: Map() },
