@@ -1,9 +1,6 @@
 # Notes
 
 ## Open questions
-- **Are spellings that only look alike one sentence?** Here they're two, since characters are kept
-  exactly. So `é` typed in two ways, or a stray no-break space, can show a word twice in a box and
-  add to the count. They could be refused, with both line numbers.
 - **How small may the print get?** Here there's no limit, and one sentence of 20 words brings its
   card's boxes below 6 points. It could be refused, or be given a card of its own.
 
@@ -11,15 +8,17 @@
 1. A learner can never read a sentence that I didn't approve.
 2. Every sentence that I gave can be read on exactly one card.
 3. Pieces share a box only when the same continuations suit them all, among that card's sentences.
-4. My spelling and my characters come out exactly as I typed them.
+4. My spelling and my characters come out exactly as I typed them. A spelling may be refused, and is
+   never corrected.
 5. The number on a card is how many sentences can be read on it, and its examples are among them,
    with my translations and none twice.
 6. Lines never cross, touch only where they part or meet, and never run through a box. Text keeps
    to its own place on the card.
 7. Making cards never harms a file that isn't a card.
+8. No two pieces or sentences on my cards look alike, as README.md defines that.
 
 ## Other rules
-- Pieces are the same only if their characters are. Case, accents and Unicode forms aren't folded.
+- Spaces are Unicode's White_Space, and invisible characters are its Default_Ignorable_Code_Point.
 - A run of spaces between words is one word break, and spaces around a translation are dropped.
 - Any line may begin with a byte-order mark, which is dropped, so that files can be joined.
 - Text is blank if it has only spaces and invisible characters. A note or a title may be indented
@@ -28,6 +27,9 @@
 - A line is refused if it has no translation, a third column, a blank piece, a control character, an
   unknown backslash escape, a second title, or a `#` at its start with no space after it.
 - One spelling that's divided in two ways is refused, with both line numbers.
+- A line is listed once, for its first look-alike piece, or else for its whole sentence.
+- A first spelling stands even if its line is refused for another look-alike or for how it's divided.
+  A line that can't be read as a sentence and a translation isn't compared until it's mended.
 - If any line is refused, or there are no sentences, the folder isn't touched.
 - A whole word and a word part that joins on never share a box.
 - Pieces in a box come in the order in which they follow the first of its shortest beginnings. That's

@@ -37,6 +37,13 @@ a cell or doubles inside it, which would be printed as part of the spelling.
 - `Title:` may have any mix of capitals and small letters. A title with `=` or a tab in it is
   refused, since it could be a sentence. Write `\=` in a title, and `Title\:` or `TITLE\:` to begin
   a sentence with that word.
+- Two pieces, or two whole sentences, mustn't *look alike*. They do if their characters differ, but
+  are the same once invisible characters are dropped, each run of spaces of any kind is one plain
+  space, spaces at the ends are dropped, and the rest is in Unicode's composed form (NFC). So `é`
+  looks like `e` with a combining accent. The first spelling stands, and each line with another is a
+  mistake. Nothing is ever corrected for you.
+- Different letters that merely resemble each other aren't caught, such as a Latin and a Cyrillic
+  `a`, or `ᐄ` and `ᐃ` with a combining dot.
 
 The exit code is 1 for mistakes in the file, which are listed by line, 2 for a wrong option or a file
 that can't be read, and 3 if the cards can't be saved.
@@ -49,8 +56,8 @@ columns and the lines between them. Turning that into coordinates and SVG is onl
 - If a file is accepted, the lesson has just the sentences that its lines give, each with its own
   translations, letter for letter. src/format.stet says what a line gives.
   A note or a title never gives a sentence.
-- No two of those sentences have the same characters, so none is counted twice. Two that only look
-  alike count as two.
+- No two of those sentences have the same characters, so none is counted twice. No two of them look
+  alike, and nor do any two of their pieces.
 
 **The diagrams**
 - On all of the cards together, each approved sentence has exactly one path, piece for piece, and
@@ -80,7 +87,7 @@ during a run.
 
 **Only tested:**
 - Which files are accepted, that a line with a mistake is reported and not just skipped, and reading
-  the title.
+  the title. test/lookalikes.py compares the lines that are listed as look-alikes with a plain model.
 - That the SVG has the same paths as the diagram, and shows the spelling, count and translations that
   it was handed, without a panic. The tests follow its lines by their coordinates, for up to 100,000
   sentences.

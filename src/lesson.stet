@@ -34,6 +34,7 @@ pub type Problem =
   | empty_piece
   | second_title
   | divided_differently(first_line: Int)
+  | lookalike(spelling: Text, first_line: Int)
 
 pub data Mistake { line: Int, problem: Problem }
 
@@ -53,6 +54,7 @@ pub fn Problem.message(self) -> Text {
     :empty_piece => "a piece is blank, or a | doesn't have a word part on both sides"
     :second_title => "there's already a title"
     :divided_differently(first_line) => "line {first_line} divides this sentence differently"
+    :lookalike(spelling, first_line) => "\"{spelling}\" looks the same on line {first_line} but is typed differently, so copy it from there"
   }
 }
 
@@ -174,10 +176,15 @@ fn parse_line(typed: [u8]) -> Line {
 
 const spaces = ascii_set(" \t")
 
-type Reader { lesson: Lesson, line_of_spelling: Map<Text, Int> }
+type Reader {
+  lesson: Lesson,
+  pieces: Spellings = Spellings {},
+  sentences: Spellings = Spellings {},
+}
   claim @lesson.is_sound()
   claim every sentence, _ in @lesson.translations {
-    any spelling, _ in @line_of_spelling { spelling == spelling_of(sentence) }
+    @sentences.has_first(spelling_of(sentence))
+      and every piece in sentence { @pieces.has_first(piece.text) }
   }
 
 proof fn states_one_thing(line: [u8], sentence: Sentence, translation: Text) {
@@ -190,8 +197,8 @@ proof fn states_one_thing(line: [u8], sentence: Sentence, translation: Text) {
 }
 
 fn Reader.add(edit self, bytes: [u8], line_number: Int) {
-  proved require every _, line in @line_of_spelling { line < line_number }
-  claim every _, line in @line_of_spelling { line <= line_number }
+  proved require every _, first in @sentences.by_appearance { first.line < line_number }
+  claim every _, first in @sentences.by_appearance { first.line <= line_number }
   claim if succeeds {
     every sentence: Sentence {
       every translation: Text {
@@ -209,9 +216,14 @@ fn Reader.add(edit self, bytes: [u8], line_number: Int) {
     }
     :approved(pieces, translation) => {
       proof states_one_thing(bytes, pieces, translation)
-      first_line = @line_of_spelling.get_or_insert(spell(pieces), line_number)
-      if first_line != line_number and not @lesson.translations.has(pieces) {
-        fail Problem.divided_differently(first_line)
+      spelling = spell(pieces)
+
+      // A line's spellings are all recorded before it's refused, since any may be the file's first.
+      first = @sentences.record(spelling, line_number)
+      if @pieces.record_pieces(pieces, line_number) is some(problem) { fail problem }
+      if first.text != spelling { fail Problem.lookalike(spelling, first.line) }
+      if first.line != line_number and not @lesson.translations.has(pieces) {
+        fail Problem.divided_differently(first.line)
       }
 
       @lesson.translations.get_or_insert(pieces, []).push_unique(translation)
@@ -234,11 +246,7 @@ pub fn parse(file: [u8]) -> Lesson {
   claim if succeeds { result.is_sound() and result.translations.size > 0 }
   claim if succeeds { result.has_no_lookalikes() }
 
-  var reader = Reader {
-    lesson: Lesson { title: none, translations: Map() },
-    line_of_spelling: Map(),
-  }
-
+  var reader = Reader { lesson: Lesson { title: none, translations: Map() } }
   var mistakes = List<Mistake>()
   lines = file.split('\n').list()
   for at, bytes in lines {
@@ -256,5 +264,7 @@ pub fn parse(file: [u8]) -> Lesson {
 
   if not mistakes.is_empty() { fail LessonError.mistakes(mistakes) }
   if reader.lesson.translations.is_empty() { fail LessonError.no_sentences }
+  proof first_spellings_look_different(reader.pieces)
+  proof first_spellings_look_different(reader.sentences)
   reader.lesson
 }

@@ -53,8 +53,46 @@ test "a repeated sentence counts once, and keeps each different translation" {
   expect parse("a = one\na = two\na = one").translations.values() == [["one", "two"]]
 }
 
-test "letters that only look alike stay apart" {
-  expect parse("é = x\ne\u{301} = x\nÉ = x\nᐄ = x\nᐃ\u{307} = x").translations.size == 5
+test "different capitals, accents and letters stay apart" {
+  expect parse("é = x\ne = x\nè = x\nÉ = x\nᐄ = x\nᐃ\u{307} = x").translations.size == 6
+  expect parse("a = x\n\u{430} = x\nfi = x\n\u{fb01} = x\nf\u{a0}i = x").translations.size == 5
+}
+
+test "a piece can't look like another, whether they're words or parts" {
+  spellings = each(
+    ["é", "e\u{301}"],
+    ["é", "e\u{200d}\u{301}"],
+    ["q\u{323}\u{307}", "q\u{307}\u{323}"],
+    ["K", "\u{212a}"],
+    ["ab", "a\u{ad}b"],
+    ["a", "\u{2003}a\u{a0}"],
+    ["a\u{a0}b", "a\u{202f}\u{200b}\u{3000}b"],
+  )
+  at = each(0, 1)
+  (first, other) = (spellings[at], spellings[1 - at])
+  expect problem_in("\n{first} x = 1\ny{each(" ", "|")}{other} = 2") == :lookalike(other, 2)
+  expect problem_in("{first} {other} = 1") == :lookalike(other, 1)
+}
+
+test "a sentence can't look like another, however they're divided" {
+  expect problem_in("a b = 1\na\\ \\ b = 2") == :lookalike("a  b", 1)
+  expect problem_in("a b = 1\na\u{a0}b|\u{301} = 2") is none
+  expect problem_in("café = 1\ncafe|\u{301} = 2") == :lookalike("cafe\u{301}", 1)
+}
+
+test "titles, notes and translations aren't compared" {
+  lesson = parse("Title: e\u{301}\n# e\u{301}\né = e\u{301}\né = é")
+  expect lesson.title == "e\u{301}" and lesson.translations.values() == [["e\u{301}", "é"]]
+}
+
+test "the first spelling stands, even on a refused line, and each line with another is listed" {
+  file = "é = 1\ne\u{301} à = 2\ne\u{301} à = 3\né x = 4\na\u{300} = 5\noops"
+  expect parse(file) fails LessonError.mistakes([
+    Mistake { line: 2, problem: :lookalike("e\u{301}", 1) },
+    Mistake { line: 3, problem: :lookalike("e\u{301}", 1) },
+    Mistake { line: 5, problem: :lookalike("a\u{300}", 2) },
+    Mistake { line: 6, problem: :no_translation },
+  ])
 }
 
 test "a backslash makes a mark part of the spelling" {

@@ -24,3 +24,59 @@ spec fn Lesson.has_no_lookalikes(self) -> Bool {
     }
   }
 }
+
+fn text_from(chars: [Char]) -> Text {
+  claim result == chars.flat_map(char => "{char}".bytes)
+
+  var text = ""
+  for char in chars { text.push_char(char) }
+  text
+}
+
+fn appearance(spelling: Str) -> Text {
+  claim result == appearance_of(spelling)
+
+  chars = spelling.char_list()
+  prove chars == chars_in(spelling)
+  shown = chars.filter(char => not unicode.is_default_ignorable(char))
+  words = shown.split_where(char => char.is_space()).filter(word => word.size > 0)
+  unicode.nfc(words.map(word => text_from(word)).join(" "))
+}
+
+data FirstSpelling { text: Text, line: Int }
+
+type Spellings { by_appearance: Map<Text, FirstSpelling> = Map() }
+  claim every key, first in @by_appearance { key == appearance_of(first.text) }
+
+spec fn Spellings.has_first(self, spelling: [u8]) -> Bool {
+  any _, first in @by_appearance { first.text == spelling }
+}
+
+proof fn first_spellings_look_different(spellings: Spellings) {
+  claim every one: List<u8> {
+    every other: List<u8> {
+      if spellings.has_first(one) and spellings.has_first(other) { not look_alike(one, other) }
+    }
+  }
+}
+
+// Returns the first spelling that looks like this one, which is this one if it's new.
+fn Spellings.record(edit self, text: Str, line: Int) -> FirstSpelling {
+  @by_appearance.get_or_insert(appearance(text), FirstSpelling { text, line })
+}
+
+// Returns the problem with the earliest piece that only looks like its first spelling, if any does.
+fn Spellings.record_pieces(edit self, pieces: [Piece], line: Int) -> Problem? {
+  claim every _, first in (old self).by_appearance { @has_first(first.text) }
+  claim if result is none {
+    every piece in pieces { @has_first(piece.text) }
+  }
+
+  var problem: Problem? = none
+  for piece in pieces {
+    first = @record(piece.text, line)
+    if first.text != piece.text and problem is none { problem = :lookalike(piece.text, first.line) }
+  }
+
+  problem
+}

@@ -3,6 +3,7 @@
 
 The program only estimates how wide text is, so its own numbers can't show this.
 """
+import collections
 import itertools
 import json
 import os
@@ -90,9 +91,17 @@ def on_a_letter(character):
     return ("\u07ca" if unicodedata.name(character).startswith("NKO") else "e") + character
 
 
-def repeated(characters):
+def kept_apart(letters):
+    """Deals out letters that look alike to different lists, since one lesson can't have both."""
+    alike = collections.defaultdict(list)
+    for letter in letters:
+        visible = re.sub("[\u034f\ufe00-\ufe0f]", "", letter)
+        alike[unicodedata.normalize("NFC", visible)].append(letter)
+    return [list(filter(None, each)) for each in itertools.zip_longest(*alike.values())]
+
+
+def repeated(letters):
     """A long run of one character uses up the padding that could hide a low estimate of its width."""
-    letters = [on_a_letter(each) for each in characters]
     words = [re.sub(r"([|=#\\])", r"\\\1", letter * 12) for letter in letters]
     return "".join(f"{word} x{at} = x\n" for at, word in enumerate(words))
 
@@ -118,7 +127,7 @@ lessons = [
     f"{long_word} a = {long_word}\nb a = {long_text}",
     "".join(f"ᓂᕆ{n}|ᔪᖓ = {long_text}\nᓂᕆ{n}|ᔪᖓ = again\n" for n in range(20)),
     "".join(" ".join(each) + " = x\n" for each in itertools.product("0123456789", repeat=5)),
-    repeated(characters_of_font()),
+    *map(repeated, kept_apart(map(on_a_letter, characters_of_font()))),
 ] + [random_lesson(random.Random(seed)) for seed in range(60)]
 found = [fault for card in measured(lessons) for fault in faults(card)]
 assert not found, "\n".join(found)

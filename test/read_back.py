@@ -71,7 +71,7 @@ def check(name, lines):
 
 
 rng = random.Random(1)
-words = ["ᓂᕆ", "ᐱᓱᒃ", "ᑕᑯ", "ᙱ", "ᐄ", "ᐃ\u0307", "é", "e\u0301", "<&>", "'a\"", "a\u00a0b", "😀"]
+words = ["ᓂᕆ", "ᐱᓱᒃ", "ᑕᑯ", "ᙱ", "ᐄ", "ᐃ\u0307", "è", "e\u0301", "<&>", "'a\"", "a\u00a0b", "😀"]
 endings = ["", "", "|ᔪᖓ", "|ᓚᐅᖅ|ᑐᖓ"]
 
 
