@@ -185,3 +185,37 @@ test "refuses a file that's empty or missing" with scenarios {
       == CommandResult { exit_code: 2, stderr: "frames: \"x\": no such file or folder\n" }
   })
 }
+
+const twenty_words = "My grandmother went out on the land with the dogs early in the morning to hunt caribou near the river"
+
+fn long_then_short() -> Text {
+  var file = "{twenty_words} = She went hunting.\n"
+  for start in ["I eat", "I cook", "We eat", "We cook"] {
+    for food in ["fish", "bannock"] { file.add("{start} {food} = {start} {food}.\n") }
+  }
+
+  file
+}
+
+test "a long sentence gets a card of its own, after the others" with scenarios {
+  with_lesson(long_then_short(), () => {
+    expect run_command("in -o out").stdout
+      == "card-1.svg: 8 sentences\ncard-2.svg: 1 sentence\n9 sentences on 2 cards\n"
+  })
+}
+
+test "a sentence is long from its eleventh word or part, and long ones merge" with scenarios {
+  file = """
+    a b c d e f g h i j|k = eleven
+    a b c d e f g h i j|l = eleven too
+    a b c d e f g h i j = ten
+    a b c d e f g h i m\\ n = ten too
+    a b c d e f g h i o = ten again
+    """
+  with_lesson(file, () => {
+    result = run_command("in -o out")
+    expect result.exit_code == 0
+    expect result.stdout
+      == "card-1.svg: 3 sentences\ncard-2.svg: 2 sentences\n5 sentences on 2 cards\n"
+  })
+}
