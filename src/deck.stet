@@ -241,6 +241,17 @@ pub fn deal(lesson: Lesson, rows: Rows) -> List<Card> {
 
   claim every card in result { card.is_from(lesson) }
 
+  // A sentence of more than ten pieces is on a later card than any sentence of ten or fewer.
+  claim every at, card in result {
+    every other_at, other_card in result {
+      every long in card.frame.sentences() {
+        every short in other_card.frame.sentences() {
+          if long.size > 10 and short.size <= 10 { at > other_at }
+        }
+      }
+    }
+  }
+
   // No column of any card holds more than `rows` pieces.
   claim all_fit(result, rows)
 
