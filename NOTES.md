@@ -16,6 +16,7 @@
    to its own place on the card.
 7. Making cards never harms a file that isn't a card.
 8. No two pieces or sentences on my cards look alike, as README.md defines that.
+9. A long sentence, of more than ten pieces, never shares a card with a short one.
 
 ## Other rules
 - Spaces are Unicode's White_Space, and invisible characters are its Default_Ignorable_Code_Point.

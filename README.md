@@ -16,6 +16,9 @@ Letter or A4. `--rows` is the most pieces in a column (10 by default), and `--ex
 of examples on a card (3). **The folder's old cards are removed,** so that a withdrawn sentence
 doesn't linger. To keep a card that you've edited, rename it.
 
+A sentence of more than ten pieces, counting words and word parts, is *long*. Long sentences merge
+only with each other, and their cards come last.
+
 Syllabics need a font such as Euphemia, Pigiarniq, Noto Sans Canadian Aboriginal or DejaVu Sans.
 The samples only show the format, and no fluent speaker has checked them.
 
@@ -65,6 +68,7 @@ columns and the lines between them. Turning that into coordinates and SVG is onl
 - However a learner gets to a box, an ending that suits one of its pieces suits them all, among that
   card's sentences. This is proved of the frame that the diagram is made from.
 - The boxes are in an order in which no lines cross, and no column has more pieces than `--rows`.
+- A long sentence never shares a card with a short one, and its card comes after all of theirs.
 - Splitting always ends, and doesn't panic. That leaves out running out of memory, and a count of
   pieces that overflows 64 bits.
 

@@ -196,10 +196,10 @@ spec fn all_fit(cards: [Card], rows: Int) -> Bool {
 }
 
 fn split(sentences: [Sentence], rows: Rows) -> List<Card> {
-  require sentences.size > 0
   claim all_fit(result, rows)
   claim every sentence: Sentence { times_on(result, sentence) == sentences.count_of(sentence) }
 
+  if sentences.is_empty() { return [] }
   var cards = List<Card>(), waiting: List<List<Sentence>> = [sentences]
   while waiting.pop() is some(part) {
     invariant every waits in waiting { waits.size > 0 }
@@ -216,6 +216,36 @@ fn split(sentences: [Sentence], rows: Rows) -> List<Card> {
   }
 
   cards
+}
+
+// A long sentence makes a wide frame, which would shrink any short ones that shared it.
+fn is_long(sentence: Sentence) -> Bool { sentence.size > 10 }
+
+// A sentence of more than ten pieces is on a later card than any sentence of ten or fewer.
+spec fn long_ones_come_last(cards: [Card]) -> Bool {
+  every at, card in cards {
+    every other_at, other_card in cards {
+      every long in card.frame.sentences() {
+        every short in other_card.frame.sentences() {
+          if long.size > 10 and short.size <= 10 { at > other_at }
+        }
+      }
+    }
+  }
+}
+
+fn split_by_length(sentences: [Sentence], rows: Rows) -> List<Card> {
+  claim all_fit(result, rows) and long_ones_come_last(result)
+  claim every sentence: Sentence { times_on(result, sentence) == sentences.count_of(sentence) } by {
+    is_short_or_long(sentences, sentence)
+  }
+
+  short = sentences.filter(sentence => not is_long(sentence))
+  long = sentences.filter(is_long)
+  (short_cards, long_cards) = (split(short, rows), split(long, rows))
+  proof has_only(short_cards, short)
+  proof has_only(long_cards, long)
+  short_cards + long_cards
 }
 
 pub fn deal(lesson: Lesson, rows: Rows) -> List<Card> {
@@ -240,17 +270,7 @@ pub fn deal(lesson: Lesson, rows: Rows) -> List<Card> {
   }
 
   claim every card in result { card.is_from(lesson) }
-
-  // A sentence of more than ten pieces is on a later card than any sentence of ten or fewer.
-  claim every at, card in result {
-    every other_at, other_card in result {
-      every long in card.frame.sentences() {
-        every short in other_card.frame.sentences() {
-          if long.size > 10 and short.size <= 10 { at > other_at }
-        }
-      }
-    }
-  }
+  claim long_ones_come_last(result)
 
   // No column of any card holds more than `rows` pieces.
   claim all_fit(result, rows)
@@ -259,7 +279,7 @@ pub fn deal(lesson: Lesson, rows: Rows) -> List<Card> {
   claim terminates
   claim never panics except [prelude.Slice.sum]
 
-  cards = split(lesson.translations.keys(), rows)
+  cards = split_by_length(lesson.translations.keys(), rows)
 
   prove every sentence: Sentence { is_read_as_listed(cards, sentence) } by {
     read_as_listed(cards, sentence)
@@ -286,4 +306,21 @@ proof fn read_as_listed(cards: [Card], sentence: Sentence) {
     read_as_listed(cards[..cards.size - 1], sentence)
     frame.reads_its_sentences(last.frame, sentence)
   }
+}
+
+proof fn has_only(cards: [Card], sentences: [Sentence]) {
+  require every sentence: Sentence { times_on(cards, sentence) == sentences.count_of(sentence) }
+  claim every card in cards {
+    every sentence in card.frame.sentences() { sentences.has(sentence) }
+  }
+
+  prove every card in cards {
+    every sentence in card.frame.sentences() { times_on(cards, sentence) > 0 }
+  }
+}
+
+proof fn is_short_or_long(sentences: [Sentence], sentence: Sentence) {
+  claim sentences.count_of(sentence)
+    == sentences.filter(each => not is_long(each)).count_of(sentence)
+      + sentences.filter(is_long).count_of(sentence)
 }

@@ -36,6 +36,13 @@ test "with one row, each sentence gets a card unless it begins another" {
   expect dealt("a x, a|y, b x, b x z", rows: 1) == ["a x", "ay", "b x, b x z"]
 }
 
+test "long sentences are split as usual, with or without short ones" {
+  start = "a b c d e f g h i j"
+  long = "{start} x, {start} y, {start} z"
+  expect dealt(long, rows: 2) == ["{start} x, {start} y", "{start} z"]
+  expect dealt("{long}, {start}", rows: 2) == [start, "{start} x, {start} y", "{start} z"]
+}
+
 type FewRows = Int where 1 <= it <= 5
 
 test "every sentence is dealt once, on a card that fits" (

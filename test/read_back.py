@@ -83,3 +83,4 @@ check("tangle", [random_sentence(rng.randint(1, 4)) for _ in range(2000)])
 check("holes", [" ".join(each) for each in itertools.product(words[:7], repeat=4) if rng.random() < 0.9])
 check("grid", [" ".join(each) for each in itertools.product(words[:10], repeat=5)])
 check("long", [random_sentence(500)])
+check("mixed", [random_sentence(rng.randint(1, 12)) for _ in range(300)])
