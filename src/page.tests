@@ -59,3 +59,16 @@ test "each card of a set shows its own number, count and examples" (
       == shown.map(example => "meaning of {example}")
   }
 }
+
+fn number_after(svg: Str, marker: Str) -> F64 {
+  rest = svg.cut_text(marker).1 else panic("the marker is missing")
+  rest.cut(' ').0.cut(')').0.to_float() else panic("no number follows the marker")
+}
+
+// A card is 720 points wide on paper. All but the frame is drawn in the card's own pixels.
+fn points_per_pixel(svg: Str) -> F64 { 720.0 / number_after(svg, "viewBox='0 0 ") }
+
+test "a wide frame doesn't shrink the rest of its card" {
+  wide = card_for("{"caribou ".repeat(20)}= x")
+  expect points_per_pixel(wide) == points_per_pixel(card_for("caribou = x"))
+}
