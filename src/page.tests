@@ -1,4 +1,5 @@
 import ./samples { Draft, drafted, lesson_of }
+import ./sentence { Piece }
 
 fn card_for(file: Str, example_count: Size = 3) -> Text {
   approved = lesson.parse(file) catch _ { panic("the sample has a mistake") }
@@ -71,4 +72,26 @@ fn points_per_pixel(svg: Str) -> F64 { 720.0 / number_after(svg, "viewBox='0 0 "
 test "a wide frame doesn't shrink the rest of its card" {
   wide = card_for("{"caribou ".repeat(20)}= x")
   expect points_per_pixel(wide) == points_per_pixel(card_for("caribou = x"))
+}
+
+type Extent = Int where 0 <= it <= 40
+
+// Makes a card with any size of frame and of title. It has no examples, which would grow with it.
+fn card_of_size(columns: Extent, rows: Extent, words: Extent) -> Text {
+  tail = List.filled(columns, Piece { text: "ᑐᒃᑐᒥᒃ" })
+  sentences = List.filled_by(rows + 1, at => [Piece { text: "{at}" }] + tail)
+  var approved = lesson_of(sentences)
+  approved.title = "ᐆᒪᔪᑦ ".repeat(words)
+  render(approved, deck.deal(approved, 50), 0, 0)
+}
+
+test "widening a frame never shrinks anything else" (
+  columns: Extent,
+  other_columns: Extent,
+  rows: Extent,
+  words: Extent,
+) {
+  narrow = card_of_size(min(columns, other_columns), rows, words)
+  wide = card_of_size(max(columns, other_columns), rows, words)
+  expect points_per_pixel(wide) >= points_per_pixel(narrow)
 }
