@@ -39,7 +39,10 @@
 - A box that's too tall is shared out evenly among cards.
 - Each example in turn shows as many new pieces as it can. The same file and options always give the
   same cards.
-- A card with more on it is drawn smaller, and a sentence is never broken across rows of a frame.
+- A wide frame shrinks alone, and a sentence is never broken across its rows. The whole card is only
+  drawn smaller if it's still too tall, or one word of its title or a translation is too wide.
+- If a word of an example reaches into the translations' column, its translation goes below it. A
+  word is never broken, so an example with one that's wider than the card shrinks alone.
 - A card's own wording is in English, and its title is "Build a sentence" unless the file gives one.
 - With ten cards or more, the numbers in the files' names are padded, as in card-01.svg.
 - If the folder has something named like a card that this program didn't make, nothing is changed.

@@ -37,6 +37,11 @@ data Block { svg: Html, width: Int, height: Int }
 
 fn Block.at(self, x: Int, y: Int) -> Html { "<g transform='translate({x} {y})'>{@svg}</g>" }
 
+fn Block.shrunk_to(self, width: Int) -> Block {
+  if @width <= width { return self }
+  Block { ..self, svg: "<g transform='scale({F64(width) / F64(@width)})'>{@svg}</g>", width }
+}
+
 fn paragraph(texts: [Text], style: Style, max_width: Int) -> Block {
   var rows = List<Html>(), width = 0
   for at, row in texts.flat_map(text => measure.wrap(text, style.size, max_width)) {
@@ -68,11 +73,14 @@ fn badge(sentence_count: Int, right: Int) -> Html {
     """
 }
 
+fn first_column_limit(width: Int) -> Int { width * 3 / 5 }
+
 fn spelled_out(example: Example, width: Int) -> Block {
-  paragraph([spell(example.sentence)], :example, width * 3 / 5)
+  paragraph([spell(example.sentence)], :example, first_column_limit(width))
 }
 
-// Puts an example on the left and its translations on the right.
+// Puts an example on the left and its translations on the right, below it if a word is in their
+// way.
 fn example_row(example: Example, second_column: Int, width: Int) -> Block {
   claim paragraph.calls.size == 2
   claim before paragraph(texts, style, _) {
@@ -83,12 +91,14 @@ fn example_row(example: Example, second_column: Int, width: Int) -> Block {
     }
   }
 
-  spelling = spelled_out(example, width)
+  // A word of many parts can be wider than the card, and a break in it would be read as a space.
+  spelling = spelled_out(example, width).shrunk_to(width)
   meaning = paragraph(example.translations, :translation, width - second_column)
+  meaning_top = if spelling.width + column_gap > second_column { spelling.height } else { 0 }
   Block {
-    svg: "{spelling.svg}{meaning.at(second_column, 0)}",
-    width: second_column + meaning.width,
-    height: max(spelling.height, meaning.height) + 6,
+    svg: "{spelling.svg}{meaning.at(second_column, meaning_top)}",
+    width: max(spelling.width, second_column + meaning.width),
+    height: max(spelling.height, meaning_top + meaning.height) + 6,
   }
 }
 
@@ -96,10 +106,9 @@ fn example_table(shown: [Example], width: Int) -> Block {
   claim before example_row(example, _, _) { shown.get(example_row.calls.size) == example }
   claim example_row.calls.size == shown.size
 
-  var second_column = 0
-  for example in shown {
-    second_column = max(second_column, spelled_out(example, width).width + column_gap)
-  }
+  var widest = 0
+  for example in shown { widest = max(widest, spelled_out(example, width).width) }
+  second_column = min(widest, first_column_limit(width)) + column_gap
 
   var rows = List<Html>(), table_width = 0, height = 0
   for example in shown {
@@ -129,26 +138,44 @@ fn key(has_word_parts: Bool, top: Int) -> Html {
     """
 }
 
-// Centers the frame in the room that's left, and enlarges a small one.
-fn fitted_frame(placed: placement.Placement, top: Int, width: Int, height: Int) -> Html {
-  percent = min(
-    150,
-    min(
-      100 * width / (placed.width + 2 * frame_padding),
-      100 * height / (placed.height + 2 * frame_padding),
-    ),
-  )
+// Returns the height that the frame needs, once it's shrunk to this width if it's wider.
+fn frame_height(placed: placement.Placement, width: Int) -> Int {
+  height = placed.height + 2 * frame_padding
+  min(height, (height * width).ceil_div(placed.width + 2 * frame_padding))
+}
 
+// Returns the fewest pixels, in a ratio of 4 to 3, that hold the text and the frame's height.
+fn card_size(placed: placement.Placement, text_width: Int, text_height: Int) -> (Int, Int) {
+  var unit = (2 * margin + text_width).ceil_div(4)
+  loop {
+    // A wider card shrinks its frame less, and so may need to be taller again.
+    needed_height = 2 * margin + text_height + frame_height(placed, 4 * unit - 2 * margin)
+    if needed_height <= 3 * unit { return (4 * unit, 3 * unit) }
+    unit = needed_height.ceil_div(3)
+  }
+}
+
+// Enlarges a small frame and shrinks a wide one, given at least the room that `frame_height` says.
+fn frame_scale(placed: placement.Placement, width: Int, height: Int) -> F64 {
+  full_width = placed.width + 2 * frame_padding
+
+  // This isn't rounded to a whole percent, which would be 0 for a very wide frame.
+  if full_width > width { return F64(width) / F64(full_width) }
+  percent = min(100 * width / full_width, 100 * height / (placed.height + 2 * frame_padding))
+  F64(min(150, percent)) / 100.0
+}
+
+fn centered_frame(placed: placement.Placement, center: Point, scale: F64) -> Html {
   picture = drawing.draw(placed, Point { x: -placed.width / 2, y: -placed.height / 2 })
   """
-    <g class='frame' transform='translate({margin + width / 2} {top + height / 2}) scale({F64(percent) / 100.0})'>
+    <g class='frame' transform='translate({center.x} {center.y}) scale({scale})'>
     {picture}
     </g>
     """
 }
 
 // Returns the SVG file for `cards[at]`. Every card prints at 10 by 7.5 inches, which fits on Letter
-// and A4 paper, so one with more on it is drawn smaller.
+// and A4 paper, so one with more on it is drawn smaller. But a wide frame shrinks alone.
 pub fn render(lesson: Lesson, cards: [Card], at: Size, example_count: Size) -> Text {
   require at < cards.size
   proved require cards[at].is_from(lesson)
@@ -168,24 +195,23 @@ pub fn render(lesson: Lesson, cards: [Card], at: Size, example_count: Size) -> T
 
   card = cards[at]
   placed = placement.place(card.diagram)
-  text_width = max(min_width, placed.width + 2 * frame_padding)
-  head = heading(lesson.title, at + 1, cards.size, text_width)
-  foot = example_table(examples.for_card(card, lesson, example_count), text_width)
+  head = heading(lesson.title, at + 1, cards.size, min_width)
+  foot = example_table(examples.for_card(card, lesson, example_count), min_width)
 
   foot_height = 16 + foot.height + key_height
-  needed_width = 2 * margin + max(text_width, max(head.width, foot.width))
-  needed_height = 2 * margin + head.height + placed.height + 2 * frame_padding + foot_height
-  unit = max(needed_width.ceil_div(4), needed_height.ceil_div(3))
-  (width, height) = (4 * unit, 3 * unit)
+  text_width = max(min_width, max(head.width, foot.width))
+  (width, height) = card_size(placed, text_width, head.height + foot_height)
 
   frame_top = margin + head.height
   foot_top = height - margin - foot_height
+  center = Point { x: width / 2, y: (frame_top + foot_top) / 2 }
+  scale = frame_scale(placed, width - 2 * margin, foot_top - frame_top)
   svg: Html = """
     <svg xmlns='http://www.w3.org/2000/svg' width='10in' height='7.5in' viewBox='0 0 {width} {height}' font-family='{fonts}' fill='{ink}' xml:space='preserve'>
     <rect x='8' y='8' width='{width - 16}' height='{height - 16}' rx='24' fill='#fff' stroke='#9fb1bf' stroke-width='3'/>
     {head.at(margin, margin)}
     {badge(card.sentence_count(), width - margin)}
-    {fitted_frame(placed, frame_top, width - 2 * margin, foot_top - frame_top)}
+    {centered_frame(placed, center, scale)}
     <path d='M {margin} {foot_top} H {width - margin}' stroke='#c9d5de' stroke-width='2'/>
     {foot.at(margin, foot_top + 16)}
     {key(placed.boxes.any(box => box.pieces[0].joins_on), foot_top + 16 + foot.height)}

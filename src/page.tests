@@ -95,3 +95,18 @@ test "widening a frame never shrinks anything else" (
   wide = card_of_size(max(columns, other_columns), rows, words)
   expect points_per_pixel(wide) >= points_per_pixel(narrow)
 }
+
+test "a tall frame that's shrunk for its width leaves the rest of its card at full size" {
+  expect points_per_pixel(card_of_size(40, 30, 1)) == points_per_pixel(card_of_size(0, 0, 1))
+}
+
+test "a long word of many parts doesn't squeeze its translation, or shrink the card" {
+  translation = "I will have to go to the airport with my grandmother again tomorrow"
+  svg = card_for("{"ᖃᖓᑕ|".repeat(14)}ᑐᖓ = {translation}")
+  expect texts(svg, "translation").size == 3
+  expect points_per_pixel(svg) == points_per_pixel(card_for("a = x"))
+}
+
+test "a frame is never shrunk to nothing" {
+  expect number_after(card_for("{"caribou ".repeat(600)}= x", 0), "scale(") > 0.0
+}

@@ -127,6 +127,8 @@ lessons = [
     f"{long_word} a = {long_word}\nb a = {long_text}",
     "".join(f"ᓂᕆ{n}|ᔪᖓ = {long_text}\nᓂᕆ{n}|ᔪᖓ = again\n" for n in range(20)),
     "".join(" ".join(each) + " = x\n" for each in itertools.product("0123456789", repeat=5)),
+    f"{'ᖃᖓᑕ|' * 14}ᑐᖓ = {long_text}\n{'a ' * 11}= {long_text}",
+    "".join(f"a{n} {'caribou ' * 20}z{n} = {long_text}\n" for n in range(20)),
     *map(repeated, kept_apart(map(on_a_letter, characters_of_font()))),
 ] + [random_lesson(random.Random(seed)) for seed in range(60)]
 found = [fault for card in measured(lessons) for fault in faults(card)]
