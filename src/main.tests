@@ -219,3 +219,12 @@ test "a sentence is long from its eleventh word or part, and long ones merge" wi
       == "card-1.svg: 3 sentences\ncard-2.svg: 2 sentences\n5 sentences on 2 cards\n"
   })
 }
+
+test "a card with small print is saved, with a warning" with scenarios {
+  with_lesson(long_then_short(), () => {
+    result = run_command("in -o out")
+    expect result.exit_code == 0 and read_file("out/card-2.svg") is not none
+    expect result.stderr
+      == "frames: card-2.svg has small print (4.9 points), so try shorter sentences, fewer --rows or --examples, or a shorter title or translations\n"
+  })
+}
