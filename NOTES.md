@@ -1,8 +1,9 @@
 # Notes
 
 ## Open questions
-- **How small may the print get?** Here there's no limit, and one sentence of 20 words brings its
-  card's boxes below 6 points. It could be refused, or be given a card of its own.
+- **Should a refused line's sentence count as a first spelling?** Here it does, since it's first in
+  the file. So if line 2 is refused for one piece, and line 3 has the same sentence typed rightly,
+  line 3 is listed too. Mending line 2 clears both.
 
 ## Rules that must always hold
 1. A learner can never read a sentence that I didn't approve.
@@ -28,7 +29,8 @@
 - A line is refused if it has no translation, a third column, a blank piece, a control character, an
   unknown backslash escape, a second title, or a `#` at its start with no space after it.
 - One spelling that's divided in two ways is refused, with both line numbers.
-- A line is listed once, for its first look-alike piece, or else for its whole sentence.
+- A line is listed once, for its first look-alike piece, or else for its whole sentence. Its
+  message may show an invisible character by its code, as in `\u{200b}`.
 - A first spelling stands even if its line is refused for another look-alike or for how it's divided.
   A line that can't be read as a sentence and a translation isn't compared until it's mended.
 - If any line is refused, or there are no sentences, the folder isn't touched.
@@ -43,6 +45,7 @@
   drawn smaller if it's still too tall, or one word of its title or a translation is too wide.
 - If a word of an example reaches into the translations' column, its translation goes below it. A
   word is never broken, so an example with one that's wider than the card shrinks alone.
+- Warnings of small print only come once all of the cards are saved. They round the size down.
 - A card's own wording is in English, and its title is "Build a sentence" unless the file gives one.
 - With ten cards or more, the numbers in the files' names are padded, as in card-01.svg.
 - If the folder has something named like a card that this program didn't make, nothing is changed.

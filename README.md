@@ -17,7 +17,9 @@ of examples on a card (3). **The folder's old cards are removed,** so that a wit
 doesn't linger. To keep a card that you've edited, rename it.
 
 A sentence of more than ten pieces, counting words and word parts, is *long*. Long sentences merge
-only with each other, and their cards come last.
+only with each other, and their cards come last. A wide frame shrinks to fit, and the rest of its card
+keeps its size. If a card's pieces print below 10 points, for any reason, a line on standard error
+warns of "small print" and says what to try. The card is still saved, and the exit code is 0.
 
 Syllabics need a font such as Euphemia, Pigiarniq, Noto Sans Canadian Aboriginal or DejaVu Sans.
 The samples only show the format, and no fluent speaker has checked them.
@@ -99,8 +101,10 @@ during a run.
 - That text stays in its box and on the card, and that the title, count, frame, examples and key
   keep clear of each other. test/fits.py measures that in Chromium, for every character of DejaVu
   Sans, and is skipped on a machine without those.
+- That a wide frame shrinks alone, and that just the cards with small print get a warning.
+  test/small_print.py works out their points from the SVG.
 - That sentences are merged at all, since the proofs would allow a card for each. The tests check
-  that a small untangled collection stays on one card, and that all that can be stacked on it is.
+  that a few short, untangled sentences stay on one card, and that all that can be stacked on it is.
 - Which examples are chosen.
 - That a kill, a power cut or a failing disk leaves only whole cards of one set, harms no other file
   and is put right by running again, and that two runs at once leave one run's cards.

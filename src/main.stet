@@ -32,6 +32,13 @@ fn report_lesson_error(error: LessonError) -> u8 {
   1
 }
 
+fn warn_of_small_print(name: Str, points: F64) {
+  // It's rounded down, so that it never reads as 10.
+  size = ((points * 10.0).floor() / 10.0).to_fixed(1)
+  advice = "try shorter sentences, fewer --rows or --examples, or a shorter title or translations"
+  _ = report(0, "{name} has small print ({size} points), so {advice}")
+}
+
 fn count_of(sentences: Int) -> Text { sentences.with_noun("sentence", "sentences") }
 
 fn main() -> u8 {
@@ -47,7 +54,7 @@ fn main() -> u8 {
               and rows == options.rows
               and files.size == cards.size
               and every at, svg in files {
-                svg == page.render(approved, cards, at, options.examples)
+                svg == page.render(approved, cards, at, options.examples).svg
               }
           }
         }
@@ -59,8 +66,8 @@ fn main() -> u8 {
   file = io.read(options.file.path()) catch e { return report(2, "{e}") }
   approved = lesson.parse(file) catch e { return report_lesson_error(e) }
   cards = deck.deal(approved, options.rows)
-  files = List.filled_by(cards.size, at => page.render(approved, cards, at, options.examples))
-  folder.replace_cards(options.out.path(), files) catch e {
+  pages = List.filled_by(cards.size, at => page.render(approved, cards, at, options.examples))
+  folder.replace_cards(options.out.path(), pages.map(each => each.svg)) catch e {
     return match e {
       folder.NotACard(other) =>
         report(3, "{other.name} wasn't made by this program, so move it or choose another folder")
@@ -69,7 +76,9 @@ fn main() -> u8 {
   }
 
   for at, card in cards {
-    Console.print("{folder.card_name(at + 1, cards.size)}: {count_of(card.sentence_count())}")
+    name = folder.card_name(at + 1, cards.size)
+    Console.print("{name}: {count_of(card.sentence_count())}")
+    if pages[at].has_small_print() { warn_of_small_print(name, pages[at].piece_points) }
   }
 
   Console.print("{count_of(approved.translations.size)} on {cards.size.with_noun("card", "cards")}")

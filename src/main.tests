@@ -225,6 +225,6 @@ test "a card with small print is saved, with a warning" with scenarios {
     result = run_command("in -o out")
     expect result.exit_code == 0 and read_file("out/card-2.svg") is not none
     expect result.stderr
-      == "frames: card-2.svg has small print (4.9 points), so try shorter sentences, fewer --rows or --examples, or a shorter title or translations\n"
+      == "frames: card-2.svg has small print (5.8 points), so try shorter sentences, fewer --rows or --examples, or a shorter title or translations\n"
   })
 }

@@ -16,6 +16,7 @@ pub const signature =
 const fonts =
   "Pigiarniq, Euphemia, 'Euphemia UCAS', 'Noto Sans Canadian Aboriginal', 'DejaVu Sans', sans-serif"
 
+const printed_points = 720.0  // in a card's width of 10 inches
 const margin = 48
 const min_width = 1000  // of what's inside the margins
 const badge_width = 260
@@ -174,9 +175,14 @@ fn centered_frame(placed: placement.Placement, center: Point, scale: F64) -> Htm
     """
 }
 
-// Returns the SVG file for `cards[at]`. Every card prints at 10 by 7.5 inches, which fits on Letter
-// and A4 paper, so one with more on it is drawn smaller. But a wide frame shrinks alone.
-pub fn render(lesson: Lesson, cards: [Card], at: Size, example_count: Size) -> Text {
+// A card's file, and the size at which its pieces print.
+pub data Page { svg: Text, piece_points: F64 }
+
+pub fn Page.has_small_print(self) -> Bool { @piece_points < 10.0 }
+
+// Sets out `cards[at]`. Every card prints at 10 by 7.5 inches, which fits on Letter and A4 paper,
+// so one with more on it is drawn smaller. But a wide frame shrinks alone.
+pub fn render(lesson: Lesson, cards: [Card], at: Size, example_count: Size) -> Page {
   require at < cards.size
   proved require cards[at].is_from(lesson)
 
@@ -191,7 +197,7 @@ pub fn render(lesson: Lesson, cards: [Card], at: Size, example_count: Size) -> T
   claim placement.place called and badge called and example_table called and heading called
 
   // A later run will know it for a card.
-  claim result.starts_with(signature)
+  claim result.svg.starts_with(signature)
 
   card = cards[at]
   placed = placement.place(card.diagram)
@@ -217,5 +223,8 @@ pub fn render(lesson: Lesson, cards: [Card], at: Size, example_count: Size) -> T
     {key(placed.boxes.any(box => box.pieces[0].joins_on), foot_top + 16 + foot.height)}
     </svg>
     """
-  "{signature}{svg.xml()}\n"
+  Page {
+    svg: "{signature}{svg.xml()}\n",
+    piece_points: F64(placement.font_size) * scale * printed_points / F64(width),
+  }
 }

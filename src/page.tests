@@ -3,7 +3,7 @@ import ./sentence { Piece }
 
 fn card_for(file: Str, example_count: Size = 3) -> Text {
   approved = lesson.parse(file) catch _ { panic("the sample has a mistake") }
-  render(approved, deck.deal(approved, 10), 0, example_count)
+  render(approved, deck.deal(approved, 10), 0, example_count).svg
 }
 
 fn texts(svg: Str, class: Str) -> List<Str> {
@@ -48,7 +48,7 @@ test "each card of a set shows its own number, count and examples" (
   approved = lesson_of(drafted(first, others.first_items(8)))
   cards = deck.deal(approved, 2)
   for at, card in cards {
-    svg = render(approved, cards, at, 2)
+    svg = render(approved, cards, at, 2).svg
     readable = card.frame.sentences().map(sentence => spell(sentence))
     expect texts(svg, "card_number") == ["Card {at + 1} of {cards.size}"]
     expect texts(svg, "count")[0].cut(' ').0 == "{readable.size}"
@@ -82,7 +82,7 @@ fn card_of_size(columns: Extent, rows: Extent, words: Extent) -> Text {
   sentences = List.filled_by(rows + 1, at => [Piece { text: "{at}" }] + tail)
   var approved = lesson_of(sentences)
   approved.title = "ᐆᒪᔪᑦ ".repeat(words)
-  render(approved, deck.deal(approved, 50), 0, 0)
+  render(approved, deck.deal(approved, 50), 0, 0).svg
 }
 
 test "widening a frame never shrinks anything else" (

@@ -42,7 +42,7 @@ sweep(lambda size: "w" * 55 + "i" * size + " = x")
 sweep(lambda size: lines("{0} = x", size), "--rows 40")
 sweep(lambda size: lines("{1} {2} = x", size), "--examples 40")
 sweep(lambda size: lines("a = {0}", size))
-sweep(lambda size: "a = " + "www" * size)
+sweep(lambda size: "a = " + "wwww" * size)
 sweep(lambda size: f"Title: {'a long, long, long, long title ' * size}\na = x")
 sweep(lambda size: f"Title: {'ww' * size}\na = x")
 sweep(lambda size: "".join(f"w{at} " * (at + 1) + "= x\n" for at in range(size // 2 + 1)), "--rows 1")
