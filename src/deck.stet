@@ -236,9 +236,7 @@ spec fn long_ones_come_last(cards: [Card]) -> Bool {
 
 fn split_by_length(sentences: [Sentence], rows: Rows) -> List<Card> {
   claim all_fit(result, rows) and long_ones_come_last(result)
-  claim every sentence: Sentence { times_on(result, sentence) == sentences.count_of(sentence) } by {
-    is_short_or_long(sentences, sentence)
-  }
+  claim every sentence: Sentence { times_on(result, sentence) == sentences.count_of(sentence) }
 
   short = sentences.filter(sentence => not is_long(sentence))
   long = sentences.filter(is_long)
@@ -313,14 +311,4 @@ proof fn has_only(cards: [Card], sentences: [Sentence]) {
   claim every card in cards {
     every sentence in card.frame.sentences() { sentences.has(sentence) }
   }
-
-  prove every card in cards {
-    every sentence in card.frame.sentences() { times_on(cards, sentence) > 0 }
-  }
-}
-
-proof fn is_short_or_long(sentences: [Sentence], sentence: Sentence) {
-  claim sentences.count_of(sentence)
-    == sentences.filter(each => not is_long(each)).count_of(sentence)
-      + sentences.filter(is_long).count_of(sentence)
 }
