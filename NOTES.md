@@ -30,7 +30,7 @@
   unknown backslash escape, a second title, or a `#` at its start with no space after it.
 - One spelling that's divided in two ways is refused, with both line numbers.
 - A line is listed once, for its first look-alike piece, or else for its whole sentence. Its
-  message may show an invisible character by its code, as in `\u{200b}`.
+  message may show an invisible character by its code, as in `\u{fe00}`.
 - A first spelling stands even if its line is refused for another look-alike or for how it's divided.
   A line that can't be read as a sentence and a translation isn't compared until it's mended.
 - If any line is refused, or there are no sentences, the folder isn't touched.

@@ -62,7 +62,7 @@ columns and the lines between them. Turning that into coordinates and SVG is onl
   translations, letter for letter. src/format.stet says what a line gives.
   A note or a title never gives a sentence.
 - No two of those sentences have the same characters, so none is counted twice. No two of them look
-  alike, and nor do any two of their pieces.
+  alike, and nor do any two of their pieces. src/lookalikes.stet says what that means.
 
 **The diagrams**
 - On all of the cards together, each approved sentence has exactly one path, piece for piece, and
