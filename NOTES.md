@@ -1,9 +1,8 @@
 # Notes
 
 ## Open questions
-- **Should a refused line's sentence count as a first spelling?** Here it does, since it's first in
-  the file. So if line 2 is refused for one piece, and line 3 has the same sentence typed rightly,
-  line 3 is listed too. Mending line 2 clears both.
+- **Should a run without `--answers` go on if answers.html can't be read?** Here it stops, with exit
+  code 3 and nothing changed. The file could be an old key, and rule 12 outranks going on.
 
 ## Rules that must always hold
 1. A learner can never read a sentence that I didn't approve.
@@ -15,24 +14,31 @@
    with my translations and none twice.
 6. Lines never cross, touch only where they part or meet, and never run through a box. Text keeps
    to its own place on the card.
-7. Making cards never harms a file that isn't a card.
+7. Even if it's interrupted, a run never harms a file that isn't one of its cards or its answer key.
 8. No two pieces or sentences on my cards look alike, as README.md defines that.
 9. A long sentence, of more than ten pieces, never shares a card with a short one.
+10. Under each piece are just the meanings that I gave for it, exactly as typed, and they never
+    change what can be built on a card.
+11. The answer key lists under each card exactly the sentences that can be read on it, once each,
+    with my spelling and translations.
+12. Even after an interrupted run, an answer key is never left beside another run's cards.
 
 ## Other rules
 - Spaces are Unicode's White_Space, and invisible characters are its Default_Ignorable_Code_Point.
 - A run of spaces between words is one word break, and spaces around a translation are dropped.
 - Any line may begin with a byte-order mark, which is dropped, so that files can be joined.
-- Text is blank if it has only spaces and invisible characters. A note or a title may be indented
-  with those.
+- Text is blank if it has only spaces and invisible characters. A note, a title or a meaning may be
+  indented with those.
 - A repeated sentence counts once. If it's an example, each of its different translations is shown.
 - A line is refused if it has no translation, a third column, a blank piece, a control character, an
   unknown backslash escape, a second title, or a `#` at its start with no space after it.
 - One spelling that's divided in two ways is refused, with both line numbers.
 - A line is listed once, for its first look-alike piece, or else for its whole sentence. Its
   message may show an invisible character by its code, as in `\u{fe00}`.
-- A first spelling stands even if its line is refused for another look-alike or for how it's divided.
-  A line that can't be read as a sentence and a translation isn't compared until it's mended.
+- A line that's refused for a look-alike piece isn't its sentence's first spelling. A piece's first
+  spelling stands even if its line is refused for another look-alike or for how it's divided.
+- A line that can't be read as a sentence and a translation, or as one piece and a meaning, isn't
+  compared until it's mended.
 - If any line is refused, or there are no sentences, the folder isn't touched.
 - A whole word and a word part that joins on never share a box.
 - Pieces in a box come in the order in which they follow the first of its shortest beginnings. That's
@@ -43,13 +49,21 @@
   same cards.
 - A wide frame shrinks alone, and a sentence is never broken across its rows. The whole card is only
   drawn smaller if it's still too tall, or one word of its title or a translation is too wide.
+- A piece's meanings are joined and then wrapped, into rows of up to 20 characters as a reader counts
+  them. They only break at a plain space, so a longer word widens its box.
 - If a word of an example reaches into the translations' column, its translation goes below it. A
   word is never broken, so an example with one that's wider than the card shrinks alone.
-- Warnings of small print only come once all of the cards are saved. They round the size down.
+- Warnings of small print only come once all of the cards are saved. They round the size down. It's
+  the pieces' size, unless only the meanings are too small.
+- The "no meaning" warning puts a space between pieces. Even a meaning that's never printed turns it on.
+- In the answer key, a group's earliest sentence is the earliest on that card. A word that's wider
+  than its column is broken there, since it can't be shrunk or cut off.
 - A card's own wording is in English, and its title is "Build a sentence" unless the file gives one.
 - With ten cards or more, the numbers in the files' names are padded, as in card-01.svg.
 - If the folder has something named like a card that this program didn't make, nothing is changed.
-- The old cards go first, even if saving then fails, so that a withdrawn sentence can't linger.
+- A card that's renamed answers.html isn't an answer key, and a key with a card's name isn't a card.
+- The old key and cards go first, even if saving then fails, so that a withdrawn sentence can't
+  linger. The new key is saved last, so it's only ever beside a whole set.
 - A run that's interrupted, or can't save a card, may leave only some of the cards or none, but never
   old and new ones together. A kill may also leave a hidden temporary file, which only goes when a
-  card of the same name is saved.
+  card or a key of the same name is saved.
