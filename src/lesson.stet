@@ -216,11 +216,11 @@ fn Reader.add(edit self, bytes: [u8], line_number: Int) {
     }
     :approved(pieces, translation) => {
       proof states_one_thing(bytes, pieces, translation)
-      spelling = spell(pieces)
 
-      // A line's spellings are all recorded before it's refused, since any may be the file's first.
-      first = @sentences.record(spelling, line_number)
+      // A line with a look-alike piece isn't its sentence's first spelling, so pieces come first.
       if @pieces.record_pieces(pieces, line_number) is some(problem) { fail problem }
+      spelling = spell(pieces)
+      first = @sentences.record(spelling, line_number)
       if first.text != spelling { fail Problem.lookalike(spelling, first.line) }
       if first.line != line_number and not @lesson.translations.has(pieces) {
         fail Problem.divided_differently(first.line)

@@ -95,6 +95,13 @@ test "the first spelling stands, even on a refused line, and each line with anot
   ])
 }
 
+test "a line with a look-alike piece isn't its sentence's first spelling" {
+  file = "é = 1\nun e\u{301} = 2\n{each("un é", "un\\ é")} = 3"
+  expect parse(file) fails LessonError.mistakes([
+    Mistake { line: 2, problem: :lookalike("e\u{301}", 1) },
+  ])
+}
+
 test "a backslash makes a mark part of the spelling" {
   lesson = parse(`\#1 a\|b polar\ bear \= \\ = x \= y|z`)
   expect lesson.translations.keys()

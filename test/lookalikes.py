@@ -25,18 +25,22 @@ def spelled(sentence):
     return "".join(mark.strip("|") + piece for mark, piece in sentence)[1:]
 
 
+def lookalikes(seen):
+    mistakes = {}
+    for spelling, line in seen:
+        first, first_line = first_like(spelling, seen)
+        if first != spelling:
+            mistakes.setdefault(line, first_line)
+    return mistakes
+
+
 def expected(sentences):
     """Gives each line that has a look-alike, with the line of the first spelling."""
     lines = list(enumerate(sentences, 1))
     pieces = [(piece, line) for line, sentence in lines for _, piece in sentence]
-    wholes = [(spelled(sentence), line) for line, sentence in lines]
-    mistakes = {}
-    for seen in pieces, wholes:
-        for spelling, line in seen:
-            first, first_line = first_like(spelling, seen)
-            if first != spelling:
-                mistakes.setdefault(line, first_line)
-    return mistakes
+    mistakes = lookalikes(pieces)
+    wholes = [(spelled(sentence), line) for line, sentence in lines if line not in mistakes]
+    return mistakes | lookalikes(wholes)
 
 
 def refused(sentences):
