@@ -11,13 +11,13 @@ spec fn states(line: [u8], sentence: [Piece], translation: [u8]) -> Bool {
     and translation == letters_in(columns[1]).trim()
 }
 
-// A blank line, a note and a title have no columns, whatever else is in them. They're known by
-// what can be seen of them, and any line may begin with a byte-order mark.
+// A blank line, a note, a title and a meaning have no columns, whatever else is in them. They're
+// known by what can be seen of them, and any line may begin with a byte-order mark.
 spec fn columns_in(line: [u8]) -> [List<Symbol>] {
   decoded = line.utf8() else return []
   chars = chars_in(decoded.trim_prefix("\u{feff}").trim_chars(spaces))
   start = chars.find_where(char => can_be_seen(char)) else return []
-  if chars[start] == '#' or is_title(chars[start..]) { return [] }
+  if chars[start] == '#' or is_title(chars[start..]) or is_meaning(chars[start..]) { return [] }
   symbols_in(chars)
     .split_where(symbol => not symbol.is_escaped and symbol.char is '=' | '\t')
     .filter(column => column.any(symbol => can_be_seen(symbol.char)))
@@ -25,6 +25,10 @@ spec fn columns_in(line: [u8]) -> [List<Symbol>] {
 
 spec fn is_title(chars: [Char]) -> Bool {
   chars is ['T' | 't', 'I' | 'i', 'T' | 't', 'L' | 'l', 'E' | 'e', ':', ..]
+}
+
+spec fn is_meaning(chars: [Char]) -> Bool {
+  chars is ['M' | 'm', 'E' | 'e', 'A' | 'a', 'N' | 'n', 'I' | 'i', 'N' | 'n', 'G' | 'g', ':', ..]
 }
 
 spec fn can_be_seen(char: Char) -> Bool {

@@ -1,4 +1,5 @@
-// Reads a teacher's file, which has a line such as `ᓂᕆ|ᔪᖓ = I am eating` for each sentence.
+// Reads a teacher's file, which has a line such as `ᓂᕆ|ᔪᖓ = I am eating` for each sentence, and
+// may have one such as `Meaning: |ᔪᖓ = I` for any piece.
 part format, lookalikes
 
 import unicode
@@ -8,7 +9,11 @@ pub data Lesson {
   title: Text?,
   // The approved sentences, in the teacher's order. Each has one translation or more.
   translations: Map<Sentence, List<Text>>,
+  meanings: Meanings = Map(),
 }
+
+// Each piece's different meanings, in the teacher's order. A piece needn't be in any sentence.
+pub type Meanings = Map<Piece, List<Text>>
 
 pub spec fn Lesson.gives(self, sentence: Sentence, translation: Text) -> Bool {
   @translations.get(sentence) is some(all) and all.has(translation)
@@ -16,8 +21,8 @@ pub spec fn Lesson.gives(self, sentence: Sentence, translation: Text) -> Bool {
 
 // A sentence has a translation, and can't be counted twice by being divided in two ways.
 pub spec fn Lesson.is_sound(self) -> Bool {
-  every sentence, meanings in @translations {
-    meanings.size > 0 and every other, _ in @translations {
+  every sentence, translations in @translations {
+    translations.size > 0 and every other, _ in @translations {
       other == sentence or spelling_of(other) != spelling_of(sentence)
     }
   }
@@ -32,6 +37,8 @@ pub type Problem =
   | no_translation
   | extra_separator
   | empty_piece
+  | incomplete_meaning
+  | not_one_piece
   | second_title
   | divided_differently(first_line: Int)
   | lookalike(spelling: Text, first_line: Int)
@@ -52,6 +59,9 @@ pub fn Problem.message(self) -> Text {
     :no_translation => "expected a sentence, then = or a tab, and then its translation"
     :extra_separator => `more than one = or tab divides this line (write \= for an equals sign)`
     :empty_piece => "a piece is blank, or a | doesn't have a word part on both sides"
+    :incomplete_meaning => "expected a piece after Meaning:, then = or a tab, and then its meaning"
+    :not_one_piece =>
+      `a meaning is for one word or |part (write Meaning\: to begin a sentence with that word)`
     :second_title => "there's already a title"
     :divided_differently(first_line) => "line {first_line} divides this sentence differently"
     :lookalike(spelling, first_line) => "\"{spelling}\" looks the same on line {first_line} but is typed differently, so copy it from there"
@@ -62,6 +72,8 @@ pub fn Problem.message(self) -> Text {
 data Symbol { char: Char, is_escaped: Bool }
 
 fn Symbol.is_mark(self, mark: Char) -> Bool { @char == mark and not @is_escaped }
+
+fn Symbol.is_separator(self) -> Bool { @is_mark('=') or @is_mark('\t') }
 
 fn symbols_of(chars: [Char]) -> List<Symbol> {
   claim if succeeds { result == symbols_in(chars) }
@@ -129,7 +141,28 @@ fn parse_sentence(symbols: [Symbol]) -> Sentence {
   pieces
 }
 
-type Line = note | title(Text) | approved(Sentence, translation: Text)
+// Reads a piece that stands alone, which has a bar first if it joins on.
+fn parse_piece(symbols: [Symbol]) -> Piece {
+  words = symbols.split_where(symbol => symbol.is_mark(' ')).filter(word => word.size > 0)
+  [word] = words else fail Problem.not_one_piece
+  joins_on = word[0].is_mark('|')
+  letters = word[Int(joins_on)..]
+  if letters.any(symbol => symbol.is_mark('|')) { fail Problem.not_one_piece }
+  if is_blank(letters) { fail Problem.empty_piece }
+  Piece { text: text_of(letters), joins_on }
+}
+
+type Line = note | title(Text) | meaning(Piece, Text) | approved(Sentence, translation: Text)
+
+// Reads what follows `Meaning:`.
+fn parse_meaning(symbols: [Symbol]) -> Line {
+  fields = symbols.split_where(symbol => symbol.is_separator())
+  match fields.filter(field => not is_blank(field)) {
+    [piece, meaning] => :meaning(parse_piece(piece), text_of(meaning).trim())
+    [] | [_] => fail Problem.incomplete_meaning
+    else => fail Problem.extra_separator
+  }
+}
 
 // XML can't hold most of these at all, so a card would have to change them.
 fn is_control(char: Char) -> Bool {
@@ -159,9 +192,13 @@ fn parse_line(typed: [u8]) -> Line {
   start = chars.find_where(char => not is_invisible(char)) else return :note
   if chars[start..] is ['#'] | ['#', ' ', ..] { return :note }
   if chars[start] == '#' { fail Problem.unclear_note }
+  if chars[start..]
+      is ['M' | 'm', 'E' | 'e', 'A' | 'a', 'N' | 'n', 'I' | 'i', 'N' | 'n', 'G' | 'g', ':', ..] {
+    return parse_meaning(symbols_of(chars[start + "Meaning:".size..]))
+  }
 
   symbols = symbols_of(chars)
-  fields = symbols.split_where(symbol => symbol.is_mark('=') or symbol.is_mark('\t'))
+  fields = symbols.split_where(symbol => symbol.is_separator())
   if chars[start..] is ['T' | 't', 'I' | 'i', 'T' | 't', 'L' | 'l', 'E' | 'e', ':', ..] {
     if fields.size > 1 { fail Problem.unclear_title }
     return :title(text_of(symbols[start + "Title:".size..]).trim())
@@ -213,6 +250,10 @@ fn Reader.add(edit self, bytes: [u8], line_number: Int) {
     :title(title) => {
       if @lesson.title is not none { fail Problem.second_title }
       @lesson.title = title
+    }
+    :meaning(piece, meaning) => {
+      if @pieces.record_pieces([piece], line_number) is some(problem) { fail problem }
+      @lesson.meanings.get_or_insert(piece, []).push_unique(meaning)
     }
     :approved(pieces, translation) => {
       proof states_one_thing(bytes, pieces, translation)

@@ -124,6 +124,57 @@ test "a title follows the same rules in every mix of capitals" {
   expect parse("{label} = y").translations.keys() == [[word(label)]]
 }
 
+test "a meaning is for a word or for a part, wherever it is in the file" {
+  lesson = parse("Meaning: ᔪᖓ = a word\nᓂᕆ|ᔪᖓ = I eat\nMeaning:  |ᔪᖓ  =  I,  me \n")
+  expect lesson.meanings.into_list() == [(word("ᔪᖓ"), ["a word"]), (ending("ᔪᖓ"), ["I,  me"])]
+  expect lesson.translations == parse("ᓂᕆ|ᔪᖓ = I eat").translations
+}
+
+test "a piece keeps its different meanings in order, though they may look alike" {
+  file = ["she", "é", "she", "e\u{301}"].map(meaning => "Meaning: a = {meaning}\n").join("")
+  expect parse("{file}a = x").meanings.values() == [["she", "é", "e\u{301}"]]
+}
+
+test "a meaning is known as a title is, and divided as a sentence is" {
+  line = each(
+    "MEANING: a\tb",
+    "meaning:a=b",
+    "mEaNiNg:\ta\t=\tb\t\r",
+    "\u{feff}Meaning: a = b",
+    " \u{a0}\u{200b}Meaning: a = b",
+  )
+  expect parse("c = d\n{line}") == parse("c = d\nMeaning: a = b")
+}
+
+test "a backslash works in a meaning's line, and can make it a sentence's" {
+  expect parse(`Meaning: \|a\ b\= = 1 \= 1|2` + "\nc = d").meanings.into_list()
+    == [(word("|a b="), ["1 = 1|2"])]
+  lesson = parse("Meaning\\: x = y\nMeaning = z")
+  expect lesson.translations.keys() == [[word("Meaning:"), word("x")], [word("Meaning")]]
+  expect lesson.meanings.is_empty()
+}
+
+test "a meaning's line is refused unless it has one piece and one meaning" {
+  expect problem_in("Meaning: {each("a b", "a|b", "|a|b", "a|", "||a", "| a", "a \u{a0}")} = x")
+    == :not_one_piece
+  expect problem_in("Meaning: {each("|", "|\u{200b}")} = x") == :empty_piece
+  expect problem_in("Meaning:{each("", " a", " a =", " = x", " a = \u{200b}")}")
+    == :incomplete_meaning
+  expect problem_in("Meaning: a = b\tc") == :extra_separator
+  expect problem_in(`Meaning: a = \x`) == :bad_escape
+  expect problem_in("Meaning: a = \u{1b}") == :control_character('\u{1b}')
+}
+
+test "a meaning's piece can't look like another piece, even if no sentence has it" {
+  first = each("un é = x", "Meaning: é = x", "Meaning: |é = x")
+  other = each("le e\u{301} = y", "Meaning: e\u{301} = y", "Meaning: |e\u{301} = y")
+  expect problem_in("{first}\n{other}\na = b") == :lookalike("e\u{301}", 1)
+}
+
+test "a meaning's piece isn't compared with whole sentences" {
+  expect problem_in(each("a|b = x\nMeaning: ab = y", "Meaning: a\u{a0}b = y\na b = x")) is none
+}
+
 test "a line that could be misread is refused" {
   expect problem_in(each("a", "a =", "= a", "=")) == :no_translation
   expect problem_in("1 + 1 = 2 = sum") == :extra_separator
@@ -148,6 +199,7 @@ test "every mistake is reported, with its line" {
 }
 
 expect parse("Title: Nothing yet\n") fails LessonError.no_sentences
+expect parse("Meaning: a = b\n") fails LessonError.no_sentences
 
 test "any piece reads back exactly as it was typed" (text: Text) {
   chars = text.char_list()
@@ -161,7 +213,7 @@ test "any piece reads back exactly as it was typed" (text: Text) {
 }
 
 test "a damaged file is read or refused, without a panic" (position: u8, new_byte: u8?) {
-  var file = copy "Title: t\n# note\nᓂᕆ|ᔪᖓ a\\ b = x\r\nc\ty\n".bytes
+  var file = copy "Title: t\n# note\nMeaning: |ᔪᖓ = I\nᓂᕆ|ᔪᖓ a\\ b = x\r\nc\ty\n".bytes
   at = Int(position) % file.size
   if new_byte is some(byte) { file[at] = byte } else { file.truncate(at) }
   _ = problem_in(file)

@@ -165,6 +165,18 @@ test "a spelling that only looks like an earlier one is refused" with scenarios 
   })
 }
 
+test "a meaning for two pieces, or for a look-alike, is a mistake" with scenarios {
+  (file, problem) = each(
+    ("ᓂᕆ|ᔪᖓ = I am eating.\nMeaning: ᓂᕆ|ᔪᖓ = I eat\n", "a meaning is for one word or |part"),
+    ("un café = a coffee\nMeaning: cafe\u{301} = coffee\n", "looks the same on line 1"),
+  )
+  with_lesson(file, () => {
+    result = run_command("in -o out")
+    expect result.exit_code == 1 and result.stdout == "" and files_in("out").is_empty()
+    expect result.stderr.starts_with("frames: line 2: ") and result.stderr.contains(problem)
+  })
+}
+
 test "an unusual spelling is kept if it's typed the same way throughout" with scenarios {
   cafe = "cafe\u{301}"
   file =
