@@ -50,6 +50,21 @@ a cell or doubles inside it, which would be printed as part of the spelling.
 - Different letters that merely resemble each other aren't caught, such as a Latin and a Cyrillic
   `a`, or `ᐄ` and `ᐃ` with a combining dot.
 
+## Giving meanings
+A line like these, anywhere in the file, gives one piece's meaning. It's printed under that piece
+wherever it appears, in smaller, slanted letters, and wraps if it has more than 20 characters.
+
+    Meaning: ᓂᕆ = eat
+    Meaning: |ᔪᖅ = he
+    Meaning: |ᔪᖅ = she
+
+- A part that joins on has a bar first, so `ᔪᖅ` and `|ᔪᖅ` are different pieces.
+- `Meaning:` may have any mix of capitals, and `Meaning\:` begins a sentence. Tabs, backslashes and
+  look-alike pieces are as in a sentence's line.
+- **Meanings don't vary by sentence.** A piece always shows all of its meanings, as in "he; she".
+- A meaning for a piece that no sentence uses is never printed, so you can reuse a word list.
+
+## Exit codes
 The exit code is 1 for mistakes in the file, which are listed by line, 2 for a wrong option or a file
 that can't be read, and 3 if the cards can't be saved.
 

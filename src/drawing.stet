@@ -1,7 +1,8 @@
 // Draws a frame's boxes and lines as SVG. Shapes carry the meaning and colors only help, since
 // cards are often printed in black and white.
 import markup
-import ./placement { Line, PlacedBox, Placement, Point, font_size, row_height, stop_radius }
+import ./label { Label, meaning_row_height, meaning_size, piece_height, piece_size }
+import ./placement { Line, PlacedBox, Placement, Point, stop_radius }
 
 pub const ink = "#1d2b36"
 pub const faint_ink = "#4f6272"
@@ -49,27 +50,41 @@ pub fn stop_sign(entry: Point) -> Html {
 
 fn fork(at: Point) -> Html { "<circle cx='{at.x}' cy='{at.y}' r='4' fill='{faint_ink}'/>" }
 
+// A meaning is small, faint and slanted, with no rule above it, so that it isn't taken for a piece.
+fn label_text(shown: Label, center: Int, top: Int) -> Html {
+  baseline = top + piece_height / 2 + piece_size * 35 / 100
+  var rows: List<Html> = ["<text x='{center}' y='{baseline}'>{shown.piece.text}</text>"]
+  for at, row in shown.meaning_rows {
+    y = top + piece_height + 17 + at * meaning_row_height
+    rows.push("""
+      <text class='meaning' x='{center}' y='{y}' font-size='{meaning_size}' font-style='italic' fill='{faint_ink}'>{row}</text>
+      """)
+  }
+
+  Html.join(rows)
+}
+
 fn word_box(box: PlacedBox) -> Html {
-  joins_on = box.pieces[0].joins_on
+  joins_on = box.joins_on()
   look: Look = if joins_on { :word_part } else { :word }
   left = box.entry.x
-  height = box.pieces.size * row_height
+  height = box.height()
   top = box.entry.y - height / 2
 
   var parts = List<Html>()
   parts.push("""
     <rect x='{left}' y='{top}' width='{box.width}' height='{height}' rx='9' fill='{look.fill}' stroke='{look.edge}' stroke-width='2'/>
     """)
-  for row, piece in box.pieces {
-    y = top + row * row_height
-    if row > 0 {
+  var y = top
+  for at, shown in box.labels {
+    if at > 0 {
       parts.push(
         "<path d='M {left + 10} {y} h {box.width - 20}' stroke='{look.edge}' opacity='0.3'/>"
       )
     }
 
-    baseline = y + row_height / 2 + font_size * 35 / 100
-    parts.push("<text x='{left + box.width / 2}' y='{baseline}'>{piece.text}</text>")
+    parts.push(label_text(shown, left + box.width / 2, y))
+    y += shown.height()
   }
 
   parts.push(if joins_on { knob(box.entry) } else { arrowhead(box.entry) })
@@ -81,7 +96,7 @@ pub fn draw(placed: Placement, corner: Point) -> Html {
   marks =
     lines_of(placed.forks.map(fork) + placed.stops.map(stop_sign) + [start_sign(placed.start)])
   """
-    <g transform='translate({corner.x} {corner.y})' font-size='{font_size}' text-anchor='middle'>
+    <g transform='translate({corner.x} {corner.y})' font-size='{piece_size}' text-anchor='middle'>
     <g fill='none' stroke='{faint_ink}' stroke-width='2.5'>{lines}
     </g>{marks}{lines_of(placed.boxes.map(word_box))}
     </g>

@@ -1,6 +1,7 @@
 // These tests read a picture as a learner does, by following its lines from the start to a stop.
 import ./deck
-import ./samples { Draft, drafted, lesson_of, written }
+import ./lesson { Meanings }
+import ./samples { Draft, MeaningRows, drafted, lesson_of, meanings_of, written }
 import ./sentence { Piece, Sentence, spell }
 
 // Returns each stretch of text that comes between the two markers.
@@ -35,17 +36,21 @@ fn read_from(svg: Str, at: Point, so_far: Str, edit found: List<Text>) {
     if attribute(box, "x") != at.x or middle != at.y { continue }
     space = if box.contains("class='knob'") { "" } else { " " }
     exit = Point { ..at, x: at.x + attribute(box, "width") }
-    for element in between(box, "<text", "</text>") {
+    for element in between(box, "<text x=", "</text>") {
       piece = unescaped(element.cut('>').1 else panic("a tag isn't closed"))
       read_from(svg, exit, "{so_far}{space}{piece}", edit found)
     }
   }
 }
 
-fn readable_on(cards: [deck.Card]) -> List<Text> {
+fn picture_of(card: deck.Card, meanings: Meanings) -> Text {
+  draw(placement.place(card.diagram, meanings), Point { x: 0, y: 0 }).xml()
+}
+
+fn readable_on(cards: [deck.Card], meanings: Meanings = Map()) -> List<Text> {
   var found = List<Text>()
   for card in cards {
-    svg = draw(placement.place(card.diagram), Point { x: 0, y: 0 }).xml()
+    svg = picture_of(card, meanings)
     for start in signs(svg, "start") { read_from(svg, start, "", edit found) }
   }
 
@@ -57,10 +62,31 @@ test "a picture shows word parts, optional words and early stops" {
   expect readable_on(cards) == ["I also walk", "I also walked", "I walk", "I walked"]
 }
 
-test "the pictures spell exactly the approved sentences" (first: Draft, others: List<Draft>) {
+test "the pictures spell exactly the approved sentences" (
+  first: Draft,
+  others: List<Draft>,
+  rows: MeaningRows,
+) {
   sentences = drafted(first, others)
-  expect readable_on(deck.deal(lesson_of(sentences), 10))
+  expect readable_on(deck.deal(lesson_of(sentences), 10), each(Map(), meanings_of(rows)))
     == sentences.map(each => spell(each)).sorted()
+}
+
+test "each piece is followed by just its own meanings" (
+  first: Draft,
+  others: List<Draft>,
+  rows: MeaningRows,
+) {
+  meanings = meanings_of(rows)
+  for card in deck.deal(lesson_of(drafted(first, others)), 10) {
+    for box in between(picture_of(card, meanings), "<g class='box'>", "</g>") {
+      for shown in between(box, "<text x=", "<path") {
+        texts = between(shown, "'>", "</text>").map(text => unescaped(text))
+        given = meanings.get(Piece { text: texts[0], joins_on: box.contains("class='knob'") })
+        expect texts[1..].join(" ") == (given else []).join("; ")
+      }
+    }
+  }
 }
 
 data Dot { x: F64, y: F64 }
@@ -107,8 +133,8 @@ fn Bend.distance_to(self, other: Bend) -> F64 {
 }
 
 // Returns the least blank paper between two lines that share neither end, in widths of a line.
-fn least_clearance(card: deck.Card) -> F64 {
-  svg = draw(placement.place(card.diagram), Point { x: 0, y: 0 }).xml()
+fn least_clearance(card: deck.Card, meanings: Meanings = Map()) -> F64 {
+  svg = picture_of(card, meanings)
   width = between(svg, "stroke-width='", "'")[0].to_float() else panic("the lines have no width")
   var least = F64.infinity()
   for _, bends in between(svg, "class='line' d='", "'").map(bend_of).group_by(bend => bend.from.x) {
@@ -139,9 +165,11 @@ test "separate lines have at least a line's width of paper between them" (
   first: Draft,
   others: List<Draft>,
   fan_size: FanSize,
+  rows: MeaningRows,
 ) {
   sentences = drafted(first, others)
   for card in deck.deal(lesson_of(sentences + fan(sentences[0], fan_size)), 100) {
     expect least_clearance(card) >= 1.0
+    expect least_clearance(card, meanings_of(rows)) >= 1.0
   }
 }

@@ -30,10 +30,10 @@ pub fn width(text: Str, font_size: Int) -> Int {
 
 // Breaks text at spaces into rows that fit, unless a single word is too wide. Unlike
 // unicode/wrapping, this leaves a run of spaces as it was typed.
-pub fn wrap(text: Str, font_size: Int, max_width: Int) -> List<Text> {
+pub fn wrap_where(text: Str, fits: fn(Str) -> Bool) -> List<Text> {
   var rows = List<Text>()
   for word in text.split(' ') {
-    if edit rows.last() is some(row) and width("{row} {word}", font_size) <= max_width {
+    if edit rows.last() is some(row) and fits("{row} {word}") {
       row.add(" {word}")
     } else {
       rows.push(word)
@@ -41,6 +41,10 @@ pub fn wrap(text: Str, font_size: Int, max_width: Int) -> List<Text> {
   }
 
   rows
+}
+
+pub fn wrap(text: Str, font_size: Int, max_width: Int) -> List<Text> {
+  wrap_where(text, row => width(row, font_size) <= max_width)
 }
 
 expect width("ᙱ", 100) > 2 * width("ᑦ", 100)

@@ -3,6 +3,7 @@ import markup
 import ./deck { Card }
 import ./drawing { faint_ink, ink, lines_of }
 import ./examples { Example }
+import ./label
 import ./lesson { Lesson }
 import ./measure
 import ./placement { Point }
@@ -187,7 +188,10 @@ pub fn render(lesson: Lesson, cards: [Card], at: Size, example_count: Size) -> P
   proved require cards[at].is_from(lesson)
 
   // The frame, the number of sentences and the examples all come from the same card.
-  claim before placement.place(drawn) { drawn == cards[at].diagram }
+  claim before placement.place(drawn, meanings) {
+    drawn == cards[at].diagram and meanings == lesson.meanings
+  }
+
   claim before badge(count, _) { count == cards[at].sentence_count() }
   claim before example_table(shown, _) { examples.suit(shown, cards[at], lesson, example_count) }
   claim before heading(title, number, of, _) {
@@ -200,7 +204,7 @@ pub fn render(lesson: Lesson, cards: [Card], at: Size, example_count: Size) -> P
   claim result.svg.starts_with(signature)
 
   card = cards[at]
-  placed = placement.place(card.diagram)
+  placed = placement.place(card.diagram, lesson.meanings)
   head = heading(lesson.title, at + 1, cards.size, min_width)
   foot = example_table(examples.for_card(card, lesson, example_count), min_width)
 
@@ -220,11 +224,11 @@ pub fn render(lesson: Lesson, cards: [Card], at: Size, example_count: Size) -> P
     {centered_frame(placed, center, scale)}
     <path d='M {margin} {foot_top} H {width - margin}' stroke='#c9d5de' stroke-width='2'/>
     {foot.at(margin, foot_top + 16)}
-    {key(placed.boxes.any(box => box.pieces[0].joins_on), foot_top + 16 + foot.height)}
+    {key(placed.boxes.any(box => box.joins_on()), foot_top + 16 + foot.height)}
     </svg>
     """
   Page {
     svg: "{signature}{svg.xml()}\n",
-    piece_points: F64(placement.font_size) * scale * printed_points / F64(width),
+    piece_points: F64(label.piece_size) * scale * printed_points / F64(width),
   }
 }

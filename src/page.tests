@@ -23,6 +23,15 @@ test "a card has its title, its number of sentences and translated examples" {
   expect texts(svg, "translation") == ["I eat", "he leaves", "she leaves"]
 }
 
+test "a meaning is shown wherever its piece is, and one for another piece never is" {
+  svg = card_for("Meaning: a = <one>\nMeaning: |a = two\nMeaning: c = three\na b a = x")
+  expect texts(svg, "meaning") == ["&lt;one&gt;", "&lt;one&gt;"]
+}
+
+test "a meaning that no sentence uses changes nothing on the card" {
+  expect card_for("Meaning: c = {"three ".repeat(50)}\na b = x") == card_for("a b = x")
+}
+
 test "the key explains word parts only if there are some" {
   expect card_for("a|b = x").contains("Join on")
   expect not card_for("a b = x").contains("Join on")

@@ -1,11 +1,9 @@
 // Gives a diagram's nodes their sizes and positions, in pixels from its top left corner.
 import ./diagram { Column, Diagram, Node }
-import ./measure
+import ./label { Label }
+import ./lesson { Meanings }
 import ./ordering
-import ./sentence { Piece }
 
-pub const font_size = 28
-pub const row_height = 46
 pub const stop_radius = 11
 const box_padding = 18
 const min_box_width = 64
@@ -21,7 +19,11 @@ pub data Point { x: Int, y: Int }
 pub data Line { from: Point, to: Point, run_in: Int = 0 }
 
 // Lines arrive at `entry`, in the middle of the left side, and leave from the opposite point.
-pub data PlacedBox { pieces: List<Piece>, entry: Point, width: Int }
+pub data PlacedBox { labels: List<Label>, entry: Point, width: Int }
+
+pub fn PlacedBox.height(self) -> Int { @labels.sum(each => each.height()) }
+
+pub fn PlacedBox.joins_on(self) -> Bool { @labels[0].piece.joins_on }
 
 pub data Placement {
   width: Int,
@@ -33,14 +35,14 @@ pub data Placement {
   stops: List<Point> = [],
 }
 
-fn node_width(node: Node) -> Int {
+fn node_width(node: Node, meanings: Meanings) -> Int {
   match node.shape {
     :junction | :wire => 0
     :stop => 2 * stop_radius
     :box(pieces) => {
       var widest = min_box_width
       for piece in pieces {
-        widest = max(widest, measure.width(piece.text, font_size) + 2 * box_padding)
+        widest = max(widest, Label.of(piece, meanings).width() + 2 * box_padding)
       }
 
       widest
@@ -49,11 +51,11 @@ fn node_width(node: Node) -> Int {
 }
 
 // How far a node reaches above and below its line.
-fn reach(node: Node) -> Int {
+fn reach(node: Node, meanings: Meanings) -> Int {
   match node.shape {
     :junction | :wire => 4
     :stop => stop_radius
-    :box(pieces) => pieces.size * row_height / 2
+    :box(pieces) => pieces.sum(piece => Label.of(piece, meanings).height()) / 2
   }
 }
 
@@ -64,10 +66,10 @@ fn Cluster.level(self) -> Int { @total.floor_div(@count) }
 
 // Returns a level for each node that's as near as it can be to the one that it wants, while the
 // nodes keep their order and a gap between them.
-fn spread(column: [Node], wanted: [Int]) -> List<Int> {
+fn spread(reaches: [Int], wanted: [Int]) -> List<Int> {
   var offsets: List<Int> = [0], clusters = List<Cluster>()
-  for at in 1..column.size {
-    offsets.push(offsets[at - 1] + reach(column[at - 1]) + vertical_gap + reach(column[at]))
+  for at in 1..reaches.size {
+    offsets.push(offsets[at - 1] + reaches[at - 1] + vertical_gap + reaches[at])
   }
 
   for at, level in wanted {
@@ -90,15 +92,16 @@ fn sources_of(columns: [Column], at: Size) -> ordering.Lines {
 }
 
 // Puts each node level with the nodes that lead to it, as far as there's room.
-fn levels_of(columns: [Column]) -> List<List<Int>> {
+fn levels_of(columns: [Column], meanings: Meanings) -> List<List<Int>> {
   var levels: List<List<Int>> = [[0]], top = 0
   for at in 1..columns.size {
     wanted = sources_of(columns, at).map(sources => {
       sources.sum(source => levels[at - 1][source]).floor_div(sources.size)
     })
 
-    levels.push(spread(columns[at], wanted))
-    top = min(top, levels[at][0] - reach(columns[at][0]))
+    reaches = columns[at].map(node => reach(node, meanings))
+    levels.push(spread(reaches, wanted))
+    top = min(top, levels[at][0] - reaches[0])
   }
 
   levels.map(column => column.map(level => level - top))
@@ -122,20 +125,24 @@ fn run_in_after(column: Size) -> Int {
   if column % 2 == 0 { 20 } else { 0 }
 }
 
-pub fn place(diagram: Diagram) -> Placement {
+pub fn place(diagram: Diagram, meanings: Meanings) -> Placement {
   columns = diagram.columns
-  levels = levels_of(columns)
+  levels = levels_of(columns, meanings)
   var placement = Placement { width: 0, height: 0, start: Point { x: 0, y: levels[0][0] } }
   var left = 0
   for at, column in columns {
-    right = left + (column.map(node_width).max() else panic("a column is empty"))
+    widths = column.map(node => node_width(node, meanings))
+    right = left + (widths.max() else panic("a column is empty"))
     next_left = right + gap_after(columns, levels, at)
     sources = sources_of(columns, at)
     for place, node in column {
       entry = Point { x: left, y: levels[at][place] }
       exit = Point { ..entry, x: right }
       match node.shape {
-        :box(pieces) => placement.boxes.push(PlacedBox { pieces, entry, width: right - left })
+        :box(pieces) => {
+          labels = pieces.map(piece => Label.of(piece, meanings))
+          placement.boxes.push(PlacedBox { labels, entry, width: right - left })
+        }
         :stop => placement.stops.push(entry)
         :junction | :wire => {
           if entry != exit { placement.lines.push(Line { from: entry, to: exit }) }
@@ -149,7 +156,7 @@ pub fn place(diagram: Diagram) -> Placement {
         placement.lines.push(Line { from: exit, to, run_in: run_in_after(at) })
       }
 
-      placement.height = max(placement.height, entry.y + reach(node))
+      placement.height = max(placement.height, entry.y + reach(node, meanings))
     }
 
     placement.width = right

@@ -1,5 +1,6 @@
 import ./deck
-import ./samples { Draft, drafted, lesson_of, written }
+import ./label { piece_height }
+import ./samples { Draft, MeaningRows, drafted, lesson_of, meanings_of, written }
 
 data Area { left: Int, right: Int, top: Int, bottom: Int }
 
@@ -9,7 +10,7 @@ fn Area.overlaps(self, other: Area) -> Bool {
 
 // The areas that the boxes and the stops cover.
 fn areas_of(placement: Placement) -> List<Area> {
-  boxes = placement.boxes.map(box => area_at(box.entry, box.width, box.pieces.size * row_height))
+  boxes = placement.boxes.map(box => area_at(box.entry, box.width, box.height()))
   boxes + placement.stops.map(stop => area_at(stop, 2 * stop_radius, 2 * stop_radius))
 }
 
@@ -32,14 +33,19 @@ fn Line.area(self) -> Area {
 }
 
 test "a frame with no branches is one straight row" {
-  placement = place(deck.deal(lesson_of(written("I see it, we see it")), 10)[0].diagram)
-  expect placement.height == 2 * row_height and placement.forks.is_empty()
-  expect placement.lines.all(line => line.from.y == row_height and line.to.y == row_height)
+  placement = place(deck.deal(lesson_of(written("I see it, we see it")), 10)[0].diagram, Map())
+  expect placement.height == 2 * piece_height and placement.forks.is_empty()
+  expect placement.lines.all(line => line.from.y == piece_height and line.to.y == piece_height)
 }
 
-test "nothing crosses, overlaps or sticks out" (first: Draft, others: List<Draft>) {
+test "nothing crosses, overlaps or sticks out" (
+  first: Draft,
+  others: List<Draft>,
+  rows: MeaningRows,
+) {
+  meanings = each(Map(), meanings_of(rows))
   for card in deck.deal(lesson_of(drafted(first, others)), 10) {
-    placement = place(card.diagram)
+    placement = place(card.diagram, meanings)
     areas = areas_of(placement)
     for at, area in areas {
       expect 0 <= area.left and area.right <= placement.width

@@ -1,5 +1,5 @@
 // Sentences for the other tests to use.
-import ./lesson { Lesson }
+import ./lesson { Lesson, Meanings }
 import ./sentence { Piece, Sentence, spell }
 
 // Reads sentences that are divided by commas, such as "I walk|ed, you walk|ed".
@@ -39,4 +39,20 @@ pub fn lesson_of(sentences: [Sentence]) -> Lesson {
   var translations = Map<Sentence, List<Text>>()
   for sentence in sentences { translations[sentence] = ["meaning of {spell(sentence)}"] }
   Lesson { title: none, translations }
+}
+
+// How many rows of meaning each Part has, as a word and as a part that joins on.
+pub type MeaningRows = [RowCount; 8]
+pub type RowCount = Int where 0 <= it <= 4
+
+pub fn meanings_of(row_counts: MeaningRows) -> Meanings {
+  var meanings: Meanings = Map()
+  for at, count in row_counts {
+    piece = Piece { text: Part.all[at / 2].text, joins_on: at % 2 == 1 }
+    if count > 0 {
+      meanings[piece] = List.filled_by(count, row => "meaning {at}.{row} <&")
+    }
+  }
+
+  meanings
 }

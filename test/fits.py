@@ -106,12 +106,19 @@ def repeated(letters):
     return "".join(f"{word} x{at} = x\n" for at, word in enumerate(words))
 
 
-def random_lesson(rng):
+def repeated_in_meanings(letters):
+    words = [re.sub(r"([=\\])", r"\\\1", letter * 20) for letter in letters]
+    return "".join(f"Meaning: {at} = {word} {word}\n{at} x{at} = x\n" for at, word in enumerate(words))
+
+
+def random_lesson(rng, meaning_count=0):
+    words = ["I", "sœur", "WWW", "ᙱᖏᑦ", "ᑕᑯ", "ᖃᐅᔨᓴᖅᑕᐅᓯᒪᙱᑦᑐᖅ"]
+
     def phrase(most_words):
-        words = ["I", "sœur", "WWW", "ᙱᖏᑦ", "ᑕᑯ", "ᖃᐅᔨᓴᖅᑕᐅᓯᒪᙱᑦᑐᖅ"]
         return " ".join(rng.choices(words, k=rng.randint(1, most_words)))
 
     lines = [f"{phrase(5)} = {phrase(rng.choice([2, 40]))}\n" for _ in range(rng.randint(1, 15))]
+    lines += [f"Meaning: {phrase(1)} = {phrase(8)}\n" for _ in range(meaning_count)]
     return f"Title: {phrase(12)}\n" + "".join(lines)
 
 
@@ -130,6 +137,8 @@ lessons = [
     f"{'ᖃᖓᑕ|' * 14}ᑐᖓ = {long_text}\n{'a ' * 11}= {long_text}",
     "".join(f"a{n} {'caribou ' * 20}z{n} = {long_text}\n" for n in range(20)),
     *map(repeated, kept_apart(map(on_a_letter, characters_of_font()))),
-] + [random_lesson(random.Random(seed)) for seed in range(60)]
+    f"Meaning: a = {long_word}\nMeaning: |b = {long_text}\na|b = x\na|c = x\nd|b = x",
+    repeated_in_meanings(map(on_a_letter, characters_of_font())),
+] + [random_lesson(random.Random(seed), count) for seed in range(60) for count in (0, 6)]
 found = [fault for card in measured(lessons) for fault in faults(card)]
 assert not found, "\n".join(found)
