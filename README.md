@@ -18,8 +18,9 @@ doesn't linger. To keep a card that you've edited, rename it.
 
 A sentence of more than ten pieces, counting words and word parts, is *long*. Long sentences merge
 only with each other, and their cards come last. A wide frame shrinks to fit, and the rest of its card
-keeps its size. If a card's pieces print below 10 points, for any reason, a line on standard error
-warns of "small print" and says what to try. The card is still saved, and the exit code is 0.
+keeps its size. If a card's pieces print below 10 points or its meanings below 8, for any reason, a
+line on standard error warns of "small print" and says what to try. The card is still saved, and the
+exit code is 0.
 
 Syllabics need a font such as Euphemia, Pigiarniq, Noto Sans Canadian Aboriginal or DejaVu Sans.
 The samples only show the format, and no fluent speaker has checked them.

@@ -5,7 +5,7 @@ import ./deck
 import ./diagram { Rows }
 import ./folder
 import ./lesson { LessonError }
-import ./page
+import ./page { Page }
 
 // Merges a teacher's approved sentences into branching word boxes, and saves them as SVG cards.
 data Options {
@@ -32,11 +32,18 @@ fn report_lesson_error(error: LessonError) -> u8 {
   1
 }
 
-fn warn_of_small_print(name: Str, points: F64) {
-  // It's rounded down, so that it never reads as 10.
+fn warn_of_small_print(name: Str, card: Page) {
+  (points, place) = match card.small_print() {
+    some(:pieces(points)) => (points, "")
+    some(:meanings(points)) => (points, " in its meanings")
+    none => return
+  }
+
+  // It's rounded down, so that it never reads as the size that's large enough.
   size = ((points * 10.0).floor() / 10.0).to_fixed(1)
-  advice = "try shorter sentences, fewer --rows or --examples, or a shorter title or translations"
-  _ = report(0, "{name} has small print ({size} points), so {advice}")
+  texts = if card.meaning_points is none { "sentences" } else { "sentences or meanings" }
+  advice = "try shorter {texts}, fewer --rows or --examples, or a shorter title or translations"
+  _ = report(0, "{name} has small print ({size} points){place}, so {advice}")
 }
 
 fn count_of(sentences: Int) -> Text { sentences.with_noun("sentence", "sentences") }
@@ -78,7 +85,7 @@ fn main() -> u8 {
   for at, card in cards {
     name = folder.card_name(at + 1, cards.size)
     Console.print("{name}: {count_of(card.sentence_count())}")
-    if pages[at].has_small_print() { warn_of_small_print(name, pages[at].piece_points) }
+    warn_of_small_print(name, pages[at])
   }
 
   Console.print("{count_of(approved.translations.size)} on {cards.size.with_noun("card", "cards")}")

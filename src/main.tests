@@ -240,3 +240,12 @@ test "a card with small print is saved, with a warning" with scenarios {
       == "frames: card-2.svg has small print (5.8 points), so try shorter sentences, fewer --rows or --examples, or a shorter title or translations\n"
   })
 }
+
+test "a card also has small print if only its meanings are too small" with scenarios {
+  with_lesson("Meaning: word = x\n{"word ".repeat(10)}= x", () => {
+    result = run_command("in -o out")
+    expect result.exit_code == 0
+    expect result.stderr
+      == "frames: card-1.svg has small print (7.7 points) in its meanings, so try shorter sentences or meanings, fewer --rows or --examples, or a shorter title or translations\n"
+  })
+}

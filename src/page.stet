@@ -176,10 +176,21 @@ fn centered_frame(placed: placement.Placement, center: Point, scale: F64) -> Htm
     """
 }
 
-// A card's file, and the size at which its pieces print.
-pub data Page { svg: Text, piece_points: F64 }
+// Returns the size on paper of text in a frame.
+fn points_of(font_size: Int, scale: F64, card_width: Int) -> F64 {
+  F64(font_size) * scale * printed_points / F64(card_width)
+}
 
-pub fn Page.has_small_print(self) -> Bool { @piece_points < 10.0 }
+// A card's file, and the sizes at which its pieces and any meanings print.
+pub data Page { svg: Text, piece_points: F64, meaning_points: F64? }
+
+// Holds the size of what's too small. If both are, it's the pieces that are reported.
+pub type SmallPrint = pieces(F64) | meanings(F64)
+
+pub fn Page.small_print(self) -> SmallPrint? {
+  if @piece_points < 10.0 { return :pieces(@piece_points) }
+  if @meaning_points is some(points) and points < 8.0 { :meanings(points) } else { none }
+}
 
 // Sets out `cards[at]`. Every card prints at 10 by 7.5 inches, which fits on Letter and A4 paper,
 // so one with more on it is drawn smaller. But a wide frame shrinks alone.
@@ -227,8 +238,10 @@ pub fn render(lesson: Lesson, cards: [Card], at: Size, example_count: Size) -> P
     {key(placed.boxes.any(box => box.joins_on()), foot_top + 16 + foot.height)}
     </svg>
     """
+  has_meanings = placed.boxes.any(box => box.labels.any(each => each.meaning_rows.size > 0))
   Page {
     svg: "{signature}{svg.xml()}\n",
-    piece_points: F64(label.piece_size) * scale * printed_points / F64(width),
+    piece_points: points_of(label.piece_size, scale, width),
+    meaning_points: if has_meanings { points_of(label.meaning_size, scale, width) } else { none },
   }
 }

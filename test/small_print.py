@@ -1,5 +1,5 @@
 #!/usr/bin/env python3
-"""Checks that the cards that get a warning are just those whose pieces print below 10 points."""
+"""Checks that the cards that get a warning are just those with pieces below 10 points or meanings below 8."""
 import os
 import pathlib
 import re
@@ -7,23 +7,28 @@ import subprocess
 import xml.etree.ElementTree as ElementTree
 
 
-def piece_points(path):
+def small_points(path):
+    """Gives the size of a card's pieces if they're too small, or else of any meanings that are."""
     card = ElementTree.parse(path).getroot()
     frame = card.find("*[@class='frame']")
     scale = float(re.search(r"scale\((.*)\)", frame.get("transform"))[1])
     paper_points = 72 * float(card.get("width").removesuffix("in"))
-    return int(frame[0].get("font-size")) * scale * paper_points / int(card.get("viewBox").split()[2])
+    limits = [(frame[0], 10)] + [(meaning, 8) for meaning in frame.findall(".//*[@class='meaning']")]
+    for element, least in limits:
+        points = int(element.get("font-size")) * scale * paper_points / int(card.get("viewBox").split()[2])
+        if points < least:
+            return points
 
 
 def has_small_print(lesson, options):
     pathlib.Path("in").write_text(lesson, encoding="utf-8")
     command = [os.environ["PROGRAM"], "in", "-o", "cards", *options.split()]
     warnings = subprocess.run(command, check=True, capture_output=True, text=True).stderr.splitlines()
-    small = [path for path in sorted(pathlib.Path("cards").iterdir()) if piece_points(path) < 10]
+    small = [path for path in sorted(pathlib.Path("cards").iterdir()) if small_points(path)]
     assert len(warnings) == len(small), f"{len(small)} with small print, and {len(warnings)} warnings"
     for path, warning in zip(small, warnings):
         points = float(re.match(rf"frames: {path.name} has small print \((.*) points\)", warning)[1])
-        assert points <= piece_points(path) < points + 0.1, warning
+        assert points <= small_points(path) < points + 0.1, warning
     return bool(small)
 
 
@@ -46,3 +51,7 @@ sweep(lambda size: "a = " + "wwww" * size)
 sweep(lambda size: f"Title: {'a long, long, long, long title ' * size}\na = x")
 sweep(lambda size: f"Title: {'ww' * size}\na = x")
 sweep(lambda size: "".join(f"w{at} " * (at + 1) + "= x\n" for at in range(size // 2 + 1)), "--rows 1")
+sweep(lambda size: "Meaning: word = x\n" + "word " * size + "= x")
+sweep(lambda size: f"Meaning: a = {'w' * 60}{'i' * size * 3}\na = x")
+sweep(lambda size: lines("Meaning: {0} = x\n{0} = x", size), "--rows 40")
+sweep(lambda size: lines("Meaning: a = a meaning, number {0}", size) + "a = x")
