@@ -64,6 +64,8 @@ wherever it appears, in smaller, slanted letters, and wraps if it has more than 
   look-alike pieces are as in a sentence's line.
 - **Meanings don't vary by sentence.** A piece always shows all of its meanings, as in "he; she".
 - A meaning for a piece that no sentence uses is never printed, so you can reuse a word list.
+- If the file has any meanings, a warning on standard error lists the pieces with "no meaning", ready
+  to copy into such lines. The cards are still saved, and the exit code is 0.
 
 ## Exit codes
 The exit code is 1 for mistakes in the file, which are listed by line, 2 for a wrong option or a file

@@ -28,6 +28,18 @@ pub spec fn Lesson.is_sound(self) -> Bool {
   }
 }
 
+// Returns the sentences' pieces that have no meaning, in order of first use.
+pub fn Lesson.unexplained_pieces(self) -> List<Piece> {
+  var pieces = Set<Piece>()
+  for sentence, _ in @translations {
+    for piece in sentence {
+      if not @meanings.has(piece) { pieces.add(piece) }
+    }
+  }
+
+  pieces.keys()
+}
+
 pub type Problem =
   | not_utf8
   | control_character(Char)
@@ -150,6 +162,17 @@ fn parse_piece(symbols: [Symbol]) -> Piece {
   if letters.any(symbol => symbol.is_mark('|')) { fail Problem.not_one_piece }
   if is_blank(letters) { fail Problem.empty_piece }
   Piece { text: text_of(letters), joins_on }
+}
+
+// Writes a piece as a `Meaning:` line needs it.
+pub fn write_piece(piece: Piece) -> Text {
+  var typed: Text = if piece.joins_on { "|" } else { "" }
+  for char in piece.text.chars {
+    if char is '|' | '=' | '\\' | ' ' { typed.push('\\') }
+    typed.push_char(char)
+  }
+
+  typed
 }
 
 type Line = note | title(Text) | meaning(Piece, Text) | approved(Sentence, translation: Text)

@@ -212,6 +212,15 @@ test "any piece reads back exactly as it was typed" (text: Text) {
   expect parse(" {typed}|{typed} = x").translations.keys() == [[word(text), ending(text)]]
 }
 
+test "any piece can be given a meaning by copying how it's written" (piece: Piece) {
+  chars = piece.text.char_list()
+  if chars.all(is_invisible) or chars.any(c => c == '\t' or is_control(c)) { return }
+
+  typed = write_piece(piece)
+  meanings = parse("Meaning: {typed} = x\nunrelated = y").meanings
+  expect meanings.keys() == [piece]
+}
+
 test "a damaged file is read or refused, without a panic" (position: u8, new_byte: u8?) {
   var file = copy "Title: t\n# note\nMeaning: |ᔪᖓ = I\nᓂᕆ|ᔪᖓ a\\ b = x\r\nc\ty\n".bytes
   at = Int(position) % file.size

@@ -1,10 +1,11 @@
 import cli
 import io
 import system
+import unix { Stderr }
 import ./deck
 import ./diagram { Rows }
 import ./folder
-import ./lesson { LessonError }
+import ./lesson { Lesson, LessonError }
 import ./page { Page }
 
 // Merges a teacher's approved sentences into branching word boxes, and saves them as SVG cards.
@@ -44,6 +45,16 @@ fn warn_of_small_print(name: Str, card: Page) {
   texts = if card.meaning_points is none { "sentences" } else { "sentences or meanings" }
   advice = "try shorter {texts}, fewer --rows or --examples, or a shorter title or translations"
   _ = report(0, "{name} has small print ({size} points){place}, so {advice}")
+}
+
+fn warn_of_missing_meanings(approved: Lesson) {
+  if approved.meanings.is_empty() { return }
+  pieces = approved.unexplained_pieces().map(lesson.write_piece)
+  if pieces.is_empty() { return }
+
+  // `report` would show a direction mark by its code, and that piece couldn't then be copied into a
+  // Meaning line. This is safe, since a file with a control character is refused.
+  _ = Stderr.write("frames: there's no meaning for: {pieces.join(" ")}\n")
 }
 
 fn count_of(sentences: Int) -> Text { sentences.with_noun("sentence", "sentences") }
@@ -88,6 +99,7 @@ fn main() -> u8 {
     warn_of_small_print(name, pages[at])
   }
 
+  warn_of_missing_meanings(approved)
   Console.print("{count_of(approved.translations.size)} on {cards.size.with_noun("card", "cards")}")
   0
 }
