@@ -14,8 +14,10 @@ pub const signature =
   "<!-- Made by Sentence Building Frames. A later run may replace this file. -->\n"
 
 // Windows and macOS come with Euphemia, and the others have syllabics too.
-const fonts =
+pub const fonts =
   "Pigiarniq, Euphemia, 'Euphemia UCAS', 'Noto Sans Canadian Aboriginal', 'DejaVu Sans', sans-serif"
+
+pub const default_title = "Build a sentence"
 
 const printed_points = 720.0  // in a card's width of 10 inches
 const margin = 48
@@ -58,7 +60,7 @@ fn paragraph(texts: [Text], style: Style, max_width: Int) -> Block {
 }
 
 fn heading(title: Text?, number: Int, card_count: Int, width: Int) -> Block {
-  top = paragraph([title else "Build a sentence"], :title, width - badge_width - column_gap)
+  top = paragraph([title else default_title], :title, width - badge_width - column_gap)
   below = paragraph(["Card {number} of {card_count}"], :card_number, width)
   Block {
     svg: lines_of([top.svg, below.at(0, top.height)]),
