@@ -67,9 +67,20 @@ wherever it appears, in smaller, slanted letters, and wraps if it has more than 
 - If the file has any meanings, a warning on standard error lists the pieces with "no meaning", ready
   to copy into such lines. The cards are still saved, and the exit code is 0.
 
+## The answer key
+    tmp/main samples/inuktitut.txt -o out/inuktitut --answers
+
+This also saves answers.html, which needs no other file. Open it in a browser, and print it on Letter
+or A4. Each card begins a new page, and has all of its sentences beside their translations. Learners
+look a sentence up from the left: sentences are grouped by their first piece, then by their second
+and so on, in the file's order, and each comes before any that extend it.
+
+**An old key is removed with the old cards,** even without `--answers`, so rename one to keep it.
+Anything else named answers.html is never touched, and stops a run that has `--answers`.
+
 ## Exit codes
 The exit code is 1 for mistakes in the file, which are listed by line, 2 for a wrong option or a file
-that can't be read, and 3 if the cards can't be saved.
+that can't be read, and 3 if the cards or the answer key can't be saved.
 
 ## What's proved
 The proofs follow the teacher's file as far as each card's *diagram*, which is its boxes in their

@@ -1,8 +1,9 @@
-// Saves a set of cards in a folder, in place of the set that's there.
+// Saves a set of cards and any answer key in a folder, in place of those that are there.
 import io
+import ./answers
 import ./page
 
-pub data NotACard { name: Text }
+pub data NotOurs { name: Text }
 
 // The numbers are padded, so that the files sort in order.
 pub fn card_name(number: Int, card_count: Int) -> Text {
@@ -26,11 +27,11 @@ fn is_card_name(name: Str) -> Bool {
   name.strip_prefix("card-")?.strip_suffix(".svg") is some(number) and number.to_u64() is not none
 }
 
-fn is_our_card(folder: io.Folder, name: Str) -> Bool {
+fn is_signed(folder: io.Folder, name: Str, signature: Str) -> Bool {
   claim never uses files except [files.read]
   claim every contents: List<u8> {
     if succeeds and result and io.holds(folder.name_of(name), contents) {
-      contents.starts_with(page.signature)
+      contents.starts_with(signature)
     }
   }
 
@@ -40,16 +41,21 @@ fn is_our_card(folder: io.Folder, name: Str) -> Bool {
   }
 
   if folder.stat(name)?.kind != :file { return false }
-  folder.open(name).read_exact(0, page.signature.size) is some(start) and start == page.signature
+  folder.open(name).read_exact(0, signature.size) is some(start) and start == signature
 }
 
 // All of the old cards go before any new one is saved. One that was left behind, even by a crash,
-// could show a sentence that the teacher has since withdrawn.
-pub fn replace_cards(path: Path, cards: [Text]) {
+// could show a sentence that the teacher has since withdrawn. A key is the first to go and the
+// last to be saved, so that it's only ever beside the whole of its own set.
+pub fn replace_cards(path: Path, cards: [Text], key: Text? = none) {
   claim io.Folder.open_or_create.calls.size <= 1
   claim before io.Folder.open_or_create(opened) { opened == path }
   claim before io.Folder.remove(_, name, _) {
-    is_numbered_svg(name) and is_our_card(_, name) returned true
+    if name == "answers.html" {
+      is_signed(_, name, answers.signature) returned true
+    } else {
+      is_numbered_svg(name) and is_signed(_, name, page.signature) returned true
+    }
   }
 
   claim before io.Folder.remove(_, _, _) { io.Folder.save_new never called }
@@ -61,9 +67,31 @@ pub fn replace_cards(path: Path, cards: [Text]) {
     }
   }
 
-  // Each card is saved under its own number.
+  // No card is removed, and nothing is saved, until an old key has been looked for and has gone.
+  claim before io.Folder.remove(_, name, _) {
+    name == "answers.html"
+      or is_signed(_, "answers.html", answers.signature) returned false
+      or io.Folder.remove(_, "answers.html", _) returned _
+  }
+
+  claim before io.Folder.save_new(_, _, _, _, _) {
+    is_signed(_, "answers.html", answers.signature) returned false
+      or io.Folder.remove(_, "answers.html", _) returned _
+  }
+
+  // Each card is saved under its own number, and the key only once they all have been.
   claim before io.Folder.save_new(_, name, contents, _, _) {
-    any at, card in cards { contents == card and name == card_name(at + 1, cards.size) }
+    if name == "answers.html" {
+      key is some(html) and contents == html and every card in cards {
+        any io.Folder.save_new(_, _, saved, _, _) returned _ { saved == card }
+      }
+    } else {
+      any at, card in cards { contents == card and name == card_name(at + 1, cards.size) }
+    }
+  }
+
+  claim if succeeds and key is not none {
+    io.Folder.save_new(_, "answers.html", _, _, _) returned _
   }
 
   claim if succeeds {
@@ -73,8 +101,11 @@ pub fn replace_cards(path: Path, cards: [Text]) {
   }
 
   // Nothing is changed if anyone else's file has a card's name.
-  claim before io.Folder.remove(_, _, _) { not is_our_card returned false }
-  claim before io.Folder.save_new(_, _, _, _, _) { not is_our_card returned false }
+  claim before io.Folder.remove(_, _, _) { not is_signed(_, _, page.signature) returned false }
+  claim before io.Folder.save_new(_, _, _, _, _) {
+    not is_signed(_, _, page.signature) returned false
+  }
+
   claim never uses files except [
     files.read,
     io.Folder.open_or_create,
@@ -88,7 +119,13 @@ pub fn replace_cards(path: Path, cards: [Text]) {
   names = folder.list_names()
   old_names = names.filter(is_card_name)
   for name in old_names {
-    if not is_our_card(folder, name) { fail NotACard { name } }
+    if not is_signed(folder, name, page.signature) { fail NotOurs { name } }
+  }
+
+  if is_signed(folder, answers.file_name, answers.signature) {
+    folder.remove(answers.file_name)
+  } else if key is not none and folder.stat(answers.file_name) is not none {
+    fail NotOurs { name: answers.file_name }
   }
 
   for at, name in old_names {
@@ -98,4 +135,5 @@ pub fn replace_cards(path: Path, cards: [Text]) {
   }
 
   for at, card in cards { folder.save_new(card_name(at + 1, cards.size), card) }
+  if key is some(html) { folder.save_new(answers.file_name, html) }
 }

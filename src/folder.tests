@@ -55,7 +55,7 @@ fn expect_refusal(name: Str) {
   put("card-1.svg", card("old"))
   put("card-3.svg", card("old"))
   before = copy Fs.files
-  expect replace_cards("out", [card("new")]) fails NotACard { name }
+  expect replace_cards("out", [card("new")]) fails NotOurs { name }
   expect Fs.files == before and names().has(name)
 }
 
@@ -100,6 +100,53 @@ test "a card from the first version is still known" {
   put(
     "card-2.svg",
     "<!-- Made by Sentence Building Frames. A later run may replace this file. -->\n",
+  )
+  replace_cards("out", [card("new")])
+  expect names() == ["card-1.svg"]
+}
+
+fn key(words: Str) -> Text { "{answers.signature}<p>{words}</p>" }
+
+test "an old key goes with the old cards, whether or not there's a new one" {
+  replace_cards("out", [card("old")], key("old"))
+  replace_cards("out", [card("new")], key("new"))
+  expect io.read_text("out/answers.html") == key("new")
+  replace_cards("out", [card("newer")])
+  expect names() == ["card-1.svg"]
+}
+
+test "anything else named answers.html stops a new key, and is otherwise left alone" {
+  put("kept.html", key("renamed"))
+  match each(0..3) {
+    0 => put("answers.html", each("", "<p>Mine</p>", " {key("")}", card("renamed")))
+    1 => io.make_folders("out/answers.html")
+    else => file_details.make_symlink(each("kept.html", "nowhere"), "out/answers.html")
+  }
+
+  replace_cards("out", [card("old")])
+  before = copy Fs.files
+  expect replace_cards("out", [card("new")], key("new")) fails NotOurs { name: "answers.html" }
+  expect Fs.files == before and names() == ["answers.html", "card-1.svg", "kept.html"]
+}
+
+test "an old key stays with its cards if something else has a card's name" {
+  put("answers.html", key("old"))
+  put("card-2.svg", key("renamed"))
+  expect_refusal("card-2.svg")
+}
+
+test "nothing is changed if answers.html can't be read, since it may be an old key" {
+  replace_cards("out", [card("old")], key("old"))
+  Fs.denied = ["out/answers.html"]
+  expect replace_cards("out", [card("new")]) fails io.Error { reason: :denied, .. }
+  expect Fs.files.values() == [card("old").bytes, key("old").bytes]
+}
+
+// Changing the signature would leave every earlier key beside new cards.
+test "a key from the first version is still known" {
+  put(
+    "answers.html",
+    "<!-- An answer key made by Sentence Building Frames. A later run may remove this file. -->\n",
   )
   replace_cards("out", [card("new")])
   expect names() == ["card-1.svg"]

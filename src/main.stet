@@ -2,6 +2,7 @@ import cli
 import io
 import system
 import unix { Stderr }
+import ./answers
 import ./deck
 import ./diagram { Rows }
 import ./folder
@@ -14,6 +15,7 @@ data Options {
   out: cli.File,       // the folder for the cards, which replace any that are there
   rows: Rows = 10,     // the most pieces in one column of a card
   examples: Size = 3,  // how many translated examples a card has
+  answers: Bool,       // also save answers.html, which lists each card's sentences and translations
 }
 
 Options is cli.Cli { file as "FILE", out as "-o --out FOLDER" }
@@ -62,14 +64,17 @@ fn count_of(sentences: Int) -> Text { sentences.with_noun("sentence", "sentences
 fn main() -> u8 {
   claim never uses files except [files.read, folder.replace_cards]
 
-  // What's saved is each card that was dealt from the teacher's file, with the options given.
-  claim before folder.replace_cards(path, files) {
+  // What's saved is each card that was dealt from the teacher's file, with the options given,
+  // and the key to those same cards if it was asked for.
+  claim before folder.replace_cards(path, files, key) {
     any cli.read<Options>(_, _, _, _, _) returned options {
       path == options.out.path() and any io.read(from, _) returned file {
         from == options.file.path() and any lesson.parse(parsed) returned approved {
           parsed == file and any deck.deal(dealt, rows) returned cards {
             identical(dealt, approved)
               and rows == options.rows
+              and (key is not none) == options.answers
+              and (key is none or key == answers.render(approved, cards))
               and files.size == cards.size
               and every at, svg in files {
                 svg == page.render(approved, cards, at, options.examples).svg
@@ -85,9 +90,10 @@ fn main() -> u8 {
   approved = lesson.parse(file) catch e { return report_lesson_error(e) }
   cards = deck.deal(approved, options.rows)
   pages = List.filled_by(cards.size, at => page.render(approved, cards, at, options.examples))
-  folder.replace_cards(options.out.path(), pages.map(each => each.svg)) catch e {
+  key: Text? = if options.answers { answers.render(approved, cards) } else { none }
+  folder.replace_cards(options.out.path(), pages.map(each => each.svg), key) catch e {
     return match e {
-      folder.NotACard(other) =>
+      folder.NotOurs(other) =>
         report(3, "{other.name} wasn't made by this program, so move it or choose another folder")
       io.Error(reason) => report(3, "couldn't save the cards: {reason}")
     }
@@ -100,6 +106,8 @@ fn main() -> u8 {
   }
 
   warn_of_missing_meanings(approved)
-  Console.print("{count_of(approved.translations.size)} on {cards.size.with_noun("card", "cards")}")
+  total = count_of(approved.translations.size)
+  if options.answers { Console.print("{answers.file_name}: {total}") }
+  Console.print("{total} on {cards.size.with_noun("card", "cards")}")
   0
 }

@@ -171,7 +171,7 @@ test "a meaning for two pieces, or for a look-alike, is a mistake" with scenario
     ("un café = a coffee\nMeaning: cafe\u{301} = coffee\n", "looks the same on line 1"),
   )
   with_lesson(file, () => {
-    result = run_command("in -o out")
+    result = run_command(each("in -o out", "in -o out --answers"))
     expect result.exit_code == 1 and result.stdout == "" and files_in("out").is_empty()
     expect result.stderr.starts_with("frames: line 2: ") and result.stderr.contains(problem)
   })
@@ -274,17 +274,95 @@ test "a missing meaning isn't warned of unless the cards are saved" with scenari
   })
 }
 
+const french_verbs = """
+  Meaning: je = I
+  Meaning: mange = eat, or am eating right at this moment
+  Meaning: dors = sleep
+  je mange = I eat
+  je dors = I sleep
+  """
+
 test "there's no warning if every piece has a meaning, and --rows still counts pieces"
     with scenarios {
-  file = """
-    Meaning: je = I
-    Meaning: mange = eat, or am eating right at this moment
-    Meaning: dors = sleep
-    je mange = I eat
-    je dors = I sleep
-    """
-  with_lesson(file, () => {
+  with_lesson(french_verbs, () => {
     stdout = "card-1.svg: 2 sentences\n2 sentences on 1 card\n"
     expect run_command("in -o out --rows 2") == CommandResult { stdout }
   })
+}
+
+const inuktitut_verbs = """
+  Title: Verbs
+  Meaning: ᓂᕆ = eat
+  Meaning: ᐊᓂ = go out
+  ᓂᕆ|ᔪᖓ = I am eating.
+  ᐊᓂ|ᔪᖅ = He is going out.
+  ᓂᕆ|ᔪᖅ = He is eating.
+  ᐊᓂ|ᔪᖓ = I am going out.
+  ᓂᕆ|ᔪᖅ = She is eating.
+  Meaning: |ᔪᖓ = I
+  Meaning: |ᔪᖅ = he
+  Meaning: |ᔪᖅ = she
+  Meaning: |ᔪᖅ = he
+  Meaning: ᑕᑯ = see
+  """
+
+test "--answers saves a key, which the next run removes" with scenarios {
+  with_lesson(inuktitut_verbs, () => {
+    stdout = "card-1.svg: 4 sentences\nanswers.html: 4 sentences\n4 sentences on 1 card\n"
+    expect run_command("in -o out --answers") == CommandResult { stdout }
+    card = read_file("out/card-1.svg") else panic("there's no card")
+    key = read_file("out/answers.html") else panic("there's no key")
+    expect card.contains(">he; she<") and not "{card}{key}".contains("ᑕᑯ")
+    expect key.lines().filter(line => line.starts_with("<tr>")) == [
+      "<tr><td>ᓂᕆᔪᖓ</td><td><p>I am eating.</p></td></tr>",
+      "<tr><td>ᓂᕆᔪᖅ</td><td><p>He is eating.</p><p>She is eating.</p></td></tr>",
+      "<tr><td>ᐊᓂᔪᖅ</td><td><p>He is going out.</p></td></tr>",
+      "<tr><td>ᐊᓂᔪᖓ</td><td><p>I am going out.</p></td></tr>",
+    ]
+
+    write_file("next", "ᓂᕆ|ᔪᖓ = I am eating.\n")
+    expect run_command("next -o out")
+      == CommandResult { stdout: "card-1.svg: 1 sentence\n1 sentence on 1 card\n" }
+    result = run_command("out/answers.html -o other")
+    expect result.exit_code == 2 and result.stdout == "" and result.stderr.contains("answers.html")
+  })
+}
+
+test "the teacher's own answers.html only stops a run with --answers" with scenarios {
+  with_lesson(french_verbs, () => {
+    write_file("out/answers.html", "<p>My own answers</p>\n")
+    stderr =
+      "frames: answers.html wasn't made by this program, so move it or choose another folder\n"
+    expect run_command("in -o out --answers") == CommandResult { exit_code: 3, stderr }
+    expect files_in("out").keys() == ["answers.html"]
+    expect run_command("in -o out --rows 2")
+      == CommandResult { stdout: "card-1.svg: 2 sentences\n2 sentences on 1 card\n" }
+    expect read_file("out/answers.html") == "<p>My own answers</p>\n"
+  })
+}
+
+test "a run that's stopped anywhere only leaves a key beside all of its own cards" with scenarios {
+  options = each("--rows 1", "--rows 1 --answers")
+  with_lesson(three_sentences, () => {
+    for folder in ["out", "expected"] { write_file("{folder}/plan.txt", "mine") }
+    expect run_command("in -o out --rows 1 --answers").exit_code == 0
+    write_file("in", "a x = 1\nb x = 2\n")
+    expect run_command("in -o expected {options}").exit_code == 0
+    (old_set, new_set) = (files_in("out"), files_in("expected"))
+    result = simulate(() => run_command("in -o out {options}"))
+    if each(false, true) { power_loss() }
+
+    left = files_in("out").filter((name, _) => not name.starts_with("."))
+    if left.has("answers.html") { expect left == old_set or left == new_set }
+    expect read_file("out/plan.txt") == "mine"
+    if result.exit_code == 0 { expect files_in("out") == new_set }
+
+    expect run_command("in -o out {options}").exit_code == 0
+    expect files_in("out") == new_set
+  })
+}
+
+test "two runs at once never leave a key with the other's cards" with scenarios {
+  other = each("in -o out", "in -o out --answers")
+  with_lesson(three_sentences, () => check_concurrent("in -o out --rows 2 --answers", other))
 }
