@@ -1,5 +1,5 @@
 #!/usr/bin/env python3
-"""Gives the built program large collections, and reads its cards back with a real XML parser."""
+"""Gives the built program large collections, and reads its cards and key back with a real XML parser."""
 import collections
 import itertools
 import os
@@ -20,6 +20,17 @@ def numbers(text):
     return [int(number) for number in re.findall(r"-?\d+", text)]
 
 
+def labels(box):
+    """Gives each piece in a box, with the rows of meaning that are between it and the next."""
+    found = []
+    for text in sorted(box.iter(SVG + "text"), key=lambda text: int(text.get("y"))):
+        if text.get("class") == "meaning":
+            found[-1][1].append(text.text)
+        else:
+            found.append((text.text, []))
+    return found
+
+
 def readable(frame):
     """Follows every line from the start sign to a stop sign, by its coordinates alone."""
     steps = collections.defaultdict(list)
@@ -31,8 +42,8 @@ def readable(frame):
         x, y, width, height = (int(rect.get(name)) for name in ("x", "y", "width", "height"))
         middle = y + height // 2
         space = "" if of_class(box, "knob") else " "
-        for text in box.iter(SVG + "text"):
-            steps[x, middle].append((space + text.text, (x + width, middle)))
+        for text, _ in labels(box):
+            steps[x, middle].append((space + text, (x + width, middle)))
     stops = {tuple(numbers(stop.get("transform"))) for stop in of_class(frame, "stop")}
 
     [start] = of_class(frame, "start")
@@ -45,15 +56,22 @@ def readable(frame):
         waiting += [(so_far + text, end) for text, end in steps[point]]
 
 
-def check(name, lines):
-    meanings = {line.replace("|", ""): f"<{name}> {at}" for at, line in enumerate(lines)}
-    file = "".join(f"{line} = {meanings[line.replace('|', '')]}\n" for line in lines)
+def sections_of(key):
+    return [ElementTree.fromstring(section) for section in re.findall("<section>.*?</section>", key, re.S)]
+
+
+def check(name, lines, meanings={}):
+    translations = {line.replace("|", ""): f"<{name}> {at}" for at, line in enumerate(lines)}
+    file = "".join(f"{line} = {translations[line.replace('|', '')]}\n" for line in lines)
+    file += "".join(f"Meaning: {piece} = {meaning}\n" for piece, meaning in meanings.items())
     pathlib.Path(name).write_text(file, encoding="utf-8")
 
     # The folder is the same each time, so a card that was left behind would show up.
-    printed = subprocess.check_output([os.environ["PROGRAM"], name, "-o", "cards"], text=True).splitlines()
+    command = [os.environ["PROGRAM"], name, "-o", "cards", "--answers"]
+    printed = subprocess.check_output(command, text=True).splitlines()
+    key_path, *paths = sorted(pathlib.Path("cards").iterdir())
     found = []
-    for path in pathlib.Path("cards").iterdir():
+    for path, section in zip(paths, sections_of(key_path.read_text(encoding="utf-8")), strict=True):
         card = ElementTree.parse(path).getroot()
         sentences = list(readable(of_class(card, "frame")[0]))
         count = of_class(card, "count")[0].text
@@ -61,13 +79,22 @@ def check(name, lines):
         assert f"{path.name}: {count}" in printed, path
         found += sentences
 
+        assert section.findtext("h2") == f"{of_class(card, 'card_number')[0].text} · {count}", path
+        listed = [(row[0].text, [each.text for each in row[1]]) for row in section.iter("tr")]
+        assert sorted(listed) == sorted((each, [translations[each]]) for each in sentences), path
+
+        for box in of_class(card, "box"):
+            bar = "|" if of_class(box, "knob") else ""
+            for piece, rows in labels(box):
+                assert " ".join(rows) == meanings.get(bar + piece, ""), path
+
         shown = [element for element in card.iter() if element.get("class") in ("example", "translation")]
         runs = [" ".join(row.text for row in run) for _, run in itertools.groupby(shown, lambda e: e.get("class"))]
         assert len(runs) == 2 * min(3, len(sentences)), path
         for example, translation in zip(runs[::2], runs[1::2]):
-            assert example in sentences and translation == meanings[example], path
+            assert example in sentences and translation == translations[example], path
 
-    assert sorted(found) == sorted(meanings), name
+    assert sorted(found) == sorted(translations), name
 
 
 rng = random.Random(1)
@@ -84,3 +111,6 @@ check("holes", [" ".join(each) for each in itertools.product(words[:7], repeat=4
 check("grid", [" ".join(each) for each in itertools.product(words[:10], repeat=5)])
 check("long", [random_sentence(500)])
 check("mixed", [random_sentence(rng.randint(1, 12)) for _ in range(300)])
+
+meanings = {piece: "a  <meaning> " * at + piece for at, piece in enumerate(words[3:] + ["|ᔪᖓ", "ᑐᖓ"])}
+check("meanings", [random_sentence(rng.randint(1, 4)) for _ in range(2000)], meanings)
