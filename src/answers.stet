@@ -16,6 +16,8 @@ pub const signature =
 // Groups sentences by their first piece, each group by its second, and so on. Groups keep the order
 // in which they're first met, and a sentence comes before any that extend it.
 fn grouped(sentences: [Sentence]) -> List<Sentence> {
+  claim is_permutation(result, sentences)
+
   // Groups are numbered from 1 as they're met, and each is known by its parent and its last piece.
   var numbers = Map<(Int, Piece), Int>(), paths = Map<Sentence, List<Int>>()
   for sentence in sentences {
@@ -30,14 +32,32 @@ fn grouped(sentences: [Sentence]) -> List<Sentence> {
   sentences.sorted_by(sentence => paths[sentence][..])
 }
 
+// Reports whether each sentence that can be read on a card is listed once, with all of its own
+// translations, and nothing else is.
+spec fn are_answers_to(entries: [Example], card: Card, lesson: Lesson) -> Bool {
+  (every sentence: Sentence {
+    entries.map(entry => entry.sentence).count_of(sentence) == card.diagram.paths(sentence)
+      and card.diagram.paths(sentence) <= 1
+  })
+    and every entry in entries {
+      lesson.translations.get(entry.sentence) == entry.translations
+    }
+}
+
 fn entries_for(card: Card, lesson: Lesson) -> List<Example> {
+  proved require card.is_from(lesson)
+  claim are_answers_to(result, card, lesson)
+
   // Splitting regroups a card's sentences, so they're first put back in the file's order.
   in_file_order = card.frame.sentences().sorted_by(sentence => {
     lesson.translations.position(sentence) else panic("a card's sentence isn't in the lesson")
   })
 
-  grouped(in_file_order)
-    .map(sentence => Example { sentence, translations: lesson.translations[sentence] })
+  sentences = grouped(in_file_order)
+  entries =
+    sentences.map(sentence => Example { sentence, translations: lesson.translations[sentence] })
+  prove entries.map(entry => entry.sentence) == sentences
+  entries
 }
 
 fn translation_line(translation: Str) -> Html { "<p>{translation}</p>" }
@@ -77,6 +97,20 @@ const style: Html = """
   """
 
 pub fn render(lesson: Lesson, cards: [Card]) -> Text {
+  proved require every card in cards { card.is_from(lesson) }
+
+  // Each card has a section, under its own number.
+  claim section.calls.size == cards.size
+  claim before section(_, number, of, entries) {
+    number == section.calls.size + 1
+      and of == cards.size
+      and cards.get(number - 1) is some(card)
+      and are_answers_to(entries, card, lesson)
+  }
+
+  // A later run will know it for a key.
+  claim result.starts_with(signature)
+
   title = lesson.title else page.default_title
   var sections = List<Html>()
   for at, card in cards {
