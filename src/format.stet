@@ -11,6 +11,33 @@ spec fn states(line: [u8], sentence: [Piece], translation: [u8]) -> Bool {
     and translation == letters_in(columns[1]).trim()
 }
 
+// Reports whether a line gives this meaning for this piece, both letter for letter.
+spec fn defines(line: [u8], piece: Piece, meaning: [u8]) -> Bool {
+  columns = meaning_columns_in(line.strip_suffix("\r") else line)
+  columns.size == 2 and names(columns[0], piece) and meaning == letters_in(columns[1]).trim()
+}
+
+// A column names a piece if it has one word, whose only bar, if it joins on, comes first.
+spec fn names(column: [Symbol], piece: Piece) -> Bool {
+  words = column
+    .split_where(symbol => not symbol.is_escaped and symbol.char == ' ')
+    .filter(word => word.size > 0)
+  if words.size != 1 or words[0].size == 0 { return false }
+  bar = Symbol { char: '|', is_escaped: false }
+  letters = words[0][Int(piece.joins_on)..]
+  piece.joins_on == (words[0][0] == bar)
+    and not letters.has(bar)
+    and piece.text == letters_in(letters)
+}
+
+spec fn meaning_columns_in(line: [u8]) -> [List<Symbol>] {
+  decoded = line.utf8() else return []
+  chars = chars_in(decoded.trim_prefix("\u{feff}").trim_chars(spaces))
+  start = chars.find_where(char => can_be_seen(char)) else return []
+  if not is_meaning(chars[start..]) { return [] }
+  columns_of(symbols_in(chars[start + "Meaning:".size..]))
+}
+
 // A blank line, a note, a title and a meaning have no columns, whatever else is in them. They're
 // known by what can be seen of them, and any line may begin with a byte-order mark.
 spec fn columns_in(line: [u8]) -> [List<Symbol>] {
@@ -18,7 +45,11 @@ spec fn columns_in(line: [u8]) -> [List<Symbol>] {
   chars = chars_in(decoded.trim_prefix("\u{feff}").trim_chars(spaces))
   start = chars.find_where(char => can_be_seen(char)) else return []
   if chars[start] == '#' or is_title(chars[start..]) or is_meaning(chars[start..]) { return [] }
-  symbols_in(chars)
+  columns_of(symbols_in(chars))
+}
+
+spec fn columns_of(symbols: [Symbol]) -> [List<Symbol>] {
+  symbols
     .split_where(symbol => not symbol.is_escaped and symbol.char is '=' | '\t')
     .filter(column => column.any(symbol => can_be_seen(symbol.char)))
 }

@@ -19,6 +19,10 @@ pub spec fn Lesson.gives(self, sentence: Sentence, translation: Text) -> Bool {
   @translations.get(sentence) is some(all) and all.has(translation)
 }
 
+pub spec fn Lesson.explains(self, piece: Piece, meaning: Text) -> Bool {
+  @meanings.get(piece) is some(all) and all.has(meaning)
+}
+
 // A sentence has a translation, and can't be counted twice by being divided in two ways.
 pub spec fn Lesson.is_sound(self) -> Bool {
   every sentence, translations in @translations {
@@ -155,6 +159,8 @@ fn parse_sentence(symbols: [Symbol]) -> Sentence {
 
 // Reads a piece that stands alone, which has a bar first if it joins on.
 fn parse_piece(symbols: [Symbol]) -> Piece {
+  claim if succeeds { names(symbols, result) }
+
   words = symbols.split_where(symbol => symbol.is_mark(' ')).filter(word => word.size > 0)
   [word] = words else fail Problem.not_one_piece
   joins_on = word[0].is_mark('|')
@@ -179,6 +185,14 @@ type Line = note | title(Text) | meaning(Piece, Text) | approved(Sentence, trans
 
 // Reads what follows `Meaning:`.
 fn parse_meaning(symbols: [Symbol]) -> Line {
+  claim if succeeds {
+    columns = columns_of(symbols)
+    result is :meaning(piece, meaning)
+      and columns.size == 2
+      and names(columns[0], piece)
+      and meaning == letters_in(columns[1]).trim()
+  }
+
   fields = symbols.split_where(symbol => symbol.is_separator())
   match fields.filter(field => not is_blank(field)) {
     [piece, meaning] => :meaning(parse_piece(piece), text_of(meaning).trim())
@@ -201,6 +215,11 @@ fn parse_line(typed: [u8]) -> Line {
     columns_in(typed.strip_suffix("\r") else typed).size != 2
   }
 
+  claim if succeeds and result is :meaning(piece, meaning) { defines(typed, piece, meaning) }
+  claim if succeeds and result is not :meaning(_, _) {
+    meaning_columns_in(typed.strip_suffix("\r") else typed).size != 2
+  }
+
   bytes = typed.strip_suffix("\r") else typed
   text = bytes.utf8() else fail Problem.not_utf8
 
@@ -213,10 +232,12 @@ fn parse_line(typed: [u8]) -> Line {
   }
 
   start = chars.find_where(char => not is_invisible(char)) else return :note
+  prove chars.find_where(char => can_be_seen(char)) == start
   if chars[start..] is ['#'] | ['#', ' ', ..] { return :note }
   if chars[start] == '#' { fail Problem.unclear_note }
   if chars[start..]
       is ['M' | 'm', 'E' | 'e', 'A' | 'a', 'N' | 'n', 'I' | 'i', 'N' | 'n', 'G' | 'g', ':', ..] {
+    prove meaning_columns_in(bytes) == columns_of(symbols_in(chars[start + "Meaning:".size..]))
     return parse_meaning(symbols_of(chars[start + "Meaning:".size..]))
   }
 
@@ -227,6 +248,8 @@ fn parse_line(typed: [u8]) -> Line {
     return :title(text_of(symbols[start + "Title:".size..]).trim())
   }
 
+  prove columns_in(bytes) == columns_of(symbols)
+  prove columns_of(symbols) == fields.filter(field => not is_blank(field))
   match fields.filter(field => not is_blank(field)) {
     [pieces, translation] => :approved(parse_sentence(pieces), text_of(translation).trim())
     [] | [_] => fail Problem.no_translation
@@ -246,12 +269,22 @@ type Reader {
     @sentences.has_first(spelling_of(sentence))
       and every piece in sentence { @pieces.has_first(piece.text) }
   }
+  claim every piece, _ in @lesson.meanings { @pieces.has_first(piece.text) }
 
 proof fn states_one_thing(line: [u8], sentence: Sentence, translation: Text) {
   require states(line, sentence, translation)
   claim every other: Sentence {
     every meaning: Text {
       states(line, other, meaning) == (other == sentence and meaning == translation)
+    }
+  }
+}
+
+proof fn defines_one_thing(line: [u8], piece: Piece, meaning: Text) {
+  require defines(line, piece, meaning)
+  claim every other: Piece {
+    every text: Text {
+      defines(line, other, text) == (other == piece and text == meaning)
     }
   }
 }
@@ -268,6 +301,15 @@ fn Reader.add(edit self, bytes: [u8], line_number: Int) {
     }
   }
 
+  claim if succeeds {
+    every piece: Piece {
+      every meaning: Text {
+        @lesson.explains(piece, meaning)
+          == ((old @lesson).explains(piece, meaning) or defines(bytes, piece, meaning))
+      }
+    }
+  }
+
   match parse_line(bytes) {
     :note => {}
     :title(title) => {
@@ -275,6 +317,7 @@ fn Reader.add(edit self, bytes: [u8], line_number: Int) {
       @lesson.title = title
     }
     :meaning(piece, meaning) => {
+      proof defines_one_thing(bytes, piece, meaning)
       if @pieces.record_pieces([piece], line_number) is some(problem) { fail problem }
       @lesson.meanings.get_or_insert(piece, []).push_unique(meaning)
     }
@@ -307,8 +350,20 @@ pub fn parse(file: [u8]) -> Lesson {
     }
   }
 
+  // The same goes for each piece's meanings.
+  claim if succeeds {
+    every piece: Piece {
+      every meaning: Text {
+        result.explains(piece, meaning)
+          == any line in lines_in(file) { defines(line, piece, meaning) }
+      }
+    }
+  }
+
   claim if succeeds { result.is_sound() and result.translations.size > 0 }
-  claim if succeeds { result.has_no_lookalikes() }
+  claim if succeeds {
+    result.has_no_lookalikes() and result.has_no_lookalike_meanings()
+  }
 
   var reader = Reader { lesson: Lesson { title: none, translations: Map() } }
   var mistakes = List<Mistake>()
@@ -319,6 +374,15 @@ pub fn parse(file: [u8]) -> Lesson {
         every translation: Text {
           reader.lesson.gives(sentence, translation)
             == any line in lines[..at] { states(line, sentence, translation) }
+        }
+      }
+    }
+
+    invariant if mistakes.is_empty() {
+      every piece: Piece {
+        every meaning: Text {
+          reader.lesson.explains(piece, meaning)
+            == any line in lines[..at] { defines(line, piece, meaning) }
         }
       }
     }

@@ -25,6 +25,16 @@ spec fn Lesson.has_no_lookalikes(self) -> Bool {
   }
 }
 
+// The piece of a meaning doesn't look like that of another, or like a piece of any sentence.
+spec fn Lesson.has_no_lookalike_meanings(self) -> Bool {
+  every piece, _ in @meanings {
+    (every other, _ in @meanings { not look_alike(piece.text, other.text) })
+      and every sentence, _ in @translations {
+        every other in sentence { not look_alike(piece.text, other.text) }
+      }
+  }
+}
+
 fn text_from(chars: [Char]) -> Text {
   claim result == chars.flat_map(char => "{char}".bytes)
 
