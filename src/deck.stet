@@ -286,6 +286,12 @@ pub fn deal(lesson: Lesson, rows: Rows) -> List<Card> {
   cards
 }
 
+// Meanings never change the boxes, the counts or which card a sentence is on.
+pub proof fn meanings_are_ignored(one: Lesson, other: Lesson, rows: Rows) {
+  require one.translations.size > 0 and identical(one.translations, other.translations)
+  claim identical(deal(one, rows), deal(other, rows))
+}
+
 spec fn is_read_as_listed(cards: [Card], sentence: Sentence) -> Bool {
   cards.count(card => card.frame.reads(sentence)) == times_on(cards, sentence)
     and cards.sum(card => card.diagram.paths(sentence)) == times_on(cards, sentence)

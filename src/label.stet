@@ -12,7 +12,17 @@ const meaning_row_characters = 20
 
 pub data Label { piece: Piece, meaning_rows: List<Text> }
 
+// Reports whether the rows, read in turn, are all of this piece's meanings and nothing else.
+pub spec fn Label.is_true_to(self, meanings: Meanings) -> Bool {
+  match meanings.get(@piece) {
+    some(given) => @meaning_rows.join(" ") == given.join("; ")
+    none => @meaning_rows.size == 0
+  }
+}
+
 pub fn Label.of(piece: Piece, meanings: Meanings) -> Label {
+  claim result.piece == piece and result.is_true_to(meanings)
+
   given = meanings.get(piece) else return Label { piece, meaning_rows: [] }
   meaning_rows = measure.wrap_where(
     given.join("; "),

@@ -31,8 +31,13 @@ pub fn width(text: Str, font_size: Int) -> Int {
 // Breaks text at spaces into rows that fit, unless a single word is too wide. Unlike
 // unicode/wrapping, this leaves a run of spaces as it was typed.
 pub fn wrap_where(text: Str, fits: fn(Str) -> Bool) -> List<Text> {
+  claim result.join(" ") == text
+
   var rows = List<Text>()
-  for word in text.split(' ') {
+  words = text.split(' ').list()
+  for at, word in words {
+    invariant (rows.size == 0) == (at == 0) and rows.join(" ") == words[..at].join(" ")
+
     if edit rows.last() is some(row) and fits("{row} {word}") {
       row.add(" {word}")
     } else {
@@ -40,6 +45,7 @@ pub fn wrap_where(text: Str, fits: fn(Str) -> Bool) -> List<Text> {
     }
   }
 
+  proof parts_rejoin(text, text.parts(' '), " ")
   rows
 }
 

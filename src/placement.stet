@@ -126,6 +126,10 @@ fn run_in_after(column: Size) -> Int {
 }
 
 pub fn place(diagram: Diagram, meanings: Meanings) -> Placement {
+  claim every box in result.boxes {
+    every shown in box.labels { shown.is_true_to(meanings) }
+  }
+
   columns = diagram.columns
   levels = levels_of(columns, meanings)
   var placement = Placement { width: 0, height: 0, start: Point { x: 0, y: levels[0][0] } }
