@@ -92,7 +92,7 @@ const style: Html = """
   table \{ width: 100%; table-layout: fixed; border-collapse: collapse; font-size: inherit }
   tr \{ break-inside: avoid }
   td \{ padding: 3pt 6pt; border-top: 0.5pt solid #9fb1bf; vertical-align: top }
-  p \{ margin: 0 }
+  p \{ margin: 0; padding-left: 1em; text-indent: -1em }
   </style>
   """
 
