@@ -55,7 +55,8 @@
   word is never broken, so an example with one that's wider than the card shrinks alone.
 - Warnings of small print only come once all of the cards are saved. They round the size down. It's
   the pieces' size, unless only the meanings are too small.
-- The "no meaning" warning puts a space between pieces. Even a meaning that's never printed turns it on.
+- The "no meaning" warning has a space between pieces, and keeps their invisible characters, so that
+  they can be copied. A file "has meanings" even if none of them is printed.
 - In the answer key, a group's earliest sentence is the earliest on that card. A word that's wider
   than its column is broken there, since it can't be shrunk or cut off.
 - A card's own wording is in English, and its title is "Build a sentence" unless the file gives one.

@@ -84,14 +84,17 @@ that can't be read, and 3 if the cards or the answer key can't be saved.
 
 ## What's proved
 The proofs follow the teacher's file as far as each card's *diagram*, which is its boxes in their
-columns and the lines between them. Turning that into coordinates and SVG is only tested.
+columns and the lines between them. Turning that into coordinates and SVG is only tested, and so is
+writing the answer key's HTML.
 
 **Reading the file**
 - If a file is accepted, the lesson has just the sentences that its lines give, each with its own
   translations, letter for letter. src/format.stet says what a line gives.
-  A note or a title never gives a sentence.
+  A note, a title or a meaning never gives a sentence.
+- Each piece has just the meanings that the lines give for it, letter for letter.
 - No two of those sentences have the same characters, so none is counted twice. No two of them look
-  alike, and nor do any two of their pieces. src/lookalikes.stet says what that means.
+  alike, and nor do any two pieces, of sentences or of meanings. src/lookalikes.stet says what that
+  means.
 
 **The diagrams**
 - On all of the cards together, each approved sentence has exactly one path, piece for piece, and
@@ -100,6 +103,7 @@ columns and the lines between them. Turning that into coordinates and SVG is onl
   card's sentences. This is proved of the frame that the diagram is made from.
 - The boxes are in an order in which no lines cross, and no column has more pieces than `--rows`.
 - A long sentence never shares a card with a short one, and its card comes after all of theirs.
+- Meanings never change the diagrams, their counts or which card a sentence is on.
 - Splitting always ends, and doesn't panic. That leaves out running out of memory, and a count of
   pieces that overflows 64 bits.
 
@@ -108,14 +112,21 @@ columns and the lines between them. Turning that into coordinates and SVG is onl
   sentences that its diagram spells.
 - It has as many examples as were asked for, or all of its sentences if it has fewer. Each is a
   different sentence of that card, with the teacher's spelling and that sentence's translations.
+- The rows that go under a piece, read in turn, are the lesson's meanings for that piece, joined by
+  "; ". A piece that has none gets no rows.
+- The answer key has a section for each card, under its number. That lists each sentence that the
+  card's diagram spells, once, with all of its translations, and no other sentence.
 
 **Saving**
 - What's saved is the cards made from the given file and options, and saving only succeeds once each
-  has been written. No file is overwritten.
-- A file is only removed if it's named card-DIGITS.svg, and was found to be a plain file that begins
-  with this program's signature. Nothing is removed or saved after a file has failed that test.
-- Every card that's made has such a name and signature. All of the old ones that the folder listed
-  are removed before any new one is saved.
+  has been written. So is the key to those cards, just when it's asked for. No file is overwritten.
+- A file is only removed if it's named card-DIGITS.svg or answers.html, and was found to be a plain
+  file that begins with this program's signature for a card or for a key. Nothing is removed or saved
+  after a file with a card's name has failed that test.
+- Every card and key that's made has such a name and signature. All of the old cards that the folder
+  listed are removed before any new one is saved.
+- An old key is looked for first, and one that's found is removed before any card is removed or saved.
+  That it's always found is only tested. A new key is saved after all of its cards.
 
 The proofs take Stet's libraries on trust, and don't cover another program changing the folder
 during a run.
@@ -123,20 +134,26 @@ during a run.
 **Only tested:**
 - Which files are accepted, that a line with a mistake is reported and not just skipped, and reading
   the title. test/lookalikes.py compares the lines that are listed as look-alikes with a plain model.
-- That the SVG has the same paths as the diagram, and shows the spelling, count and translations that
-  it was handed, without a panic. The tests follow its lines by their coordinates, for up to 100,000
-  sentences.
+- That the SVG has the same paths as the diagram, and shows the spelling, meanings, count and
+  translations that it was handed, without a panic. The tests follow its lines by their coordinates,
+  for up to 100,000 sentences, and compare what they read with the answer key's HTML.
+- The order of a piece's meanings, that a repeat counts once, where they wrap, and the warning of
+  pieces that have none.
+- The answer key's order, against a plain model, and its titles and counts. test/printed_key.py has
+  Chromium check its pages and sizes, and that nothing is cut off.
+- That someone else's answers.html stops a run with `--answers` before anything is changed.
 - That drawn lines keep clear of the boxes and of each other, and that none ends without a stop.
-- That text stays in its box and on the card, and that the title, count, frame, examples and key
+- That text stays in its box and on the card, and that the title, count, frame, examples and legend
   keep clear of each other. test/fits.py measures that in Chromium, for every character of DejaVu
   Sans, and is skipped on a machine without those.
 - That a wide frame shrinks alone, and that just the cards with small print get a warning.
   test/small_print.py works out their points from the SVG.
 - That sentences are merged at all, since the proofs would allow a card for each. The tests check
   that a few short, untangled sentences stay on one card, and that all that can be stacked on it is.
-- Which examples are chosen.
-- That a kill, a power cut or a failing disk leaves only whole cards of one set, harms no other file
-  and is put right by running again, and that two runs at once leave one run's cards.
+- Which examples are chosen, and that meanings don't change them.
+- That a kill, a power cut or a failing disk leaves only whole cards of one set, and a key only
+  beside all of its own. It harms no other file and is put right by running again, and two runs at
+  once leave one run's cards and key.
 - The list of cards that the command prints.
 
 The number of cards isn't always the fewest possible. Text widths are estimates, and no font but

@@ -28,6 +28,12 @@ test "a meaning is shown wherever its piece is, and one for another piece never 
   expect texts(svg, "meaning") == ["&lt;one&gt;", "&lt;one&gt;"]
 }
 
+test "meanings don't change a card's examples" {
+  file = "a x = 1\na y = 2\nb x = 3\nb y = 4\n"
+  explained = card_for("{file}Meaning: {each("a", "b", "x", "y")} = z", 2)
+  expect texts(explained, "example") == texts(card_for(file, 2), "example")
+}
+
 test "a meaning that no sentence uses changes nothing on the card" {
   expect card_for("Meaning: c = {"three ".repeat(50)}\na b = x") == card_for("a b = x")
 }
