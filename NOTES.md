@@ -1,8 +1,9 @@
 # Notes
 
 ## Open questions
-- **Should a run without `--answers` go on if answers.html can't be read?** Here it stops, with exit
-  code 3 and nothing changed. The file could be an old key, and rule 12 outranks going on.
+- **May one sentence be in two topics, as in a review week?** Here that's a mistake, with both line
+  numbers. Giving each topic the boxes that it would get by itself would put the sentence on two
+  cards, and rule 2 outranks that. Keeping it in just one would leave a gap in the other topic.
 
 ## Rules that must always hold
 1. A learner can never read a sentence that I didn't approve.
@@ -22,14 +23,21 @@
 11. The answer key lists under each card exactly the sentences that can be read on it, once each,
     with my spelling and translations.
 12. Even after an interrupted run, an answer key is never left beside another run's cards.
+13. A card has only sentences that I wrote under its topic.
+14. A topic's name comes out exactly as I typed it, and never becomes a sentence.
 
 ## Other rules
 - Spaces are Unicode's White_Space, and invisible characters are its Default_Ignorable_Code_Point.
 - A run of spaces between words is one word break, and spaces around a translation are dropped.
 - Any line may begin with a byte-order mark, which is dropped, so that files can be joined.
-- Text is blank if it has only spaces and invisible characters. A note, a title or a meaning may be
-  indented with those.
-- A repeated sentence counts once. If it's an example, each of its different translations is shown.
+- Text is blank if it has only spaces and invisible characters. A note, a title, a topic or a
+  meaning may be indented with those.
+- A sentence that's repeated within a topic counts once. If it's an example, each of its different
+  translations is shown.
+- The sentences above the first `Topic:` line count as a topic of their own when repeats are checked.
+- Look-alikes, and how a spelling is divided, are checked across the whole file, whatever the topics.
+- Topics' names aren't checked for look-alikes, so two that are typed differently are two topics.
+- A `Topic:` line that's refused doesn't end the topic above it until it's mended.
 - A line is refused if it has no translation, a third column, a blank piece, a control character, an
   unknown backslash escape, a second title, or a `#` at its start with no space after it.
 - One spelling that's divided in two ways is refused, with both line numbers.
@@ -48,7 +56,9 @@
 - Each example in turn shows as many new pieces as it can. The same file and options always give the
   same cards.
 - A wide frame shrinks alone, and a sentence is never broken across its rows. The whole card is only
-  drawn smaller if it's still too tall, or one word of its title or a translation is too wide.
+  drawn smaller if it's still too tall, or one word of its title, its topic or a translation is too
+  wide.
+- A topic's name wraps at plain spaces, as a title does. In the key, it has a heading of its own.
 - A piece's meanings are joined and then wrapped, into rows of up to 20 characters as a reader counts
   them. They only break at a plain space, so a longer word widens its box.
 - If a word of an example reaches into the translations' column, its translation goes below it. A
@@ -63,6 +73,8 @@
 - With ten cards or more, the numbers in the files' names are padded, as in card-01.svg.
 - If the folder has something named like a card that this program didn't make, nothing is changed.
 - A card that's renamed answers.html isn't an answer key, and a key with a card's name isn't a card.
+- If answers.html can't be read, a run stops with exit code 3 and nothing changed, even without
+  `--answers`, since it could be an old key.
 - The old key and cards go first, even if saving then fails, so that a withdrawn sentence can't
   linger. The new key is saved last, so it's only ever beside a whole set.
 - A run that's interrupted, or can't save a card, may leave only some of the cards or none, but never
