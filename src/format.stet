@@ -38,13 +38,14 @@ spec fn meaning_columns_in(line: [u8]) -> [List<Symbol>] {
   columns_of(symbols_in(chars[start + "Meaning:".size..]))
 }
 
-// A blank line, a note, a title and a meaning have no columns, whatever else is in them. They're
-// known by what can be seen of them, and any line may begin with a byte-order mark.
+// A blank line, a note, a title, a topic and a meaning have no columns, whatever else is in them.
+// They're known by what can be seen of them, and any line may begin with a byte-order mark.
 spec fn columns_in(line: [u8]) -> [List<Symbol>] {
   decoded = line.utf8() else return []
   chars = chars_in(decoded.trim_prefix("\u{feff}").trim_chars(spaces))
   start = chars.find_where(char => can_be_seen(char)) else return []
-  if chars[start] == '#' or is_title(chars[start..]) or is_meaning(chars[start..]) { return [] }
+  seen = chars[start..]
+  if chars[start] == '#' or is_title(seen) or is_topic(seen) or is_meaning(seen) { return [] }
   columns_of(symbols_in(chars))
 }
 
@@ -56,6 +57,10 @@ spec fn columns_of(symbols: [Symbol]) -> [List<Symbol>] {
 
 spec fn is_title(chars: [Char]) -> Bool {
   chars is ['T' | 't', 'I' | 'i', 'T' | 't', 'L' | 'l', 'E' | 'e', ':', ..]
+}
+
+spec fn is_topic(chars: [Char]) -> Bool {
+  chars is ['T' | 't', 'O' | 'o', 'P' | 'p', 'I' | 'i', 'C' | 'c', ':', ..]
 }
 
 spec fn is_meaning(chars: [Char]) -> Bool {

@@ -1,15 +1,17 @@
 // Reads a teacher's file, which has a line such as `ᓂᕆ|ᔪᖓ = I am eating` for each sentence, and
-// may have one such as `Meaning: |ᔪᖓ = I` for any piece.
+// may have one such as `Meaning: |ᔪᖓ = I` for any piece, or `Topic: Verbs` above any sentences.
 part format, lookalikes
 
 import unicode
 import ./sentence { Piece, Sentence, spell, spelling_of }
+import ./topics { Topics }
 
 pub data Lesson {
   title: Text?,
   // The approved sentences, in the teacher's order. Each has one translation or more.
   translations: Map<Sentence, List<Text>>,
   meanings: Meanings = Map(),
+  topics: Topics = Topics(),
 }
 
 // Each piece's different meanings, in the teacher's order. A piece needn't be in any sentence.
@@ -50,6 +52,8 @@ pub type Problem =
   | bad_escape
   | unclear_note
   | unclear_title
+  | unclear_topic
+  | blank_topic
   | no_translation
   | extra_separator
   | empty_piece
@@ -72,6 +76,9 @@ pub fn Problem.message(self) -> Text {
       `put a space after the # to make a note, or write \# to begin a sentence with it`
     :unclear_title =>
       `take the = or tab out of this title, or write Title\: to begin a sentence with that word`
+    :unclear_topic =>
+      `take the = or tab out of this topic, or write Topic\: to begin a sentence with that word`
+    :blank_topic => "expected a name after Topic:"
     :no_translation => "expected a sentence, then = or a tab, and then its translation"
     :extra_separator => `more than one = or tab divides this line (write \= for an equals sign)`
     :empty_piece => "a piece is blank, or a | doesn't have a word part on both sides"
@@ -181,7 +188,12 @@ pub fn write_piece(piece: Piece) -> Text {
   typed
 }
 
-type Line = note | title(Text) | meaning(Piece, Text) | approved(Sentence, translation: Text)
+type Line =
+  | note
+  | title(Text)
+  | topic(Text)
+  | meaning(Piece, Text)
+  | approved(Sentence, translation: Text)
 
 // Reads what follows `Meaning:`.
 fn parse_meaning(symbols: [Symbol]) -> Line {
@@ -248,6 +260,13 @@ fn parse_line(typed: [u8]) -> Line {
     return :title(text_of(symbols[start + "Title:".size..]).trim())
   }
 
+  if chars[start..] is ['T' | 't', 'O' | 'o', 'P' | 'p', 'I' | 'i', 'C' | 'c', ':', ..] {
+    if fields.size > 1 { fail Problem.unclear_topic }
+    name = symbols[start + "Topic:".size..]
+    if is_blank(name) { fail Problem.blank_topic }
+    return :topic(text_of(name).trim())
+  }
+
   prove columns_in(bytes) == columns_of(symbols)
   prove columns_of(symbols) == fields.filter(field => not is_blank(field))
   match fields.filter(field => not is_blank(field)) {
@@ -261,6 +280,7 @@ const spaces = ascii_set(" \t")
 
 type Reader {
   lesson: Lesson,
+  topic: Text? = none,  // from the latest `Topic:` line
   pieces: Spellings = Spellings {},
   sentences: Spellings = Spellings {},
 }
@@ -316,6 +336,10 @@ fn Reader.add(edit self, bytes: [u8], line_number: Int) {
       if @lesson.title is not none { fail Problem.second_title }
       @lesson.title = title
     }
+    :topic(name) => {
+      @lesson.topics.add(name)
+      @topic = name
+    }
     :meaning(piece, meaning) => {
       proof defines_one_thing(bytes, piece, meaning)
       if @pieces.record_pieces([piece], line_number) is some(problem) { fail problem }
@@ -333,6 +357,7 @@ fn Reader.add(edit self, bytes: [u8], line_number: Int) {
         fail Problem.divided_differently(first.line)
       }
 
+      if @topic is some(name) { @lesson.topics.assign(pieces, name) }
       @lesson.translations.get_or_insert(pieces, []).push_unique(translation)
     }
   }

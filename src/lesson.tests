@@ -124,6 +124,52 @@ test "a title follows the same rules in every mix of capitals" {
   expect parse("{label} = y").translations.keys() == [[word(label)]]
 }
 
+fn topics_of_sentences(file: Str) -> List<Text?> {
+  lesson = parse(file)
+  lesson.translations.keys().map(sentence => lesson.topics.name_for(sentence))
+}
+
+test "a sentence is in the topic of the nearest such line above it, if there is one" {
+  file = "a = 1\nTopic: Sea\nTopic: Land\nb = 2\nTitle: t\nMeaning: b = x\nc = 3\nTopic: Sea\nd = 4"
+  expect topics_of_sentences(file) == [none, "Land", "Land", "Sea"]
+  expect parse(file).topics.names.keys() == ["Sea", "Land"]
+}
+
+test "only a name that's typed exactly as an earlier one continues its topic" {
+  names: List<Text> = ["é a", "É a", "e\u{301} a", "é  a", "é a\u{200b}"]
+  file = names.map(name => "Topic: {name}\n").join("")
+  expect parse("{file}topic:  é a \nb = c").topics.names.keys() == names
+}
+
+test "a topic is known and read as a title is" {
+  label = [each("T", "t"), each("O", "o"), each("P", "p"), each("I", "i"), each("C", "c")].join("")
+  indent = each("", "\u{feff}", " \t\u{a0}\u{200b}")
+  expect topics_of_sentences("{indent}{label}: Topic: 1  \\= a|b \t\r\na = b")
+    == ["Topic: 1  = a|b"]
+  expect problem_in("{indent}{label}:{each(" a = b", "\ta", " a =")}") == :unclear_topic
+  expect parse("{label}\\: x = y").translations.keys() == [[word("{label}:"), word("x")]]
+  expect parse("{label} = y").translations.keys() == [[word(label)]]
+}
+
+test "a topic's name can't be blank, or have what a title can't" {
+  expect problem_in("Topic:{each("", "  ", "\t", "\u{a0}\u{200b}", "\\ \u{a0}")}") == :blank_topic
+  expect problem_in(`Topic: \x`) == :bad_escape
+  expect problem_in("Topic: \u{1b}") == :control_character('\u{1b}')
+}
+
+test "any name reads back exactly as it was typed, and is never a sentence" (name: Text) {
+  chars = name.char_list()
+  if chars.all(is_invisible) or chars.any(c => c == '\t' or is_control(c)) { return }
+
+  typed = name.replace(`\`, `\\`).replace("=", `\=`)
+  expect topics_of_sentences("Topic: {typed}\na = b") == [name.trim()]
+}
+
+test "spellings are compared across topics" {
+  expect problem_in("Topic: A\né = 1\nTopic: B\nun e\u{301} = 2") == :lookalike("e\u{301}", 2)
+  expect problem_in("Topic: A\na|b = 1\nTopic: B\nab = 2") == :divided_differently(2)
+}
+
 test "a meaning is for a word or for a part, wherever it is in the file" {
   lesson = parse("Meaning: ᔪᖓ = a word\nᓂᕆ|ᔪᖓ = I eat\nMeaning:  |ᔪᖓ  =  I,  me \n")
   expect lesson.meanings.into_list() == [(word("ᔪᖓ"), ["a word"]), (ending("ᔪᖓ"), ["I,  me"])]
@@ -222,7 +268,7 @@ test "any piece can be given a meaning by copying how it's written" (piece: Piec
 }
 
 test "a damaged file is read or refused, without a panic" (position: u8, new_byte: u8?) {
-  var file = copy "Title: t\n# note\nMeaning: |ᔪᖓ = I\nᓂᕆ|ᔪᖓ a\\ b = x\r\nc\ty\n".bytes
+  var file = copy "Title: t\n# note\nMeaning: |ᔪᖓ = I\nTopic: u\nᓂᕆ|ᔪᖓ a\\ b = x\r\nc\ty\n".bytes
   at = Int(position) % file.size
   if new_byte is some(byte) { file[at] = byte } else { file.truncate(at) }
   _ = problem_in(file)

@@ -366,3 +366,22 @@ test "two runs at once never leave a key with the other's cards" with scenarios 
   other = each("in -o out", "in -o out --answers")
   with_lesson(three_sentences, () => check_concurrent("in -o out --rows 2 --answers", other))
 }
+
+test "a topic with a translation or no name is a mistake, and topics aren't sentences"
+    with scenarios {
+  (file, problem) = each(
+    (
+      "ᓂᕆ|ᔪᖓ = I am eating.\nTopic: ᐆᒪᔪᑦ = Animals\nᑐᒃᑐ|ᒥᒃ ᑕᑯ|ᔪᖓ = I see a caribou.\n",
+      `line 2: take the = or tab out of this topic, or write Topic\: to begin a sentence with that word`,
+    ),
+    (
+      "Topic: Food\nje mange = I eat\nTopic:  \nje dors = I sleep\n",
+      "line 3: expected a name after Topic:",
+    ),
+    ("Title: Autumn\nTopic: Food\nTopic: Weather\n", "the file has no sentences"),
+  )
+  with_lesson(file, () => {
+    expect run_command("in -o out") == CommandResult { exit_code: 1, stderr: "frames: {problem}\n" }
+    expect files_in("out").is_empty()
+  })
+}

@@ -1,0 +1,20 @@
+// Which topic each sentence is in. A sentence that's above the first `Topic:` line has none.
+import ./sentence { Sentence }
+
+pub type Topics {
+  // In the order of their first `Topic:` lines. A topic needn't have any sentences.
+  pub readonly names: Set<Text> = Set(),
+  by_sentence: Map<Sentence, Text> = Map(),
+}
+  claim every _, name in @by_sentence { @names.has(name) }
+
+pub fn Topics.new() -> Topics { Topics {} }
+
+pub fn Topics.name_for(self, sentence: Sentence) -> Text? { @by_sentence.get(sentence) }
+
+pub fn Topics.add(edit self, name: Str) { @names.add(name) }
+
+pub fn Topics.assign(edit self, sentence: Sentence, name: Str) {
+  @names.add(name)
+  @by_sentence[sentence] = name
+}
