@@ -61,6 +61,7 @@ pub type Problem =
   | not_one_piece
   | second_title
   | divided_differently(first_line: Int)
+  | in_another_topic(first_line: Int)
   | lookalike(spelling: Text, first_line: Int)
 
 pub data Mistake { line: Int, problem: Problem }
@@ -87,6 +88,8 @@ pub fn Problem.message(self) -> Text {
       `a meaning is for one word or |part (write Meaning\: to begin a sentence with that word)`
     :second_title => "there's already a title"
     :divided_differently(first_line) => "line {first_line} divides this sentence differently"
+    :in_another_topic(first_line) =>
+      "this sentence is also on line {first_line}, outside this topic, and can only be on one card"
     :lookalike(spelling, first_line) => "\"{spelling}\" looks the same on line {first_line} but is typed differently, so copy it from there"
   }
 }
@@ -353,8 +356,9 @@ fn Reader.add(edit self, bytes: [u8], line_number: Int) {
       spelling = spell(pieces)
       first = @sentences.record(spelling, line_number)
       if first.text != spelling { fail Problem.lookalike(spelling, first.line) }
-      if first.line != line_number and not @lesson.translations.has(pieces) {
-        fail Problem.divided_differently(first.line)
+      if first.line != line_number {
+        if not @lesson.translations.has(pieces) { fail Problem.divided_differently(first.line) }
+        if @lesson.topics.name_for(pieces) != @topic { fail Problem.in_another_topic(first.line) }
       }
 
       if @topic is some(name) { @lesson.topics.assign(pieces, name) }

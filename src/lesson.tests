@@ -165,6 +165,20 @@ test "any name reads back exactly as it was typed, and is never a sentence" (nam
   expect topics_of_sentences("Topic: {typed}\na = b") == [name.trim()]
 }
 
+test "a sentence can't be in two topics, or both in one and above them all" {
+  file = "{each("", "Topic: A")}\na b = 1\nTopic: B\na  b = {each(1, 2)}\nc = 3\nTopic: C\na b = 1"
+  expect parse(file) fails LessonError.mistakes([
+    Mistake { line: 4, problem: :in_another_topic(2) },
+    Mistake { line: 7, problem: :in_another_topic(2) },
+  ])
+}
+
+test "a sentence may be repeated where its topic continues" {
+  file = "Topic: A\na = one\nTopic: B\nb = x\nTopic: A\na = two"
+  expect topics_of_sentences(file) == ["A", "B"]
+  expect parse(file).translations.values() == [["one", "two"], ["x"]]
+}
+
 test "spellings are compared across topics" {
   expect problem_in("Topic: A\né = 1\nTopic: B\nun e\u{301} = 2") == :lookalike("e\u{301}", 2)
   expect problem_in("Topic: A\na|b = 1\nTopic: B\nab = 2") == :divided_differently(2)

@@ -385,3 +385,11 @@ test "a topic with a translation or no name is a mistake, and topics aren't sent
     expect files_in("out").is_empty()
   })
 }
+
+test "a sentence that's in two topics is a mistake, with both of its lines" with scenarios {
+  with_lesson("Topic: Food\nje mange = I eat\nTopic: Review\nje mange = I eat\n", () => {
+    stderr = "frames: line 4: this sentence is also on line 2, outside this topic, and can only be on one card\n"
+    expect run_command("in -o out") == CommandResult { exit_code: 1, stderr }
+    expect files_in("out").is_empty()
+  })
+}
