@@ -6,6 +6,7 @@ import ./frame { Frame, WordBox, has_no_repeat, pieces_after }
 import ./junctions { is_true_link }
 import ./lesson { Lesson }
 import ./sentence { Piece, Sentence }
+import ./topics { Topics }
 
 pub type Card { pub readonly frame: Frame, pub readonly diagram: Diagram }
   claim every sentence: Sentence {
@@ -25,6 +26,9 @@ fn Card.of(sentences: [Sentence], rows: Rows) -> Card? {
 
 // The number that's printed on the card.
 pub fn Card.sentence_count(self) -> Int { @frame.sentences().size }
+
+// All of a card's sentences are in the same topic, so any of them will tell which.
+pub fn Card.topic(self, topics: Topics) -> Text? { topics.name_for(@frame.sentences()[0]) }
 
 // Reports whether a card has only the lesson's sentences, and none of them twice.
 pub spec fn Card.is_from(self, lesson: Lesson) -> Bool {
@@ -246,6 +250,12 @@ fn split_by_length(sentences: [Sentence], rows: Rows) -> List<Card> {
   short_cards + long_cards
 }
 
+fn split_by_topic(sentences: [Sentence], topics: Topics, rows: Rows) -> List<Card> {
+  var cards = List<Card>()
+  for group in topics.group(sentences) { cards.append(split_by_length(group, rows)) }
+  cards
+}
+
 pub fn deal(lesson: Lesson, rows: Rows) -> List<Card> {
   proved require lesson.translations.size > 0
 
@@ -268,7 +278,9 @@ pub fn deal(lesson: Lesson, rows: Rows) -> List<Card> {
   }
 
   claim every card in result { card.is_from(lesson) }
-  claim long_ones_come_last(result)
+  claim every topic: Text? {
+    long_ones_come_last(result.filter(card => card.topic(lesson.topics) == topic))
+  }
 
   // No column of any card holds more than `rows` pieces.
   claim all_fit(result, rows)
@@ -277,7 +289,7 @@ pub fn deal(lesson: Lesson, rows: Rows) -> List<Card> {
   claim terminates
   claim never panics except [prelude.Slice.sum]
 
-  cards = split_by_length(lesson.translations.keys(), rows)
+  cards = split_by_topic(lesson.translations.keys(), lesson.topics, rows)
 
   prove every sentence: Sentence { is_read_as_listed(cards, sentence) } by {
     read_as_listed(cards, sentence)

@@ -58,3 +58,35 @@ test "every sentence is dealt once, on a card that fits" (
     expect card.diagram.columns.all(column => column.sum(node => node.pieces().size) <= rows)
   }
 }
+
+type Week = first | second | third
+
+test "each topic in turn gets the cards that its sentences would get by themselves" (
+  first: Draft,
+  others: List<(Draft, Week?)>,
+  rows: FewRows,
+) {
+  // The topics are begun in another order than their sentences or their names would give.
+  order: List<Text?> = [none, "third", "first", "second"]
+  sentences = drafted(first, others.map(other => other.0))
+  var approved = lesson_of(sentences), written_under = Map<Sentence, Text>()
+  for (draft, week) in others {
+    if week is some(topic) { written_under[drafted(draft, [])[0]] = topic.name }
+  }
+
+  for name in order.filter_map(topic => topic) { approved.topics.add(name) }
+  for sentence, name in written_under { approved.topics.assign(sentence, name) }
+
+  var expected = List<(Text?, List<WordBox>, List<Sentence>)>()
+  for topic in order {
+    own = sentences.filter(sentence => written_under.get(sentence) == topic)
+    if own.is_empty() { continue }
+    for card in deal(lesson_of(own), rows) {
+      expected.push((topic, card.frame.boxes, card.frame.sentences()))
+    }
+  }
+
+  expect deal(approved, rows)
+      .map(card => (card.topic(approved.topics), card.frame.boxes, copy card.frame.sentences()))
+    == expected
+}

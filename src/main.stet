@@ -101,7 +101,8 @@ fn main() -> u8 {
 
   for at, card in cards {
     name = folder.card_name(at + 1, cards.size)
-    Console.print("{name}: {count_of(card.sentence_count())}")
+    ending = card.topic(approved.topics).map(topic => " ({topic})") else ""
+    Console.print("{name}: {count_of(card.sentence_count())}{ending}")
     warn_of_small_print(name, pages[at])
   }
 

@@ -393,3 +393,76 @@ test "a sentence that's in two topics is a mistake, with both of its lines" with
     expect files_in("out").is_empty()
   })
 }
+
+test "cards with no topic come first, and then each topic's from its first line" with scenarios {
+  file =
+    "bonjour = hello\nTOPIC: Food\nTopic: Next term\ntopic:   Weather  \nil neige = it's snowing\n"
+      + "il pleut = it's raining\nTopic: Food\nje mange = I eat\nTopic: Weather\n"
+      + "il vente = it's windy\nTopic: food\nje bois = I drink\n"
+  with_lesson(file, () => {
+    stdout = """
+      card-1.svg: 1 sentence
+      card-2.svg: 1 sentence (Food)
+      card-3.svg: 3 sentences (Weather)
+      card-4.svg: 1 sentence (food)
+      6 sentences on 4 cards
+
+      """
+    expect run_command("in -o out") == CommandResult { stdout }
+  })
+}
+
+test "long sentences' cards come last within their topic" with scenarios {
+  file = """
+    Topic: Week 1
+    a b c d e f g h i j k = eleven
+    a b = two
+    a c = two too
+    Topic: Week 2
+    a d = two again
+    """
+  with_lesson(file, () => {
+    result = run_command("in -o out")
+    expect result.exit_code == 0
+    expect result.stdout == """
+      card-1.svg: 2 sentences (Week 1)
+      card-2.svg: 1 sentence (Week 1)
+      card-3.svg: 1 sentence (Week 2)
+      4 sentences on 3 cards
+
+      """
+  })
+}
+
+test "a topic's tall box is shared out among its own cards" with scenarios {
+  file = """
+    Topic: Land
+    un renard = a fox
+    un loup = a wolf
+    un caribou = a caribou
+    un ours = a bear
+    Topic: Sea
+    un phoque = a seal
+    un morse = a walrus
+    """
+  with_lesson(file, () => {
+    stdout = """
+      card-1.svg: 2 sentences (Land)
+      card-2.svg: 2 sentences (Land)
+      card-3.svg: 2 sentences (Sea)
+      6 sentences on 3 cards
+
+      """
+    expect run_command("in -o out --rows 3") == CommandResult { stdout }
+  })
+}
+
+test "a topic's name is listed as it was typed, and a sentence may begin with Topic"
+    with scenarios {
+  odd = "\u{200f}\"e\u{301}\"  \u{a0}\u{2028}x"
+  (typed, name) = each((`1 + 1 \= 2 & <more>`, "1 + 1 = 2 & <more>"), (odd, odd))
+  with_lesson("Topic: {typed}\nTopic\\: x = y\nun deux = one two\n", () => {
+    stdout = "card-1.svg: 2 sentences ({name})\n2 sentences on 1 card\n"
+    expect run_command("in -o out") == CommandResult { stdout }
+  })
+}

@@ -18,3 +18,16 @@ pub fn Topics.assign(edit self, sentence: Sentence, name: Str) {
   @names.add(name)
   @by_sentence[sentence] = name
 }
+
+// Sentences that have no topic come first, and then each topic in turn.
+pub fn Topics.rank_of(self, sentence: Sentence) -> Size {
+  name = @by_sentence.get(sentence) else return 0
+  1 + (@names.position(name) else panic("a sentence's topic isn't listed"))
+}
+
+// Returns the sentences of each rank, in the order given. A group may be empty.
+pub fn Topics.group(self, sentences: [Sentence]) -> List<List<Sentence>> {
+  var groups = List.filled(@names.size + 1, List<Sentence>())
+  for sentence in sentences { groups[@rank_of(sentence)].push(sentence) }
+  groups
+}
