@@ -35,7 +35,7 @@ fn report_lesson_error(error: LessonError) -> u8 {
   1
 }
 
-fn warn_of_small_print(name: Str, card: Page) {
+fn warn_of_small_print(name: Str, card: Page, has_topic: Bool) {
   (points, place) = match card.small_print() {
     some(:pieces(points)) => (points, "")
     some(:meanings(points)) => (points, " in its meanings")
@@ -45,7 +45,8 @@ fn warn_of_small_print(name: Str, card: Page) {
   // It's rounded down, so that it never reads as the size that's large enough.
   size = ((points * 10.0).floor() / 10.0).to_fixed(1)
   texts = if card.meaning_points is none { "sentences" } else { "sentences or meanings" }
-  advice = "try shorter {texts}, fewer --rows or --examples, or a shorter title or translations"
+  heading = if has_topic { "title, topic" } else { "title" }
+  advice = "try shorter {texts}, fewer --rows or --examples, or a shorter {heading} or translations"
   _ = report(0, "{name} has small print ({size} points){place}, so {advice}")
 }
 
@@ -101,9 +102,10 @@ fn main() -> u8 {
 
   for at, card in cards {
     name = folder.card_name(at + 1, cards.size)
-    ending = card.topic(approved.topics).map(topic => " ({topic})") else ""
+    topic = card.topic(approved.topics)
+    ending = topic.map(typed => " ({typed})") else ""
     Console.print("{name}: {count_of(card.sentence_count())}{ending}")
-    warn_of_small_print(name, pages[at])
+    warn_of_small_print(name, pages[at], topic is not none)
   }
 
   warn_of_missing_meanings(approved)

@@ -466,3 +466,11 @@ test "a topic's name is listed as it was typed, and a sentence may begin with To
     expect run_command("in -o out") == CommandResult { stdout }
   })
 }
+
+test "a name that makes the print small is among the things to shorten" with scenarios {
+  with_lesson("Topic: {"w".repeat(120)}\na = x", () => {
+    result = run_command("in -o out")
+    expect result.exit_code == 0 and result.stderr.contains("card-1.svg has small print")
+    expect result.stderr.ends_with("or a shorter title, topic or translations\n")
+  })
+}

@@ -31,6 +31,7 @@ const frame_padding = 28
 
 table Style   | size: Int | color: Str | leading: Int {
   title       | 34        | ink        | 44
+  topic       | 28        | ink        | 38
   card_number | 18        | faint_ink  | 28
   example     | 24        | ink        | 34
   translation | 21        | faint_ink  | 34
@@ -59,8 +60,18 @@ fn paragraph(texts: [Text], style: Style, max_width: Int) -> Block {
   Block { svg: Html.join(rows), width, height: rows.size * style.leading }
 }
 
-fn heading(title: Text?, number: Int, card_count: Int, width: Int) -> Block {
-  top = paragraph([title else default_title], :title, width - badge_width - column_gap)
+fn Block.above(self, other: Block) -> Block {
+  Block {
+    svg: lines_of([@svg, other.at(0, @height)]),
+    width: max(@width, other.width),
+    height: @height + other.height,
+  }
+}
+
+fn heading(title: Text?, topic: Text?, number: Int, card_count: Int, width: Int) -> Block {
+  beside_badge = width - badge_width - column_gap
+  var top = paragraph([title else default_title], :title, beside_badge)
+  if topic is some(name) { top = top.above(paragraph([name], :topic, beside_badge)) }
   below = paragraph(["Card {number} of {card_count}"], :card_number, width)
   Block {
     svg: lines_of([top.svg, below.at(0, top.height)]),
@@ -207,8 +218,11 @@ pub fn render(lesson: Lesson, cards: [Card], at: Size, example_count: Size) -> P
 
   claim before badge(count, _) { count == cards[at].sentence_count() }
   claim before example_table(shown, _) { examples.suit(shown, cards[at], lesson, example_count) }
-  claim before heading(title, number, of, _) {
-    title == lesson.title and number == at + 1 and of == cards.size
+  claim before heading(title, topic, number, of, _) {
+    title == lesson.title
+      and topic == cards[at].topic(lesson.topics)
+      and number == at + 1
+      and of == cards.size
   }
 
   claim placement.place called and badge called and example_table called and heading called
@@ -218,7 +232,7 @@ pub fn render(lesson: Lesson, cards: [Card], at: Size, example_count: Size) -> P
 
   card = cards[at]
   placed = placement.place(card.diagram, lesson.meanings)
-  head = heading(lesson.title, at + 1, cards.size, min_width)
+  head = heading(lesson.title, card.topic(lesson.topics), at + 1, cards.size, min_width)
   foot = example_table(examples.for_card(card, lesson, example_count), min_width)
 
   foot_height = 16 + foot.height + key_height

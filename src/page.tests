@@ -23,6 +23,25 @@ test "a card has its title, its number of sentences and translated examples" {
   expect texts(svg, "translation") == ["I eat", "he leaves", "she leaves"]
 }
 
+test "a card shows its topic's name as it was typed, if it has one" {
+  svg = card_for("Title: Autumn\nTopic: ᐆᒪᔪᑦ  <e\u{301}> & \\=\na = b")
+  expect texts(svg, "title") == ["Autumn"]
+  expect texts(svg, "topic") == ["ᐆᒪᔪᑦ  &lt;e\u{301}&gt; &amp; ="]
+  expect card_for("a = b\nTopic: Next term") == card_for("a = b")
+}
+
+test "a long name is wrapped, and kept whole" {
+  name = "one  two three ".repeat(10).trim()
+  rows = texts(card_for("Topic: {name}\na = b"), "topic")
+  expect rows.size > 1 and rows.join(" ") == name
+}
+
+test "a topic's examples are those that it would get by itself" {
+  own = "a x = 1\na y = 2\nb x = 3\nb y = 4\n"
+  svg = card_for("Topic: A\nTopic: B\nb y z = 5\nc = 6\nTopic: A\n{own}", 2)
+  expect texts(svg, "example") == texts(card_for(own, 2), "example")
+}
+
 test "a meaning is shown wherever its piece is, and one for another piece never is" {
   svg = card_for("Meaning: a = <one>\nMeaning: |a = two\nMeaning: c = three\na b a = x")
   expect texts(svg, "meaning") == ["&lt;one&gt;", "&lt;one&gt;"]

@@ -29,8 +29,8 @@ const cards = [...document.querySelectorAll("svg")].map(svg => {
   const [border, badge] = all(":scope > rect");
   return {
     border, badge,
-    count: all(".count"),
-    parts: all(".title, .card_number, .frame, :scope > path, .example, .translation, .key > *"),
+    count: all(".count"), titles: all(".title"), topics: all(".topic"),
+    parts: all(".title, .topic, .card_number, .frame, :scope > path, .example, .translation, .key > *"),
     boxes: [...svg.querySelectorAll(".box")].map(box => [all("rect", box)[0], all("text", box)]),
   };
 });
@@ -75,6 +75,9 @@ def faults(card):
         for one, other in itertools.combinations(group, 2):
             if overlaps(one, other):
                 yield f"{one['text']!r} runs into {other['text']!r}"
+    for title, topic in itertools.product(card["titles"], card["topics"]):
+        if topic["edges"][1] < title["edges"][3]:
+            yield f"{topic['text']!r} isn't under the title"
 
 
 def characters_of_font():
@@ -111,7 +114,12 @@ def repeated_in_meanings(letters):
     return "".join(f"Meaning: {at} = {word} {word}\n{at} x{at} = x\n" for at, word in enumerate(words))
 
 
-def random_lesson(rng, meaning_count=0):
+def repeated_in_topics(letters):
+    words = [re.sub(r"([=\\])", r"\\\1", letter * 60) for letter in letters]
+    return "".join(f"Topic: {' '.join(words[at:at + 20])}\n{at} = x\n" for at in range(0, len(words), 20))
+
+
+def random_lesson(rng, meaning_count=0, has_topic=False):
     words = ["I", "sœur", "WWW", "ᙱᖏᑦ", "ᑕᑯ", "ᖃᐅᔨᓴᖅᑕᐅᓯᒪᙱᑦᑐᖅ"]
 
     def phrase(most_words):
@@ -119,7 +127,8 @@ def random_lesson(rng, meaning_count=0):
 
     lines = [f"{phrase(5)} = {phrase(rng.choice([2, 40]))}\n" for _ in range(rng.randint(1, 15))]
     lines += [f"Meaning: {phrase(1)} = {phrase(8)}\n" for _ in range(meaning_count)]
-    return f"Title: {phrase(12)}\n" + "".join(lines)
+    title = f"Title: {phrase(12)}\n"
+    return title + (f"Topic: {phrase(12)}\n" if has_topic else "") + "".join(lines)
 
 
 if not (shutil.which("chromium") and shutil.which("fc-list") and characters_of_font()):
@@ -139,6 +148,11 @@ lessons = [
     *map(repeated, kept_apart(map(on_a_letter, characters_of_font()))),
     f"Meaning: a = {long_word}\nMeaning: |b = {long_text}\na|b = x\na|c = x\nd|b = x",
     repeated_in_meanings(map(on_a_letter, characters_of_font())),
+    f"Topic: {long_word}\na = b\nTopic: {long_text}\nc = d\nTopic: Égypte\n{long_text} = e",
+    f"Title: {long_word}\nTopic: {long_text}\na = b",
+    f"Title: {long_text}\nTopic: {long_word}\na = b",
+    repeated_in_topics(map(on_a_letter, characters_of_font())),
 ] + [random_lesson(random.Random(seed), count) for seed in range(60) for count in (0, 6)]
+lessons += [random_lesson(random.Random(seed), has_topic=True) for seed in range(30)]
 found = [fault for card in measured(lessons) for fault in faults(card)]
 assert not found, "\n".join(found)

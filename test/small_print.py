@@ -50,6 +50,8 @@ sweep(lambda size: lines("a = {0}", size))
 sweep(lambda size: "a = " + "wwww" * size)
 sweep(lambda size: f"Title: {'a long, long, long, long title ' * size}\na = x")
 sweep(lambda size: f"Title: {'ww' * size}\na = x")
+sweep(lambda size: f"Topic: {'a long, long, long, long, long name ' * size}\na = x")
+sweep(lambda size: f"Topic: {'www' * size}\na = x")
 sweep(lambda size: "".join(f"w{at} " * (at + 1) + "= x\n" for at in range(size // 2 + 1)), "--rows 1")
 sweep(lambda size: "Meaning: word = x\n" + "word " * size + "= x")
 sweep(lambda size: f"Meaning: a = {'w' * 60}{'i' * size * 3}\na = x")
