@@ -67,10 +67,16 @@ fn row(entry: Example) -> Html {
   "<tr><td>{spell(entry.sentence)}</td><td>{translations}</td></tr>"
 }
 
-fn section(title: Str, number: Int, card_count: Int, entries: [Example]) -> Html {
+// It has its own style, so that a key with no topics has no trace of them.
+fn topic_heading(topic: Text?) -> Html {
+  name = topic else return ""
+  "<h2 class='topic' style='font-size: 15pt; margin: 0; white-space: break-spaces'>{name}</h2>"
+}
+
+fn section(title: Str, topic: Text?, number: Int, card_count: Int, entries: [Example]) -> Html {
   """
     <section>
-    <h1>{title}</h1>
+    <h1>{title}</h1>{topic_heading(topic)}
     <h2>Card {number} of {card_count} · {entries.size.with_noun("sentence", "sentences")}</h2>
     <table>{lines_of(entries.map(row))}
     </table>
@@ -99,12 +105,13 @@ const style: Html = """
 pub fn render(lesson: Lesson, cards: [Card]) -> Text {
   proved require every card in cards { card.is_from(lesson) }
 
-  // Each card has a section, under its own number.
+  // Each card has a section, under its own topic and number.
   claim section.calls.size == cards.size
-  claim before section(_, number, of, entries) {
+  claim before section(_, topic, number, of, entries) {
     number == section.calls.size + 1
       and of == cards.size
       and cards.get(number - 1) is some(card)
+      and topic == card.topic(lesson.topics)
       and are_answers_to(entries, card, lesson)
   }
 
@@ -114,7 +121,8 @@ pub fn render(lesson: Lesson, cards: [Card]) -> Text {
   title = lesson.title else page.default_title
   var sections = List<Html>()
   for at, card in cards {
-    sections.push(section(title, at + 1, cards.size, entries_for(card, lesson)))
+    topic = card.topic(lesson.topics)
+    sections.push(section(title, topic, at + 1, cards.size, entries_for(card, lesson)))
   }
 
   html: Html = """

@@ -17,6 +17,13 @@ test "each card has a section, with its title, number and count" {
   expect between(key_for("a = 1"), "<h1>", "</h1>") == ["Build a sentence"]
 }
 
+test "a section has its card's topic under the title, as it was typed" {
+  key = key_for("a = 1\nTopic: <b>  &\nb = 2\nc = 3\nTopic: ᐆᒪᔪᑦ\nd = 4", rows: 1)
+  expect between(key, "</h1>", "\n").map(heading => between(heading, "'>", "</h2>").join(""))
+    == ["", "&lt;b&gt;  &amp;", "&lt;b&gt;  &amp;", "ᐆᒪᔪᑦ"]
+  expect not key_for("a = 1\nTopic: Next term").contains("topic")
+}
+
 test "a sentence is spelled out beside all of its translations, and markup is shown as text" {
   key = key_for("Title: <i>\n<b>|c d = R&D\n<b>|c d = two  spaces")
   expect between(key, "<tr>", "</tr>")

@@ -474,3 +474,40 @@ test "a name that makes the print small is among the things to shorten" with sce
     expect result.stderr.ends_with("or a shorter title, topic or translations\n")
   })
 }
+
+test "the title and the meanings serve every topic, and each has its own name" with scenarios {
+  file = """
+    Title: Autumn
+    Topic: Verbs
+    Meaning: |ᔪᖓ = I
+    ᓂᕆ|ᔪᖓ = I am eating.
+    ᓂᕆ|ᔪᑎᑦ = You are eating.
+    ᐊᓂ|ᔪᖓ = I am going out.
+    ᐊᓂ|ᔪᑎᑦ = You are going out.
+    Topic: ᐆᒪᔪᑦ Animals
+    ᑐᒃᑐ|ᒥᒃ ᑕᑯ|ᔪᖓ = I see a caribou.
+    ᓇᓄᕐ|ᒥᒃ ᑕᑯ|ᔪᖓ = I see a polar bear.
+    """
+  with_lesson(file, () => {
+    stdout = """
+      card-1.svg: 4 sentences (Verbs)
+      card-2.svg: 2 sentences (ᐆᒪᔪᑦ Animals)
+      answers.html: 6 sentences
+      6 sentences on 2 cards
+
+      """
+    stderr = "frames: there's no meaning for: ᓂᕆ |ᔪᑎᑦ ᐊᓂ ᑐᒃᑐ |ᒥᒃ ᑕᑯ ᓇᓄᕐ\n"
+    expect run_command("in -o out --answers") == CommandResult { stdout, stderr }
+
+    key = read_file("out/answers.html") else panic("there's no key")
+    names = ["Verbs", "ᐆᒪᔪᑦ Animals"]
+    for at, name in names {
+      card = read_file("out/card-{at + 1}.svg") else panic("a card is missing")
+      expect card.split_text(">ᔪᖓ</text>").list()[1].cut_text("</text>").0.ends_with(">I")
+      for shown in [card[..], key.split_text("<section>").list()[at + 1]] {
+        expect shown.contains(">Autumn<") and shown.contains(">{name}<")
+        expect shown.contains("Card {at + 1} of 2") and not shown.contains(names[1 - at])
+      }
+    }
+  })
+}

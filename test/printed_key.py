@@ -42,12 +42,13 @@ if not shutil.which("chromium"):
     sys.exit()
 
 long_word, long_text = "ᖃᐅᔨᓴᖅᑕᐅᓯᒪᙱᑦᑐᖅ" * 20, "Who will mow my WARM meadow? " * 30
-key = key_for(f"Title: {long_word}\n{long_word} = {long_word}\n{long_text} = {long_text}\na\\ \\ b = c  d")
+key = key_for(f"Title: {long_word}\n{long_word} = {long_word}\n{long_text} = {long_text}\na\\ \\ b = c  d\n"
+              f"Topic: {long_word}\ne = f\nTopic: {long_text}\ng = h\nTopic: two  spaces\ni = j")
 faults = re.search("<body>(.*)</body>", chromium(f"{key}<script>{MEASURE}</script>", "--dump-dom"), re.S)[1]
 assert faults.strip() == "Faults: none", faults
 
 # Three short sections take three pages.
-key = key_for("a = 1\nb = 2\nc = 3")
+key = key_for("a = 1\nb = 2\nTopic: Animals\nc = 3")
 assert not re.search(r"src=|href=|url\(|@import", key), "it needs another file"
 for paper in "letter", "A4":
     chromium(f"{key}<style>@page {{ size: {paper} }}</style>", "--print-to-pdf=key.pdf")

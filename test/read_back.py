@@ -60,9 +60,14 @@ def sections_of(key):
     return [ElementTree.fromstring(section) for section in re.findall("<section>.*?</section>", key, re.S)]
 
 
-def check(name, lines, meanings={}):
+def check(name, lines, meanings={}, topics={}):
+    """`topics` gives the topic of each line that has one. Those lines have to come last."""
     translations = {line.replace("|", ""): f"<{name}> {at}" for at, line in enumerate(lines)}
-    file = "".join(f"{line} = {translations[line.replace('|', '')]}\n" for line in lines)
+    topic_of = {line.replace("|", ""): topics.get(line) for line in lines}
+    file = ""
+    for topic, run in itertools.groupby(lines, topics.get):
+        file += f"Topic: {topic}\n" if topic else ""
+        file += "".join(f"{line} = {translations[line.replace('|', '')]}\n" for line in run)
     file += "".join(f"Meaning: {piece} = {meaning}\n" for piece, meaning in meanings.items())
     pathlib.Path(name).write_text(file, encoding="utf-8")
 
@@ -70,16 +75,21 @@ def check(name, lines, meanings={}):
     command = [os.environ["PROGRAM"], name, "-o", "cards", "--answers"]
     printed = subprocess.check_output(command, text=True).splitlines()
     key_path, *paths = sorted(pathlib.Path("cards").iterdir())
-    found = []
+    found, card_topics = [], []
     for path, section in zip(paths, sections_of(key_path.read_text(encoding="utf-8")), strict=True):
         card = ElementTree.parse(path).getroot()
         sentences = list(readable(of_class(card, "frame")[0]))
         count = of_class(card, "count")[0].text
         assert int(count.split()[0].replace(",", "")) == len(sentences), path
-        assert f"{path.name}: {count}" in printed, path
         found += sentences
 
-        assert section.findtext("h2") == f"{of_class(card, 'card_number')[0].text} · {count}", path
+        topic = " ".join(row.text for row in of_class(card, "topic")) or None
+        assert all(topic_of[each] == topic for each in sentences), path
+        assert f"{path.name}: {count}" + (f" ({topic})" if topic else "") in printed, path
+        card_topics.append(topic)
+
+        headings = ([topic] if topic else []) + [f"{of_class(card, 'card_number')[0].text} · {count}"]
+        assert [each.text for each in section.iter("h2")] == headings, path
         listed = [(row[0].text, [each.text for each in row[1]]) for row in section.iter("tr")]
         assert sorted(listed) == sorted((each, [translations[each]]) for each in sentences), path
 
@@ -95,6 +105,7 @@ def check(name, lines, meanings={}):
             assert example in sentences and translation == translations[example], path
 
     assert sorted(found) == sorted(translations), name
+    assert [topic for topic, _ in itertools.groupby(card_topics)] == list(dict.fromkeys(topic_of.values())), name
 
 
 rng = random.Random(1)
@@ -114,3 +125,10 @@ check("mixed", [random_sentence(rng.randint(1, 12)) for _ in range(300)])
 
 meanings = {piece: "a  <meaning> " * at + piece for at, piece in enumerate(words[3:] + ["|ᔪᖓ", "ᑐᖓ"])}
 check("meanings", [random_sentence(rng.randint(1, 4)) for _ in range(2000)], meanings)
+
+lines = list(dict.fromkeys(random_sentence(rng.choice([1, 2, 3, 4, 11])) for _ in range(2000)))
+names = [f"{word}  <{'topic ' * at}>" for at, word in enumerate(words)]
+check("topics", lines, meanings, {line: rng.choice(names) for line in lines[100:]})
+
+lines = [" ".join(each) for each in itertools.product(words[:10], repeat=5)]
+check("many topics", lines, topics={line: f"Week {at // 100}" for at, line in enumerate(lines)})
