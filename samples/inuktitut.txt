@@ -1,6 +1,7 @@
 Title: ᖃᓄᐃᓕᐅᖅᐱᑦ? What are you doing?
 # A sample of the format. Have a fluent speaker check it before it's used in class.
 
+Topic: The present
 # The ending begins with ᔪ after a vowel, and with ᑐ after a consonant.
 ᓂᕆ|ᔪᖓ = I am eating.
 ᓂᕆ|ᔪᑎᑦ = You are eating.
@@ -15,7 +16,7 @@ Title: ᖃᓄᐃᓕᐅᖅᐱᑦ? What are you doing?
 ᓯᓂᒃ|ᑐᑎᑦ = You are sleeping.
 ᓯᓂᒃ|ᑐᒍᑦ = We are sleeping.
 
-# Past and future
+Topic: Past and future
 ᓂᕆ|ᓚᐅᖅ|ᑐᖓ = I ate.
 ᓂᕆ|ᓚᐅᖅ|ᑐᑎᑦ = You ate.
 ᓂᕆ|ᓚᐅᖅ|ᑐᒍᑦ = We ate.
@@ -29,7 +30,7 @@ Title: ᖃᓄᐃᓕᐅᖅᐱᑦ? What are you doing?
 ᐊᓂ|ᓂᐊᖅ|ᑐᑎᑦ = You will go out.
 ᐊᓂ|ᓂᐊᖅ|ᑐᒍᑦ = We will go out.
 
-# Animals
+Topic: ᐆᒪᔪᑦ Animals
 ᑐᒃᑐ|ᒥᒃ ᑕᑯ|ᔪᖓ = I see a caribou.
 ᑐᒃᑐ|ᒥᒃ ᑕᑯ|ᔪᑎᑦ = You see a caribou.
 ᑐᒃᑐ|ᒥᒃ ᑕᑯ|ᔪᒍᑦ = We see a caribou.
@@ -39,3 +40,22 @@ Title: ᖃᓄᐃᓕᐅᖅᐱᑦ? What are you doing?
 ᓇᑦᑎᕐ|ᒥᒃ ᑕᑯ|ᔪᖓ = I see a seal.
 ᓇᑦᑎᕐ|ᒥᒃ ᑕᑯ|ᔪᑎᑦ = You see a seal.
 ᓇᑦᑎᕐ|ᒥᒃ ᑕᑯ|ᔪᒍᑦ = We see a seal.
+
+# Meanings serve every topic.
+Meaning: ᓂᕆ = eat
+Meaning: ᐊᓂ = go out
+Meaning: ᐱᓱᒃ = walk
+Meaning: ᓯᓂᒃ = sleep
+Meaning: ᑕᑯ = see
+Meaning: ᑐᒃᑐ = caribou
+Meaning: ᓇᓄᕐ = polar bear
+Meaning: ᓇᑦᑎᕐ = seal
+Meaning: |ᒥᒃ = a (object)
+Meaning: |ᓚᐅᖅ = past
+Meaning: |ᓂᐊᖅ = future
+Meaning: |ᔪᖓ = I
+Meaning: |ᔪᑎᑦ = you
+Meaning: |ᔪᒍᑦ = we
+Meaning: |ᑐᖓ = I
+Meaning: |ᑐᑎᑦ = you
+Meaning: |ᑐᒍᑦ = we

@@ -13,3 +13,12 @@ code=0
 test "$code" = 3
 grep -q "card-2.svg wasn't made by this program" printed
 test -L new/cards/card-2.svg
+
+# The Inuktitut sample has a card for each topic, and nothing to warn of.
+"$PROGRAM" "$(dirname "$0")/../samples/inuktitut.txt" -o sample > printed 2>&1
+diff - printed <<END
+card-1.svg: 12 sentences (The present)
+card-2.svg: 12 sentences (Past and future)
+card-3.svg: 9 sentences (ᐆᒪᔪᑦ Animals)
+33 sentences on 3 cards
+END
