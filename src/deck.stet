@@ -250,9 +250,44 @@ fn split_by_length(sentences: [Sentence], rows: Rows) -> List<Card> {
   short_cards + long_cards
 }
 
+// A sentence is on an earlier card than any of a later topic, and than any long one of its own
+// topic if it's short itself.
+spec fn are_in_order(cards: [Card], topics: Topics) -> Bool {
+  every at, card in cards {
+    every other_at, other_card in cards {
+      every one in card.frame.sentences() {
+        every other in other_card.frame.sentences() {
+          (rank, other_rank) = (topics.rank_of(one), topics.rank_of(other))
+          if rank < other_rank or (rank == other_rank and one.size <= 10 and other.size > 10) {
+            at < other_at
+          }
+        }
+      }
+    }
+  }
+}
+
 fn split_by_topic(sentences: [Sentence], topics: Topics, rows: Rows) -> List<Card> {
+  claim all_fit(result, rows) and are_in_order(result, topics)
+  claim every sentence: Sentence { times_on(result, sentence) == sentences.count_of(sentence) }
+
   var cards = List<Card>()
-  for group in topics.group(sentences) { cards.append(split_by_length(group, rows)) }
+  groups = topics.group(sentences)
+  for rank, group in groups {
+    invariant all_fit(cards, rows) and are_in_order(cards, topics)
+    invariant every card in cards {
+      every sentence in card.frame.sentences() { topics.rank_of(sentence) < rank }
+    }
+
+    invariant every sentence: Sentence {
+      times_on(cards, sentence) == times_in(groups[..rank], sentence)
+    }
+
+    own_cards = split_by_length(group, rows)
+    proof has_only(own_cards, group)
+    cards.append(own_cards)
+  }
+
   cards
 }
 
@@ -278,8 +313,15 @@ pub fn deal(lesson: Lesson, rows: Rows) -> List<Card> {
   }
 
   claim every card in result { card.is_from(lesson) }
-  claim every topic: Text? {
-    long_ones_come_last(result.filter(card => card.topic(lesson.topics) == topic))
+  claim are_in_order(result, lesson.topics)
+
+  // Nothing that can be read on a card belongs to another topic than the one that's printed on it.
+  claim every card in result {
+    every sentence: Sentence {
+      if card.diagram.paths(sentence) > 0 {
+        lesson.topics.name_for(sentence) == card.topic(lesson.topics)
+      }
+    }
   }
 
   // No column of any card holds more than `rows` pieces.
@@ -301,6 +343,7 @@ pub fn deal(lesson: Lesson, rows: Rows) -> List<Card> {
 // Meanings never change the boxes, the counts or which card a sentence is on.
 pub proof fn meanings_are_ignored(one: Lesson, other: Lesson, rows: Rows) {
   require one.translations.size > 0 and identical(one.translations, other.translations)
+  require identical(one.topics, other.topics)
   claim identical(deal(one, rows), deal(other, rows))
 }
 
