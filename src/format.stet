@@ -17,6 +17,41 @@ spec fn defines(line: [u8], piece: Piece, meaning: [u8]) -> Bool {
   columns.size == 2 and names(columns[0], piece) and meaning == letters_in(columns[1]).trim()
 }
 
+// Gives the name on a `Topic:` line, letter for letter, and none for any other line.
+spec fn topic_in(line: [u8]) -> [u8]? {
+  decoded = (line.strip_suffix("\r") else line).utf8() else return none
+  chars = chars_in(decoded.trim_prefix("\u{feff}").trim_chars(spaces))
+  start = chars.find_where(char => can_be_seen(char)) else return none
+  if not is_topic(chars[start..]) { return none }
+  letters_in(symbols_in(chars[start + "Topic:".size..])).trim()
+}
+
+// Gives the topic of a sentence that's written below these lines.
+spec fn topic_below(lines: [List<u8>]) -> [u8]? {
+  last = lines.last() else return none
+  topic_in(last) else topic_below(lines[..lines.size - 1])
+}
+
+// Gives each topic's name once, in the order of their first lines.
+spec fn topics_in(lines: [List<u8>]) -> [List<u8>] {
+  last = lines.last() else return []
+  earlier = topics_in(lines[..lines.size - 1])
+  if topic_in(last) is some(name) and not earlier.has(name) { earlier + [name] } else { earlier }
+}
+
+// Reports whether each sentence that these lines give is in the topic that it's written under.
+spec fn Lesson.keeps_topics_of(self, lines: [List<u8>]) -> Bool {
+  every at, line in lines {
+    every sentence: Sentence {
+      every translation: Text {
+        if states(line, sentence, translation) {
+          @translations.has(sentence) and @topics.name_for(sentence) == topic_below(lines[..at])
+        }
+      }
+    }
+  }
+}
+
 // A column names a piece if it has one word, whose only bar, if it joins on, comes first.
 spec fn names(column: [Symbol], piece: Piece) -> Bool {
   words = column

@@ -235,6 +235,10 @@ fn parse_line(typed: [u8]) -> Line {
     meaning_columns_in(typed.strip_suffix("\r") else typed).size != 2
   }
 
+  claim if succeeds {
+    if result is :topic(name) { topic_in(typed) == name } else { topic_in(typed) is none }
+  }
+
   bytes = typed.strip_suffix("\r") else typed
   text = bytes.utf8() else fail Problem.not_utf8
 
@@ -265,7 +269,7 @@ fn parse_line(typed: [u8]) -> Line {
 
   if chars[start..] is ['T' | 't', 'O' | 'o', 'P' | 'p', 'I' | 'i', 'C' | 'c', ':', ..] {
     if fields.size > 1 { fail Problem.unclear_topic }
-    name = symbols[start + "Topic:".size..]
+    name = symbols_of(chars[start + "Topic:".size..])
     if is_blank(name) { fail Problem.blank_topic }
     return :topic(text_of(name).trim())
   }
@@ -293,6 +297,10 @@ type Reader {
       and every piece in sentence { @pieces.has_first(piece.text) }
   }
   claim every piece, _ in @lesson.meanings { @pieces.has_first(piece.text) }
+  claim every sentence: Sentence {
+    @lesson.translations.has(sentence) or @lesson.topics.name_for(sentence) is none
+  }
+  claim if @topic is some(name) { @lesson.topics.names.has(name) }
 
 proof fn states_one_thing(line: [u8], sentence: Sentence, translation: Text) {
   require states(line, sentence, translation)
@@ -329,6 +337,31 @@ fn Reader.add(edit self, bytes: [u8], line_number: Int) {
       every meaning: Text {
         @lesson.explains(piece, meaning)
           == ((old @lesson).explains(piece, meaning) or defines(bytes, piece, meaning))
+      }
+    }
+  }
+
+  claim if succeeds { @topic == (topic_in(bytes) else old @topic) }
+  claim if succeeds {
+    earlier = (old @lesson).topics.names.keys()
+    @lesson.topics.names.keys()
+      == if topic_in(bytes) is some(name) and not earlier.has(name) {
+        earlier + [name]
+      } else {
+        earlier
+      }
+  }
+
+  // A sentence never moves to another topic.
+  claim every sentence, _ in (old @lesson).translations {
+    @lesson.translations.has(sentence)
+      and @lesson.topics.name_for(sentence) == (old @lesson).topics.name_for(sentence)
+  }
+
+  claim if succeeds {
+    every sentence: Sentence {
+      every translation: Text {
+        if states(bytes, sentence, translation) { @lesson.topics.name_for(sentence) == old @topic }
       }
     }
   }
@@ -389,6 +422,8 @@ pub fn parse(file: [u8]) -> Lesson {
     }
   }
 
+  claim if succeeds { result.keeps_topics_of(lines_in(file)) }
+  claim if succeeds { result.topics.names.keys() == topics_in(lines_in(file)) }
   claim if succeeds { result.is_sound() and result.translations.size > 0 }
   claim if succeeds {
     result.has_no_lookalikes() and result.has_no_lookalike_meanings()
@@ -414,6 +449,12 @@ pub fn parse(file: [u8]) -> Lesson {
             == any line in lines[..at] { defines(line, piece, meaning) }
         }
       }
+    }
+
+    invariant if mistakes.is_empty() {
+      reader.topic == topic_below(lines[..at])
+        and reader.lesson.topics.names.keys() == topics_in(lines[..at])
+        and reader.lesson.keeps_topics_of(lines[..at])
     }
 
     reader.add(bytes, at + 1) catch problem { mistakes.push(Mistake { line: at + 1, problem }) }
