@@ -17,10 +17,10 @@ of examples on a card (3). **The folder's old cards are removed,** so that a wit
 doesn't linger. To keep a card that you've edited, rename it.
 
 A sentence of more than ten pieces, counting words and word parts, is *long*. Long sentences merge
-only with each other, and their cards come last. A wide frame shrinks to fit, and the rest of its card
-keeps its size. If a card's pieces print below 10 points or its meanings below 8, for any reason, a
-line on standard error warns of "small print" and says what to try. The card is still saved, and the
-exit code is 0.
+only with each other, and their cards come last in their topic. A wide frame shrinks to fit, and the
+rest of its card keeps its size. If a card's pieces print below 10 points or its meanings below 8, for
+any reason, a line on standard error warns of "small print" and says what to try. The card is still
+saved, and the exit code is 0.
 
 Syllabics need a font such as Euphemia, Pigiarniq, Noto Sans Canadian Aboriginal or DejaVu Sans.
 The samples only show the format, and no fluent speaker has checked them.
@@ -50,6 +50,26 @@ a cell or doubles inside it, which would be printed as part of the spelling.
   mistake. Nothing is ever corrected for you.
 - Different letters that merely resemble each other aren't caught, such as a Latin and a Cyrillic
   `a`, or `ᐄ` and `ᐃ` with a combining dot.
+
+## Teaching by topic
+A `Topic:` line puts the sentences below it in that topic, up to the next such line. Each topic gets
+the boxes and examples that its sentences would get in a file by themselves. The title and the
+meanings serve every topic.
+
+    Topic: Verbs
+    ᓂᕆ|ᔪᖓ = I am eating.
+    Topic: Animals
+    ᑐᒃᑐ|ᒥᒃ ᑕᑯ|ᔪᖓ = I see a caribou.
+
+- The name is printed under the title, on the topic's cards and in the answer key. It also ends each
+  card's line in the list that the command prints, as in `card-2.svg: 1 sentence (Animals)`.
+- Sentences above the first `Topic:` line have no topic, and their cards come first. Topics follow in
+  the order of their first lines, and cards are numbered through the whole set.
+- A name that's typed exactly as an earlier one continues that topic, so `Food` and `food` are two
+  topics. A topic with no sentences makes no card.
+- `Topic:` is read as `Title:` is, and `Topic\:` begins a sentence. A blank name is a mistake.
+- **A sentence can only be in one topic,** since it's only ever on one card. Repeating it under
+  another is a mistake, which names both lines.
 
 ## Giving meanings
 A line like these, anywhere in the file, gives one piece's meaning. It's printed under that piece
@@ -90,7 +110,9 @@ writing the answer key's HTML.
 **Reading the file**
 - If a file is accepted, the lesson has just the sentences that its lines give, each with its own
   translations, letter for letter. src/format.stet says what a line gives.
-  A note, a title or a meaning never gives a sentence.
+  A note, a title, a topic or a meaning never gives a sentence.
+- Each sentence is in the topic that it's written under, or in none if it's above them all. The
+  topics' names are as typed, letter for letter, and in the order of their first lines.
 - Each piece has just the meanings that the lines give for it, letter for letter.
 - No two of those sentences have the same characters, so none is counted twice. No two of them look
   alike, and nor do any two pieces, of sentences or of meanings. src/lookalikes.stet says what that
@@ -102,20 +124,23 @@ writing the answer key's HTML.
 - However a learner gets to a box, an ending that suits one of its pieces suits them all, among that
   card's sentences. This is proved of the frame that the diagram is made from.
 - The boxes are in an order in which no lines cross, and no column has more pieces than `--rows`.
-- A long sentence never shares a card with a short one, and its card comes after all of theirs.
+- A card has only sentences of its own topic. Cards with no topic come first, and then each topic's
+  in turn.
+- A long sentence never shares a card with a short one, and its card comes after all of theirs in its
+  topic.
 - Meanings never change the diagrams, their counts or which card a sentence is on.
 - Splitting always ends, and doesn't panic. That leaves out running out of memory, and a count of
   pieces that overflows 64 bits.
 
 **What's handed to the drawing code**
-- A card's diagram, count and examples all come from the same card, and the count is the number of
-  sentences that its diagram spells.
+- A card's diagram, topic, count and examples all come from the same card, and the count is the
+  number of sentences that its diagram spells.
 - It has as many examples as were asked for, or all of its sentences if it has fewer. Each is a
   different sentence of that card, with the teacher's spelling and that sentence's translations.
 - The rows that go under a piece, read in turn, are the lesson's meanings for that piece, joined by
   "; ". A piece that has none gets no rows.
-- The answer key has a section for each card, under its number. That lists each sentence that the
-  card's diagram spells, once, with all of its translations, and no other sentence.
+- The answer key has a section for each card, under its topic and number. That lists each sentence
+  that the card's diagram spells, once, with all of its translations, and no other sentence.
 
 **Saving**
 - What's saved is the cards made from the given file and options, and saving only succeeds once each
@@ -134,18 +159,19 @@ during a run.
 **Only tested:**
 - Which files are accepted, that a line with a mistake is reported and not just skipped, and reading
   the title. test/lookalikes.py compares the lines that are listed as look-alikes with a plain model.
-- That the SVG has the same paths as the diagram, and shows the spelling, meanings, count and
+- That the SVG has the same paths as the diagram, and shows the spelling, topic, meanings, count and
   translations that it was handed, without a panic. The tests follow its lines by their coordinates,
   for up to 100,000 sentences, and compare what they read with the answer key's HTML.
+- That each topic gets the same boxes and examples as it would by itself.
 - The order of a piece's meanings, that a repeat counts once, where they wrap, and the warning of
   pieces that have none.
-- The answer key's order, against a plain model, and its titles and counts. test/printed_key.py has
-  Chromium check its pages and sizes, and that nothing is cut off.
+- The answer key's order, against a plain model, and the titles, topics and counts that it shows.
+  test/printed_key.py has Chromium check its pages and sizes, and that nothing is cut off.
 - That someone else's answers.html stops a run with `--answers` before anything is changed.
 - That drawn lines keep clear of the boxes and of each other, and that none ends without a stop.
-- That text stays in its box and on the card, and that the title, count, frame, examples and legend
-  keep clear of each other. test/fits.py measures that in Chromium, for every character of DejaVu
-  Sans, and is skipped on a machine without those.
+- That text stays in its box and on the card, and that the title, topic, count, frame, examples and
+  legend keep clear of each other. test/fits.py measures that in Chromium, for every character of
+  DejaVu Sans, and is skipped on a machine without those.
 - That a wide frame shrinks alone, and that just the cards with small print get a warning.
   test/small_print.py works out their points from the SVG.
 - That sentences are merged at all, since the proofs would allow a card for each. The tests check
