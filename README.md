@@ -14,7 +14,7 @@ tall, is split among several cards. Each shows its number of sentences and a few
 This saves card-1.svg, card-2.svg and so on. Open one in a browser, and print it in landscape on
 Letter or A4. `--rows` is the most pieces in a column (10 by default), and `--examples` is the number
 of examples on a card (3). **The folder's old cards are removed,** so that a withdrawn sentence
-doesn't linger. To keep a card that you've edited, rename it.
+doesn't linger. To keep a card that you've edited, rename it, but not just to another number.
 
 A sentence of more than ten pieces, counting words and word parts, is *long*. Long sentences merge
 only with each other, and their cards come last in their topic. A wide frame shrinks to fit, and the
@@ -104,70 +104,72 @@ that can't be read, and 3 if the cards or the answer key can't be saved.
 
 ## What's proved
 The proofs follow the teacher's file as far as each card's *diagram*, which is its boxes in their
-columns and the lines between them. Turning that into coordinates and SVG is only tested, and so is
-writing the answer key's HTML.
+columns and the lines between them, and the text that's chosen to go with it. Drawing those as SVG is
+only tested, and so is writing the answer key's HTML.
 
 **Reading the file**
-- If a file is accepted, the lesson has just the sentences that its lines give, each with its own
-  translations, letter for letter. src/format.stet says what a line gives.
-  A note, a title, a topic or a meaning never gives a sentence.
+- If a file is accepted, its sentences and their translations are read letter for letter, with none
+  added or lost. Only a newline ends a line, so a sentence or a topic after a Unicode line or
+  paragraph separator (U+2028 or U+2029) can be missed. src/format.stet has the exact format.
+- A note, or a line that begins `Title:`, `Topic:` or `Meaning:`, never becomes a sentence. A near
+  miss can, such as `Meaning : loup = wolf` with its extra space.
 - Each sentence is in the topic that it's written under, or in none if it's above them all. The
   topics' names are as typed, letter for letter, and in the order of their first lines.
 - Each piece has just the meanings that the lines give for it, letter for letter.
-- No two of those sentences have the same characters, so none is counted twice. No two of them look
-  alike, and nor do any two pieces, of sentences or of meanings. src/lookalikes.stet says what that
-  means.
+- No sentence is counted twice. No two sentences or pieces look alike, as "Writing the sentences"
+  defines that. This includes the pieces on `Meaning:` lines.
 
 **The diagrams**
 - On all of the cards together, each approved sentence has exactly one path, piece for piece, and
   nothing else has any.
 - However a learner gets to a box, an ending that suits one of its pieces suits them all, among that
-  card's sentences. This is proved of the frame that the diagram is made from.
+  card's sentences. This is proved of the boxes before they're put in columns.
 - The boxes are in an order in which no lines cross, and no column has more pieces than `--rows`.
 - A card has only sentences of its own topic. Cards with no topic come first, and then each topic's
   in turn.
 - A long sentence never shares a card with a short one, and its card comes after all of theirs in its
   topic.
-- Meanings never change the diagrams, their counts or which card a sentence is on.
-- Splitting always ends, and doesn't panic. That leaves out running out of memory, and a count of
-  pieces that overflows 64 bits.
+- Once the file is read, meanings play no part in the diagrams, their counts or which card a sentence
+  is on.
+- Splitting the sentences among cards always ends. It can't crash, unless memory runs out or a count
+  of pieces overflows 64 bits.
 
-**What's handed to the drawing code**
-- A card's diagram, topic, count and examples all come from the same card, and the count is the
-  number of sentences that its diagram spells.
+**The text that's chosen for a card and for the key**
+- Each card gets its own diagram and topic, and its count is the number of sentences that the diagram
+  spells.
 - It has as many examples as were asked for, or all of its sentences if it has fewer. Each is a
   different sentence of that card, with the teacher's spelling and that sentence's translations.
-- The rows that go under a piece, read in turn, are the lesson's meanings for that piece, joined by
-  "; ". A piece that has none gets no rows.
+- The text under a piece is all of its meanings, joined by "; ", and nothing else.
 - The answer key has a section for each card, under its topic and number. That lists each sentence
   that the card's diagram spells, once, with all of its translations, and no other sentence.
 
 **Saving**
-- What's saved is the cards made from the given file and options, and saving only succeeds once each
-  has been written. So is the key to those cards, just when it's asked for. No file is overwritten.
-- A file is only removed if it's named card-DIGITS.svg or answers.html, and was found to be a plain
-  file that begins with this program's signature for a card or for a key. Nothing is removed or saved
-  after a file with a card's name has failed that test.
-- Every card and key that's made has such a name and signature. All of the old cards that the folder
-  listed are removed before any new one is saved.
-- An old key is looked for first, and one that's found is removed before any card is removed or saved.
-  That it's always found is only tested. A new key is saved after all of its cards.
+- Only the cards made from the given file and options are saved, and their key if it's asked for.
+  If any of them isn't written, saving fails. That the command then says so is only tested.
+- No file is overwritten. One is only removed if it's named card-DIGITS.svg or answers.html, isn't a
+  link, and begins with the comment that this program puts at the top of a card or a key. A card that
+  you've edited may still have that comment.
+- Every card and key that's made has such a name and comment, so a later run will know it.
+- The old key goes first, and then all of the old cards. Only then are the new cards saved, and the
+  new key comes last. That an old key is always recognized is only tested.
 
 The proofs take Stet's libraries on trust, and don't cover another program changing the folder
 during a run.
 
 **Only tested:**
-- Which files are accepted, that a line with a mistake is reported and not just skipped, and reading
-  the title. test/lookalikes.py compares the lines that are listed as look-alikes with a plain model.
-- That the SVG has the same paths as the diagram, and shows the spelling, topic, meanings, count and
-  translations that it was handed, without a panic. The tests follow its lines by their coordinates,
-  for up to 100,000 sentences, and compare what they read with the answer key's HTML.
+- Which files are accepted, that a line with a mistake is reported and not just skipped, reading the
+  title, and keeping the sentences in the file's order. test/lookalikes.py compares the lines that are
+  listed as look-alikes with a plain model.
+- That drawing doesn't crash, and that the SVG has the diagram's paths and the chosen text. The tests
+  follow its lines by their coordinates, for up to 100,000 sentences, and compare what they read with
+  the answer key's HTML. A run of spaces is kept in the SVG, but Chromium shows it as one space.
 - That each topic gets the same boxes and examples as it would by itself.
 - The order of a piece's meanings, that a repeat counts once, where they wrap, and the warning of
   pieces that have none.
 - The answer key's order, against a plain model, and the titles, topics and counts that it shows.
   test/printed_key.py has Chromium check its pages and sizes, and that nothing is cut off.
-- That someone else's answers.html stops a run with `--answers` before anything is changed.
+- That a run stops before anything is changed if someone else's file has a card's name, or is named
+  answers.html when a key is asked for.
 - That drawn lines keep clear of the boxes and of each other, and that none ends without a stop.
 - That text stays in its box and on the card, and that the title, topic, count, frame, examples and
   legend keep clear of each other. test/fits.py measures that in Chromium, for every character of
@@ -178,9 +180,10 @@ during a run.
   that a few short, untangled sentences stay on one card, and that all that can be stacked on it is.
 - Which examples are chosen, and that meanings don't change them.
 - That a kill, a power cut or a failing disk leaves only whole cards of one set, and a key only
-  beside all of its own. It harms no other file and is put right by running again, and two runs at
-  once leave one run's cards and key.
-- The list of cards that the command prints.
+  beside all of its own cards. No other file is harmed, and running again puts the folder right.
+- That two runs at once leave one run's cards and key.
+- The list of cards that the command prints, and its exit codes, including that 0 means that
+  everything was saved.
 
 The number of cards isn't always the fewest possible. Text widths are estimates, and no font but
 DejaVu Sans has been measured. A tall pile of accents on one letter can stick out of its row. A
