@@ -1,9 +1,7 @@
 # Notes
 
 ## Open questions
-- **May one sentence be in two topics, as in a review week?** Here that's a mistake, with both line
-  numbers. Giving each topic the boxes that it would get by itself would put the sentence on two
-  cards, and rule 2 outranks that. Keeping it in just one would leave a gap in the other topic.
+None.
 
 ## Rules that must always hold
 1. A learner can never read a sentence that I didn't approve.

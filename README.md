@@ -69,7 +69,7 @@ meanings serve every topic.
   topics. A topic with no sentences makes no card.
 - `Topic:` is read as `Title:` is, and `Topic\:` begins a sentence. A blank name is a mistake.
 - **A sentence can only be in one topic,** since it's only ever on one card. Repeating it under
-  another is a mistake, which names both lines.
+  another is a mistake, which names both lines. Give a review week its own file.
 
 ## Giving meanings
 A line like these, anywhere in the file, gives one piece's meaning. It's printed under that piece
