@@ -511,3 +511,24 @@ test "the title and the meanings serve every topic, and each has its own name" w
     }
   })
 }
+
+// Expects a run to change nothing, and to report just this mistake.
+fn expect_mistake(file: Str, mistake: Str) {
+  with_lesson(file, () => {
+    expect run_command("in -o out") == CommandResult { exit_code: 1, stderr: "frames: {mistake}\n" }
+    expect files_in("out").is_empty()
+  })
+}
+
+test "a space or an invisible character before a colon doesn't make a sentence" with scenarios {
+  (line, stray) = each(
+    ("Meaning : loup = wolf", "the space"),
+    ("Topic\u{a0}: ᐆᒪᔪᑦ = Animals", "the space"),
+    ("Title\t: Animals", "the tab"),
+    ("Mean\u{ad}ing  : loup = wolf", "the invisible character U+00AD and the space"),
+  )
+  expect_mistake(
+    "un loup = a wolf\n{line}\n",
+    "line 2: take out {stray} before the colon, or write \\: to begin a sentence with that word",
+  )
+}
