@@ -1,4 +1,4 @@
-// What a teacher's file says, for the claims on `parse`. It doesn't say which lines are refused.
+// What a teacher's file says, for the claims on `parse`. It doesn't say which lines are accepted.
 part of lesson
 
 spec fn lines_in(file: [u8]) -> [List<u8>] { file.parts('\n') }
@@ -50,6 +50,20 @@ spec fn Lesson.keeps_topics_of(self, lines: [List<u8>]) -> Bool {
       }
     }
   }
+}
+
+// Reports whether all that a teacher can see before a line's first colon is one of the labels.
+spec fn looks_labeled(line: [u8]) -> Bool {
+  decoded = line.utf8() else return false
+  (word, rest) = decoded.trim_prefix("\u{feff}").trim_chars(spaces).cut(':')
+  seen = appearance_of(word).lower_ascii()
+  rest is not none and (seen == "title" or seen == "topic" or seen == "meaning")
+}
+
+// Reports whether a line is read as the teacher would expect from how it looks.
+spec fn reads_as_it_looks(line: [u8]) -> Bool {
+  bytes = line.strip_suffix("\r") else line
+  columns_in(bytes).size == 0 or not looks_labeled(bytes)
 }
 
 // A column names a piece if it has one word, whose only bar, if it joins on, comes first.

@@ -222,6 +222,7 @@ fn is_control(char: Char) -> Bool {
 }
 
 fn parse_line(typed: [u8]) -> Line {
+  claim if succeeds { reads_as_it_looks(typed) }
   claim if succeeds and result is :approved(pieces, translation) {
     states(typed, pieces, translation)
   }
@@ -323,6 +324,7 @@ proof fn defines_one_thing(line: [u8], piece: Piece, meaning: Text) {
 fn Reader.add(edit self, bytes: [u8], line_number: Int) {
   proved require every _, first in @sentences.by_appearance { first.line < line_number }
   claim every _, first in @sentences.by_appearance { first.line <= line_number }
+  claim if succeeds { reads_as_it_looks(bytes) }
   claim if succeeds {
     every sentence: Sentence {
       every translation: Text {
@@ -422,6 +424,10 @@ pub fn parse(file: [u8]) -> Lesson {
     }
   }
 
+  claim if succeeds {
+    every line in lines_in(file) { reads_as_it_looks(line) }
+  }
+
   claim if succeeds { result.keeps_topics_of(lines_in(file)) }
   claim if succeeds { result.topics.names.keys() == topics_in(lines_in(file)) }
   claim if succeeds { result.is_sound() and result.translations.size > 0 }
@@ -449,6 +455,10 @@ pub fn parse(file: [u8]) -> Lesson {
             == any line in lines[..at] { defines(line, piece, meaning) }
         }
       }
+    }
+
+    invariant if mistakes.is_empty() {
+      every line in lines[..at] { reads_as_it_looks(line) }
     }
 
     invariant if mistakes.is_empty() {

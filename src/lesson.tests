@@ -124,6 +124,26 @@ test "a title follows the same rules in every mix of capitals" {
   expect parse("{label} = y").translations.keys() == [[word(label)]]
 }
 
+test "whatever can't be seen, a line that looks like a label's is refused" {
+  label = each("Title", "tOPIC", "MEANING")
+  for code in 0..0x110000 {
+    char = Char.of(u32(code)) else continue
+    if not (char.is_space() or unicode.is_default_ignorable(char)) or char == '\n' { continue }
+    first_place = if char.is_space() { label.size } else { 1 }
+    for at in first_place..=label.size {
+      expect problem_in("{label[..at]}{char}{label[at..]}: a = b") is not none
+    }
+
+    expect problem_in("\u{a0}\u{200b}{label} {char} :\tb") is not none
+  }
+}
+
+test "a line that only resembles a label's is a sentence" {
+  start = each(`Meaning \:`, `Meaning\ :`, "Mean ing:", "Topics :", "Topic x:", "Le Title :")
+  expect parse("{start} x = y").translations.values() == [["y"]]
+  expect parse("Topic\tAnimals: wild").translations.keys() == [[word("Topic")]]
+}
+
 fn topics_of_sentences(file: Str) -> List<Text?> {
   lesson = parse(file)
   lesson.translations.keys().map(sentence => lesson.topics.name_for(sentence))
