@@ -23,6 +23,7 @@ None.
 12. Even after an interrupted run, an answer key is never left beside another run's cards.
 13. A card has only sentences that I wrote under its topic.
 14. A topic's name comes out exactly as I typed it, and never becomes a sentence.
+15. Learners are never shown, as a sentence, something that I didn't give as one.
 
 ## Other rules
 - Spaces are Unicode's White_Space, and invisible characters are its Default_Ignorable_Code_Point.
@@ -30,6 +31,8 @@ None.
 - Any line may begin with a byte-order mark, which is dropped, so that files can be joined.
 - Text is blank if it has only spaces and invisible characters. A note, a title, a topic or a
   meaning may be indented with those.
+- A tab before the colon of `Title:`, `Topic:` or `Meaning:` is a mistake, as a space is. A space
+  inside the word, or one with a backslash, leaves the line a sentence.
 - A sentence that's repeated within a topic counts once. If it's an example, each of its different
   translations is shown.
 - The sentences above the first `Topic:` line count as a topic of their own when repeats are checked.

@@ -43,6 +43,10 @@ a cell or doubles inside it, which would be printed as part of the spelling.
 - `Title:` may have any mix of capitals and small letters. A title with `=` or a tab in it is
   refused, since it could be a sentence. Write `\=` in a title, and `Title\:` or `TITLE\:` to begin
   a sentence with that word.
+- A line is refused if it would begin `Title:`, `Topic:` or `Meaning:` but for spaces of any kind
+  before the colon, or invisible characters inside the word or after it. `Meaning \: x = y` is a
+  sentence. **So is a line with no colon,** such as a spreadsheet's row of `Topic` and `Animals`,
+  with just a tab between them.
 - Two pieces, or two whole sentences, mustn't *look alike*. They do if their characters differ, but
   are the same once invisible characters are dropped, each run of spaces of any kind is one plain
   space, spaces at the ends are dropped, and the rest is in Unicode's composed form (NFC). So `é`
@@ -111,8 +115,9 @@ only tested, and so is writing the answer key's HTML.
 - If a file is accepted, its sentences and their translations are read letter for letter, with none
   added or lost. Only a newline ends a line, so a sentence or a topic after a Unicode line or
   paragraph separator (U+2028 or U+2029) can be missed. src/format.stet has the exact format.
-- A note, or a line that begins `Title:`, `Topic:` or `Meaning:`, never becomes a sentence. A near
-  miss can, such as `Meaning : loup = wolf` with its extra space.
+- A note, or a line that begins `Title:`, `Topic:` or `Meaning:`, never becomes a sentence. Nor
+  does a line with one of those words before its first colon, and otherwise only spaces around the
+  word or invisible characters.
 - Each sentence is in the topic that it's written under, or in none if it's above them all. The
   topics' names are as typed, letter for letter, and in the order of their first lines.
 - Each piece has just the meanings that the lines give for it, letter for letter.

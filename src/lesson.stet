@@ -51,6 +51,7 @@ pub type Problem =
   | control_character(Char)
   | bad_escape
   | unclear_note
+  | unclear_label(strays: List<Char>)
   | unclear_title
   | unclear_topic
   | blank_topic
@@ -68,13 +69,25 @@ pub data Mistake { line: Int, problem: Problem }
 
 pub type LessonError = no_sentences | mistakes(List<Mistake>)
 
+fn code_of(char: Char) -> Text { "U+{Int(char).hex(4).upper_ascii()}" }
+
+// Names a character that can't be seen.
+fn name_of(char: Char) -> Text {
+  if char == '\t' { return "the tab" }
+  if char.is_space() { "the space" } else { "the invisible character {code_of(char)}" }
+}
+
 pub fn Problem.message(self) -> Text {
   match self {
     :not_utf8 => "this isn't UTF-8 text, so save the file as UTF-8"
-    :control_character(c) => "a card can't show the character U+{Int(c).hex(4).upper_ascii()}"
+    :control_character(c) => "a card can't show the character {code_of(c)}"
     :bad_escape => `a \ has to be followed by one of | = # : \ or a space`
     :unclear_note =>
       `put a space after the # to make a note, or write \# to begin a sentence with it`
+    :unclear_label(strays) => {
+      what = Set.of(strays.map(name_of)).keys().join(" and ")
+      "take out {what} before the colon, or write \\: to begin a sentence with that word"
+    }
     :unclear_title =>
       `take the = or tab out of this title, or write Title\: to begin a sentence with that word`
     :unclear_topic =>
@@ -273,6 +286,11 @@ fn parse_line(typed: [u8]) -> Line {
     name = symbols_of(chars[start + "Topic:".size..])
     if is_blank(name) { fail Problem.blank_topic }
     return :topic(text_of(name).trim())
+  }
+
+  if line.cut(':') is (word, some(_))
+      and appearance(word).lower_ascii() is "title" | "topic" | "meaning" {
+    fail Problem.unclear_label(word.char_list()[start..].filter(is_invisible))
   }
 
   prove columns_in(bytes) == columns_of(symbols)
