@@ -532,3 +532,23 @@ test "a space or an invisible character before a colon doesn't make a sentence" 
     "line 2: take out {stray} before the colon, or write \\: to begin a sentence with that word",
   )
 }
+
+test "a hidden line end doesn't lose a sentence or a topic" with scenarios {
+  (file, line, name) = each(
+    ("# Animals\u{2028}un ours = a bear\nun loup = a wolf\n", 1, "line separator (U+2028)"),
+    (
+      "un loup = a wolf\u{2029}Topic: Verbs\nje dors = I sleep\n",
+      1,
+      "paragraph separator (U+2029)",
+    ),
+    (
+      "Topic: Verbs\nje mange = I eat\u{feff}Topic: Animals\nun loup = a wolf\n",
+      2,
+      "byte-order mark (U+FEFF)",
+    ),
+  )
+  expect_mistake(
+    file,
+    "line {line}: this line has a hidden {name}, so begin a new line there instead",
+  )
+}
