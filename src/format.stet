@@ -60,10 +60,19 @@ spec fn looks_labeled(line: [u8]) -> Bool {
   rest is not none and (seen == "title" or seen == "topic" or seen == "meaning")
 }
 
+// Reports whether no editor would break a line in two, and no other file begins inside it. These
+// are all of Unicode's mandatory line breaks, and the byte-order mark.
+spec fn is_one_line(line: [u8]) -> Bool {
+  decoded = line.utf8() else return false
+  every char in chars_in(decoded.trim_prefix("\u{feff}").trim_chars(spaces)) {
+    char is not '\u{a}'..='\u{d}' | '\u{85}' | '\u{2028}' | '\u{2029}' | '\u{feff}'
+  }
+}
+
 // Reports whether a line is read as the teacher would expect from how it looks.
 spec fn reads_as_it_looks(line: [u8]) -> Bool {
   bytes = line.strip_suffix("\r") else line
-  columns_in(bytes).size == 0 or not looks_labeled(bytes)
+  is_one_line(bytes) and (columns_in(bytes).size == 0 or not looks_labeled(bytes))
 }
 
 // A column names a piece if it has one word, whose only bar, if it joins on, comes first.
