@@ -24,11 +24,14 @@ None.
 13. A card has only sentences that I wrote under its topic.
 14. A topic's name comes out exactly as I typed it, and never becomes a sentence.
 15. Learners are never shown, as a sentence, something that I didn't give as one.
+16. Every sentence that I gave is on a card as I typed it, or its line is refused.
 
 ## Other rules
 - Spaces are Unicode's White_Space, and invisible characters are its Default_Ignorable_Code_Point.
 - A run of spaces between words is one word break, and spaces around a translation are dropped.
-- Any line may begin with a byte-order mark, which is dropped, so that files can be joined.
+- Any line may begin with one byte-order mark, which is dropped, so that files can be joined.
+- Only newlines count when lines are numbered. A line is listed for its first hidden line end or
+  control character, before any other mistake.
 - Text is blank if it has only spaces and invisible characters. A note, a title, a topic or a
   meaning may be indented with those.
 - A tab before the colon of `Title:`, `Topic:` or `Meaning:` is a mistake, as a space is. A space

@@ -47,6 +47,9 @@ a cell or doubles inside it, which would be printed as part of the spelling.
   before the colon, or invisible characters inside the word or after it. `Meaning \: x = y` is a
   sentence. **So is a line with no colon,** such as a spreadsheet's row of `Topic` and `Animals`,
   with just a tab between them.
+- A line, even a note, is refused if it has a hidden line end: a Unicode line or paragraph separator
+  (U+2028 or U+2029), or a byte-order mark that isn't its first character. **Files that are joined
+  with neither a newline nor a mark between them can't be noticed,** so end each with a newline.
 - Two pieces, or two whole sentences, mustn't *look alike*. They do if their characters differ, but
   are the same once invisible characters are dropped, each run of spaces of any kind is one plain
   space, spaces at the ends are dropped, and the rest is in Unicode's composed form (NFC). So `é`
@@ -113,8 +116,9 @@ only tested, and so is writing the answer key's HTML.
 
 **Reading the file**
 - If a file is accepted, its sentences and their translations are read letter for letter, with none
-  added or lost. Only a newline ends a line, so a sentence or a topic after a Unicode line or
-  paragraph separator (U+2028 or U+2029) can be missed. src/format.stet has the exact format.
+  added or lost. src/format.stet has the exact format.
+- No line of an accepted file has any of Unicode's line breaks in it, or a byte-order mark after its
+  first character.
 - A note, or a line that begins `Title:`, `Topic:` or `Meaning:`, never becomes a sentence. Nor
   does a line with one of those words before its first colon, and otherwise only spaces around the
   word or invisible characters.

@@ -46,9 +46,19 @@ pub fn Lesson.unexplained_pieces(self) -> List<Piece> {
   pieces.keys()
 }
 
+// An editor may show a separator as a new line, and a byte-order mark is where a joined file began.
+pub table LineEnd     | char: Char | description: Str {
+  line_separator      | '\u{2028}' | "line separator"
+  paragraph_separator | '\u{2029}' | "paragraph separator"
+  byte_order_mark     | '\u{feff}' | "byte-order mark"
+}
+
+fn line_end_of(char: Char) -> LineEnd? { LineEnd.all.first_where(end => end.char == char) }
+
 pub type Problem =
   | not_utf8
   | control_character(Char)
+  | hidden_line_end(LineEnd)
   | bad_escape
   | unclear_note
   | unclear_label(strays: List<Char>)
@@ -81,6 +91,7 @@ pub fn Problem.message(self) -> Text {
   match self {
     :not_utf8 => "this isn't UTF-8 text, so save the file as UTF-8"
     :control_character(c) => "a card can't show the character {code_of(c)}"
+    :hidden_line_end(end) => "this line has a hidden {end.description} ({code_of(end.char)}), so begin a new line there instead"
     :bad_escape => `a \ has to be followed by one of | = # : \ or a space`
     :unclear_note =>
       `put a space after the # to make a note, or write \# to begin a sentence with it`
@@ -256,12 +267,13 @@ fn parse_line(typed: [u8]) -> Line {
   bytes = typed.strip_suffix("\r") else typed
   text = bytes.utf8() else fail Problem.not_utf8
 
-  // Any line may have a byte-order mark, since it may have begun a file that was joined to another.
+  // Any line may begin with a byte-order mark, since its file may have been joined to another.
   line = text.trim_prefix("\u{feff}").trim_chars(spaces)
   chars = line.char_list()
   prove chars == chars_in(line)
   for char in chars {
     if is_control(char) { fail Problem.control_character(char) }
+    if line_end_of(char) is some(end) { fail Problem.hidden_line_end(end) }
   }
 
   start = chars.find_where(char => not is_invisible(char)) else return :note

@@ -11,6 +11,10 @@ fn problem_in(file: [u8]) -> Problem? {
   none
 }
 
+fn is_never_allowed(char: Char) -> Bool {
+  is_control(char) or char is '\u{2028}' | '\u{2029}' | '\u{feff}'
+}
+
 test "spaces divide words, and bars divide word parts" {
   lesson = parse("Title: ᐆᒪᔪᑦ\n\n# A note\n ᑐᒃᑐ|ᒥᒃ  ᑕᑯ|ᔪᖓ = I see  a caribou. \n")
   pieces: Sentence = [word("ᑐᒃᑐ"), ending("ᒥᒃ"), word("ᑕᑯ"), ending("ᔪᖓ")]
@@ -29,6 +33,28 @@ test "files that were joined read as one, though each began with a byte-order ma
   expect parse("\u{feff}a b = one\n\u{feff}{second}") == parse("a b = one\n{second}")
 }
 
+test "a hidden line end is refused anywhere in any line, but for a byte-order mark that's first" {
+  (char, end) = each(
+    ('\u{2028}', LineEnd.line_separator),
+    ('\u{2029}', LineEnd.paragraph_separator),
+    ('\u{feff}', LineEnd.byte_order_mark),
+  )
+  line = each("", " ", "# a", "Title: a", "Topic: a", "Meaning: a = b", `a|b \= = c\=`)
+  for at in 0..=line.size {
+    marked = "{line[..at]}{char}{line[at..]}"
+    expect parse("x = y\n\u{feff}{marked}\r\nz") fails LessonError.mistakes([
+      Mistake { line: 2, problem: :hidden_line_end(end) },
+      Mistake { line: 3, problem: :no_translation },
+    ])
+
+    if at == 0 and char == '\u{feff}' {
+      expect parse("x = y\n{marked}") == parse("x = y\n{line}")
+    } else {
+      expect problem_in(marked) == :hidden_line_end(end)
+    }
+  }
+}
+
 test "a note or a title may be indented with no-break spaces" {
   line = each("# ᔪᖓ = I", "Title: t")
   expect parse("\u{a0}\u{a0}{line}\na = b") == parse("{line}\na = b")
@@ -42,7 +68,10 @@ test "a zero-width space isn't a piece or a translation" {
 test "whatever can't be seen is blank, and doesn't hide a note or a title" {
   for code in 0..0x110000 {
     char = Char.of(u32(code)) else continue
-    if is_control(char) or not (char.is_space() or unicode.is_default_ignorable(char)) { continue }
+    if is_never_allowed(char) or not (char.is_space() or unicode.is_default_ignorable(char)) {
+      continue
+    }
+
     expect parse("a = b\n{char}\n{char}# c = d\n{char}Title: t") == parse("a = b\nTitle: t")
     expect problem_in("a|{char}|b = x") is not none
     expect problem_in("a = {char}") == :no_translation
@@ -179,7 +208,7 @@ test "a topic's name can't be blank, or have what a title can't" {
 
 test "any name reads back exactly as it was typed, and is never a sentence" (name: Text) {
   chars = name.char_list()
-  if chars.all(is_invisible) or chars.any(c => c == '\t' or is_control(c)) { return }
+  if chars.all(is_invisible) or chars.any(c => c == '\t' or is_never_allowed(c)) { return }
 
   typed = name.replace(`\`, `\\`).replace("=", `\=`)
   expect topics_of_sentences("Topic: {typed}\na = b") == [name.trim()]
@@ -283,18 +312,17 @@ expect parse("Meaning: a = b\n") fails LessonError.no_sentences
 
 test "any piece reads back exactly as it was typed" (text: Text) {
   chars = text.char_list()
-  if chars.all(is_invisible) or chars.any(c => c == '\t' or is_control(c)) { return }
+  if chars.all(is_invisible) or chars.any(c => c == '\t' or is_never_allowed(c)) { return }
 
   var typed = text.replace(`\`, `\\`)
   for mark in ["|", "=", "#", ":", " "] { typed = typed.replace(mark, `\` + mark) }
 
-  // It's indented, since U+FEFF at the start of a line is a byte-order mark.
-  expect parse(" {typed}|{typed} = x").translations.keys() == [[word(text), ending(text)]]
+  expect parse("{typed}|{typed} = x").translations.keys() == [[word(text), ending(text)]]
 }
 
 test "any piece can be given a meaning by copying how it's written" (piece: Piece) {
   chars = piece.text.char_list()
-  if chars.all(is_invisible) or chars.any(c => c == '\t' or is_control(c)) { return }
+  if chars.all(is_invisible) or chars.any(c => c == '\t' or is_never_allowed(c)) { return }
 
   typed = write_piece(piece)
   meanings = parse("Meaning: {typed} = x\nunrelated = y").meanings

@@ -459,7 +459,7 @@ test "a topic's tall box is shared out among its own cards" with scenarios {
 
 test "a topic's name is listed as it was typed, and a sentence may begin with Topic"
     with scenarios {
-  odd = "\u{200f}\"e\u{301}\"  \u{a0}\u{2028}x"
+  odd = "\u{200f}\"e\u{301}\"  \u{a0}\u{2003}x"
   (typed, name) = each((`1 + 1 \= 2 & <more>`, "1 + 1 = 2 & <more>"), (odd, odd))
   with_lesson("Topic: {typed}\nTopic\\: x = y\nun deux = one two\n", () => {
     stdout = "card-1.svg: 2 sentences ({name})\n2 sentences on 1 card\n"
