@@ -552,3 +552,32 @@ test "a hidden line end doesn't lose a sentence or a topic" with scenarios {
     "line {line}: this line has a hidden {name}, so begin a new line there instead",
   )
 }
+
+test "an equals sign that would be dropped is a mistake" with scenarios {
+  line = each("deux et deux =\ttwo and two =", "un sourire\t=)", "Meaning: =lu = and")
+  with_lesson("un loup\ta wolf\n{line}\n", () => {
+    result = run_command("in -o out")
+    expect result.exit_code == 1 and result.stdout == "" and files_in("out").is_empty()
+    expect result.stderr.starts_with("frames: line 2: ") and result.stderr.contains(`\=`)
+  })
+}
+
+test "a backslash keeps a colon or an equals sign, and a spaced one beside a tab only divides"
+    with scenarios {
+  file = "Meaning \\: x = y\nTopic\tAnimals\n\u{feff}un loup\t= a wolf\nun ours =\ta bear\n"
+    + "un phoque\t=\ta seal\nun sourire\t\\=)\ndeux et deux \\=\ttwo and two \\=\n"
+  with_lesson(file, () => {
+    stdout = "card-1.svg: 7 sentences\n7 sentences on 1 card\n"
+    expect run_command("in -o out") == CommandResult { stdout }
+    expect run_command("in -o out --answers").exit_code == 0
+    expect read_file("out/answers.html")?.lines().filter(line => line.starts_with("<tr>")) == [
+      "<tr><td>Meaning : x</td><td><p>y</p></td></tr>",
+      "<tr><td>Topic</td><td><p>Animals</p></td></tr>",
+      "<tr><td>un loup</td><td><p>a wolf</p></td></tr>",
+      "<tr><td>un ours</td><td><p>a bear</p></td></tr>",
+      "<tr><td>un phoque</td><td><p>a seal</p></td></tr>",
+      "<tr><td>un sourire</td><td><p>=)</p></td></tr>",
+      "<tr><td>deux et deux =</td><td><p>two and two =</p></td></tr>",
+    ]
+  })
+}
