@@ -69,10 +69,30 @@ spec fn is_one_line(line: [u8]) -> Bool {
   }
 }
 
+// An = without a backslash isn't printed, so there's at most one, with something on each side.
+spec fn loses_no_equals(symbols: [Symbol]) -> Bool {
+  sides = symbols.split_where(symbol => not symbol.is_escaped and symbol.char == '=')
+  sides.size == 1
+    or (sides.size == 2 and every side in sides { side.any(symbol => can_be_seen(symbol.char)) })
+}
+
+spec fn keeps_equals_signs(line: [u8]) -> Bool {
+  decoded = line.utf8() else return true
+  chars = chars_in(decoded.trim_prefix("\u{feff}").trim_chars(spaces))
+  start = chars.find_where(char => can_be_seen(char)) else return true
+  if is_meaning(chars[start..]) {
+    loses_no_equals(symbols_in(chars[start + "Meaning:".size..]))
+  } else {
+    columns_in(line).size == 0 or loses_no_equals(symbols_in(chars))
+  }
+}
+
 // Reports whether a line is read as the teacher would expect from how it looks.
 spec fn reads_as_it_looks(line: [u8]) -> Bool {
   bytes = line.strip_suffix("\r") else line
-  is_one_line(bytes) and (columns_in(bytes).size == 0 or not looks_labeled(bytes))
+  is_one_line(bytes)
+    and keeps_equals_signs(bytes)
+    and (columns_in(bytes).size == 0 or not looks_labeled(bytes))
 }
 
 // A column names a piece if it has one word, whose only bar, if it joins on, comes first.

@@ -284,6 +284,32 @@ test "a meaning's piece isn't compared with whole sentences" {
   expect problem_in(each("a|b = x\nMeaning: ab = y", "Meaning: a\u{a0}b = y\na b = x")) is none
 }
 
+// Returns each run of equals signs, spaces and tabs, up to a size.
+fn runs_of_marks(most: Int) -> List<Text> {
+  if most == 0 { return [""] }
+  runs_of_marks(most - 1).flat_map(rest => ["={rest}", " {rest}", "\t{rest}"]) + [""]
+}
+
+test "only one = may go unprinted, between the halves, and spaced if a tab is there too" {
+  label = each("", "Meaning:")
+  plain = parse("x = y\n{label}a = b")
+  ends = runs_of_marks(2)
+  for gap in runs_of_marks(4) {
+    is_spaced = gap.replace("\t", " ").contains(" = ")
+    divides = if gap.has('\t') { not gap.has('=') or is_spaced } else { gap.has('=') }
+    for lead in ends {
+      for trail in ends {
+        line = "{label}{lead}a{gap}b{trail}"
+        if divides and gap.count("=") <= 1 and not "{lead}{trail}".has('=') {
+          expect parse("x = y\n{line}") == plain
+        } else {
+          expect problem_in(line)?.message().contains(`\=`) == line.has('=')
+        }
+      }
+    }
+  }
+}
+
 test "a line that could be misread is refused" {
   expect problem_in(each("a", "a =", "= a", "=")) == :no_translation
   expect problem_in("1 + 1 = 2 = sum") == :extra_separator
