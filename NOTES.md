@@ -36,6 +36,8 @@ None.
   meaning may be indented with those.
 - A tab before the colon of `Title:`, `Topic:` or `Meaning:` is a mistake, as a space is. A space
   inside the word, or one with a backslash, leaves the line a sentence.
+- If a tab and an `=` both divide a line, a no-break space or one with a backslash doesn't count as
+  the space beside the `=`, since it's part of the spelling.
 - A sentence that's repeated within a topic counts once. If it's an example, each of its different
   translations is shown.
 - The sentences above the first `Topic:` line count as a topic of their own when repeats are checked.

@@ -40,6 +40,9 @@ a cell or doubles inside it, which would be printed as part of the spelling.
   piece before it has a jigsaw knob.
 - A backslash makes the next `|`, `=`, `#`, `:`, `\` or space part of the spelling, so `polar\ bear`
   is one piece.
+- A sentence's line may have only one `=` without a backslash, which has to stand between its two
+  halves. If a tab does too, the `=` needs a space or a tab on each side. **Such an `=` isn't
+  printed,** even if it's in a spreadsheet's cell, so write `\=` for an equals sign.
 - `Title:` may have any mix of capitals and small letters. A title with `=` or a tab in it is
   refused, since it could be a sentence. Write `\=` in a title, and `Title\:` or `TITLE\:` to begin
   a sentence with that word.
@@ -87,8 +90,8 @@ wherever it appears, in smaller, slanted letters, and wraps if it has more than 
     Meaning: |ᔪᖅ = she
 
 - A part that joins on has a bar first, so `ᔪᖅ` and `|ᔪᖅ` are different pieces.
-- `Meaning:` may have any mix of capitals, and `Meaning\:` begins a sentence. Tabs, backslashes and
-  look-alike pieces are as in a sentence's line.
+- `Meaning:` may have any mix of capitals, and `Meaning\:` begins a sentence. Tabs, equals signs,
+  backslashes and look-alike pieces are as in a sentence's line.
 - **Meanings don't vary by sentence.** A piece always shows all of its meanings, as in "he; she".
 - A meaning for a piece that no sentence uses is never printed, so you can reuse a word list.
 - If the file has any meanings, a warning on standard error lists the pieces with "no meaning", ready
@@ -117,6 +120,8 @@ only tested, and so is writing the answer key's HTML.
 **Reading the file**
 - If a file is accepted, its sentences and their translations are read letter for letter, with none
   added or lost. src/format.stet has the exact format.
+- At most one `=` of a sentence's or a meaning's line goes unprinted, and it has text on both sides.
+  That it's set apart by spaces if there's a tab too is only tested.
 - No line of an accepted file has any of Unicode's line breaks in it, or a byte-order mark after its
   first character.
 - A note, or a line that begins `Title:`, `Topic:` or `Meaning:`, never becomes a sentence. Nor

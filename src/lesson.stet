@@ -67,6 +67,8 @@ pub type Problem =
   | blank_topic
   | no_translation
   | extra_separator
+  | stray_equals
+  | unspaced_equals
   | empty_piece
   | incomplete_meaning
   | not_one_piece
@@ -106,6 +108,9 @@ pub fn Problem.message(self) -> Text {
     :blank_topic => "expected a name after Topic:"
     :no_translation => "expected a sentence, then = or a tab, and then its translation"
     :extra_separator => `more than one = or tab divides this line (write \= for an equals sign)`
+    :stray_equals => `an = has to stand between a sentence and its translation, or a piece and its meaning (write \= for an equals sign)`
+    :unspaced_equals =>
+      `write \= for an equals sign, or put a space on each side of an = that only divides this line`
     :empty_piece => "a piece is blank, or a | doesn't have a word part on both sides"
     :incomplete_meaning => "expected a piece after Meaning:, then = or a tab, and then its meaning"
     :not_one_piece =>
@@ -124,6 +129,8 @@ data Symbol { char: Char, is_escaped: Bool }
 fn Symbol.is_mark(self, mark: Char) -> Bool { @char == mark and not @is_escaped }
 
 fn Symbol.is_separator(self) -> Bool { @is_mark('=') or @is_mark('\t') }
+
+fn Symbol.is_gap(self) -> Bool { @is_mark(' ') or @is_mark('\t') }
 
 fn symbols_of(chars: [Char]) -> List<Symbol> {
   claim if succeeds { result == symbols_in(chars) }
@@ -222,8 +229,34 @@ type Line =
   | meaning(Piece, Text)
   | approved(Sentence, translation: Text)
 
+// An = without a backslash isn't printed, so it has to be plain that it only divides the line.
+fn check_equals(symbols: [Symbol]) {
+  claim if succeeds { loses_no_equals(symbols) }
+
+  sides = symbols.split_where(symbol => symbol.is_mark('='))
+  if sides.size == 1 { return }
+  [left, right] = sides else fail Problem.extra_separator
+  if is_blank(left) or is_blank(right) { fail Problem.stray_equals }
+
+  // If a tab divides the line too, an = that touches a cell's text could be part of that text.
+  cells = symbols.split_where(symbol => symbol.is_mark('\t')).count(cell => not is_blank(cell))
+  is_spaced = left[left.size - 1].is_gap() and right[0].is_gap()
+  if cells > 1 and not is_spaced { fail Problem.unspaced_equals }
+}
+
+// Returns the two halves of a sentence's or a meaning's line, or fewer if any is missing.
+fn parse_halves(symbols: [Symbol]) -> List<[Symbol]> {
+  claim if succeeds { result == columns_of(symbols) and loses_no_equals(symbols) }
+
+  halves = symbols.split_where(symbol => symbol.is_separator()).filter(field => not is_blank(field))
+  if halves.size > 2 { fail Problem.extra_separator }
+  check_equals(symbols)
+  halves
+}
+
 // Reads what follows `Meaning:`.
 fn parse_meaning(symbols: [Symbol]) -> Line {
+  claim if succeeds { loses_no_equals(symbols) }
   claim if succeeds {
     columns = columns_of(symbols)
     result is :meaning(piece, meaning)
@@ -232,12 +265,8 @@ fn parse_meaning(symbols: [Symbol]) -> Line {
       and meaning == letters_in(columns[1]).trim()
   }
 
-  fields = symbols.split_where(symbol => symbol.is_separator())
-  match fields.filter(field => not is_blank(field)) {
-    [piece, meaning] => :meaning(parse_piece(piece), text_of(meaning).trim())
-    [] | [_] => fail Problem.incomplete_meaning
-    else => fail Problem.extra_separator
-  }
+  [piece, meaning] = parse_halves(symbols) else fail Problem.incomplete_meaning
+  :meaning(parse_piece(piece), text_of(meaning).trim())
 }
 
 // XML can't hold most of these at all, so a card would have to change them.
@@ -306,12 +335,8 @@ fn parse_line(typed: [u8]) -> Line {
   }
 
   prove columns_in(bytes) == columns_of(symbols)
-  prove columns_of(symbols) == fields.filter(field => not is_blank(field))
-  match fields.filter(field => not is_blank(field)) {
-    [pieces, translation] => :approved(parse_sentence(pieces), text_of(translation).trim())
-    [] | [_] => fail Problem.no_translation
-    else => fail Problem.extra_separator
-  }
+  [pieces, translation] = parse_halves(symbols) else fail Problem.no_translation
+  :approved(parse_sentence(pieces), text_of(translation).trim())
 }
 
 const spaces = ascii_set(" \t")

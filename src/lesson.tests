@@ -62,7 +62,8 @@ test "a note or a title may be indented with no-break spaces" {
 
 test "a zero-width space isn't a piece or a translation" {
   expect problem_in("a \u{200b} b = x") == :empty_piece
-  expect problem_in("a = \u{200b}") == :no_translation
+  expect problem_in("a = \u{200b}") == :stray_equals
+  expect problem_in("a\t\u{200b}") == :no_translation
 }
 
 test "whatever can't be seen is blank, and doesn't hide a note or a title" {
@@ -74,7 +75,8 @@ test "whatever can't be seen is blank, and doesn't hide a note or a title" {
 
     expect parse("a = b\n{char}\n{char}# c = d\n{char}Title: t") == parse("a = b\nTitle: t")
     expect problem_in("a|{char}|b = x") is not none
-    expect problem_in("a = {char}") == :no_translation
+    expect problem_in("a = {char}") == :stray_equals
+    expect problem_in("a\t{char}") == :no_translation
   }
 }
 
@@ -267,8 +269,8 @@ test "a meaning's line is refused unless it has one piece and one meaning" {
   expect problem_in("Meaning: {each("a b", "a|b", "|a|b", "a|", "||a", "| a", "a \u{a0}")} = x")
     == :not_one_piece
   expect problem_in("Meaning: {each("|", "|\u{200b}")} = x") == :empty_piece
-  expect problem_in("Meaning:{each("", " a", " a =", " = x", " a = \u{200b}")}")
-    == :incomplete_meaning
+  expect problem_in("Meaning:{each("", " a", " a\t\u{200b}")}") == :incomplete_meaning
+  expect problem_in("Meaning:{each(" a =", " = x", " a = \u{200b}")}") == :stray_equals
   expect problem_in("Meaning: a = b\tc") == :extra_separator
   expect problem_in(`Meaning: a = \x`) == :bad_escape
   expect problem_in("Meaning: a = \u{1b}") == :control_character('\u{1b}')
@@ -310,8 +312,15 @@ test "only one = may go unprinted, between the halves, and spaced if a tab is th
   }
 }
 
+test "beside a tab, only a plain space or a tab sets an = apart" {
+  other = each("\u{a0}", "\u{200b}", `\ `)
+  expect problem_in(each("a{other}=\tb", "a\t={other}b", "a\t\u{200b}\t={other}\tb"))
+    == :unspaced_equals
+}
+
 test "a line that could be misread is refused" {
-  expect problem_in(each("a", "a =", "= a", "=")) == :no_translation
+  expect problem_in("a") == :no_translation
+  expect problem_in(each("a =", "= a", "=")) == :stray_equals
   expect problem_in("1 + 1 = 2 = sum") == :extra_separator
   expect problem_in("ᓂᕆᔪᖓ\tnirijunga\tI am eating") == :extra_separator
   expect problem_in(each("a | b = x", "|a = x", "a| = x", "a||b = x", "a \u{a0} b = x"))
