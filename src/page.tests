@@ -144,3 +144,27 @@ test "a long word of many parts doesn't squeeze its translation, or shrink the c
 test "a frame is never shrunk to nothing" {
   expect number_after(card_for("{"caribou ".repeat(600)}= x", 0), "scale(") > 0.0
 }
+
+// A row of an example or of a translation, and how far it's indented.
+data Row { class: Text, indent: F64, text: Text }
+
+fn example_rows(svg: Str) -> List<Row> {
+  svg.split_text("<text class='").list()[1..].filter_map(element => {
+    (tag, some(rest)) = element.cut('>') else panic("a tag isn't closed")
+    class = tag.cut('\'').0
+    if class is not "example" | "translation" { return none }
+    indent = if tag.contains(" x='") { number_after(tag.replace("'", " "), " x= ") } else { 0.0 }
+    Row { class, indent, text: rest.cut('<').0 }
+  })
+}
+
+test "a wrapped example doesn't look like two" {
+  french = "prépare tranquillement la bannique pendant que nous dormons"
+  english = "calmly makes the bannock while we are sleeping"
+  svg = card_for("""
+    Ma grand-mère {french} = My grandmother {english}
+    Mon grand-père {french} = My grandfather {english}
+    """)
+  expect example_rows(svg).filter(row => row.indent == 0.0).size == 4
+  expect svg.count("class='rule'") == 1
+}
