@@ -168,3 +168,53 @@ test "a wrapped example doesn't look like two" {
   expect example_rows(svg).filter(row => row.indent == 0.0).size == 4
   expect svg.count("class='rule'") == 1
 }
+
+// Reads rows as a learner would: each begins something new, unless it's indented by a letter or
+// more.
+fn as_read(rows: [Row], class: Str) -> List<Text> {
+  var found = List<Text>()
+  for row in rows {
+    if row.class != class { continue }
+    if row.indent >= 24.0 and edit found.last() is some(begun) {
+      begun.add(" {row.text}")
+    } else {
+      found.push(row.text)
+    }
+  }
+
+  found
+}
+
+type Phrase = List<Extent> where it.size <= 8
+
+// Gives words of up to the card's width, after one that makes the phrase differ from the others.
+fn words_of(first: Str, phrase: Phrase) -> Text {
+  first + phrase.map(size => " {"w".repeat(size + 1)}").join("")
+}
+
+test "the examples read as just what was given, and are ruled off if any row continues one" (
+  phrases: [(Phrase, Phrase, Phrase?); 3],
+  count: Extent,
+) {
+  var file = "", sentences = List<Text>(), translations = List<Text>()
+  for at, (sentence, translation, another) in phrases[..count % 3 + 1] {
+    spelling = words_of("s{at}", sentence)
+    sentences.push(spelling)
+    var given: List<Text> = [words_of("t{at}", translation)]
+    if another is some(phrase) { given.push(words_of("u{at}", phrase)) }
+    for text in given { file.add("{spelling} = {text}\n") }
+    translations.append(given)
+  }
+
+  approved = lesson.parse(file)
+  cards = deck.deal(approved, 10)
+  expect cards.size == 1
+  svg = render(approved, cards, 0, 3).svg
+  rows = example_rows(svg)
+  expect as_read(rows, "example").sorted() == sentences.sorted()
+  expect as_read(rows, "translation").sorted() == translations.sorted()
+
+  is_wrapped = rows.size > sentences.size + translations.size
+  between = svg.split_text("class='rule'").map(part => as_read(example_rows(part), "example").size)
+  expect between == if is_wrapped { List.filled(sentences.size, 1) } else { [sentences.size] }
+}

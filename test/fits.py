@@ -30,7 +30,7 @@ const cards = [...document.querySelectorAll("svg")].map(svg => {
   return {
     border, badge,
     count: all(".count"), titles: all(".title"), topics: all(".topic"),
-    parts: all(".title, .topic, .card_number, .frame, :scope > path, .example, .translation, .key > *"),
+    parts: all(".title, .topic, .card_number, .frame, :scope > path, .example, .translation, .rule, .key > *"),
     boxes: [...svg.querySelectorAll(".box")].map(box => [all("rect", box)[0], all("text", box)]),
   };
 });
