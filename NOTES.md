@@ -69,6 +69,8 @@ None.
   them. They only break at a plain space, so a longer word widens its box.
 - If a word of an example reaches into the translations' column, its translation goes below it. A
   word is never broken, so an example with one that's wider than the card shrinks alone.
+- An example's indent shrinks with it. A second translation isn't indented, and nor is one that has
+  gone below its example, so neither gives a card lines between its examples.
 - Warnings of small print only come once all of the cards are saved. They round the size down. It's
   the pieces' size, unless only the meanings are too small.
 - The "no meaning" warning has a space between pieces, and keeps their invisible characters, so that

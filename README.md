@@ -22,6 +22,9 @@ rest of its card keeps its size. If a card's pieces print below 10 points or its
 any reason, a line on standard error warns of "small print" and says what to try. The card is still
 saved, and the exit code is 0.
 
+If an example or its translation wraps, each row that continues it is indented, and that card has a
+thin line between its examples.
+
 Syllabics need a font such as Euphemia, Pigiarniq, Noto Sans Canadian Aboriginal or DejaVu Sans.
 The samples only show the format, and no fluent speaker has checked them.
 
@@ -188,6 +191,8 @@ during a run.
 - That text stays in its box and on the card, and that the title, topic, count, frame, examples and
   legend keep clear of each other. test/fits.py measures that in Chromium, for every character of
   DejaVu Sans, and is skipped on a machine without those.
+- That just the rows that continue an example or a translation are indented, and that just their
+  cards have lines between the examples. test/fits.py checks that those keep clear of the text.
 - That a wide frame shrinks alone, and that just the cards with small print get a warning.
   test/small_print.py works out their points from the SVG.
 - That sentences are merged at all, since the proofs would allow a card for each. The tests check

@@ -26,7 +26,7 @@ pub fn Label.of(piece: Piece, meanings: Meanings) -> Label {
   given = meanings.get(piece) else return Label { piece, meaning_rows: [] }
   meaning_rows = measure.wrap_where(
     given.join("; "),
-    row => unicode.grapheme_count(row) <= meaning_row_characters,
+    (row, _) => unicode.grapheme_count(row) <= meaning_row_characters,
   )
   Label { piece, meaning_rows }
 }

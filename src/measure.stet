@@ -29,8 +29,9 @@ pub fn width(text: Str, font_size: Int) -> Int {
 }
 
 // Breaks text at spaces into rows that fit, unless a single word is too wide. Unlike
-// unicode/wrapping, this leaves a run of spaces as it was typed.
-pub fn wrap_where(text: Str, fits: fn(Str) -> Bool) -> List<Text> {
+// unicode/wrapping, this leaves a run of spaces as it was typed. `fits` is given a row, and whether
+// it's the first.
+pub fn wrap_where(text: Str, fits: fn(Str, Bool) -> Bool) -> List<Text> {
   claim result.join(" ") == text
 
   var rows = List<Text>()
@@ -38,7 +39,8 @@ pub fn wrap_where(text: Str, fits: fn(Str) -> Bool) -> List<Text> {
   for at, word in words {
     invariant (rows.size == 0) == (at == 0) and rows.join(" ") == words[..at].join(" ")
 
-    if edit rows.last() is some(row) and fits("{row} {word}") {
+    is_first = rows.size == 1
+    if edit rows.last() is some(row) and fits("{row} {word}", is_first) {
       row.add(" {word}")
     } else {
       rows.push(word)
@@ -49,13 +51,17 @@ pub fn wrap_where(text: Str, fits: fn(Str) -> Bool) -> List<Text> {
   rows
 }
 
-pub fn wrap(text: Str, font_size: Int, max_width: Int) -> List<Text> {
-  wrap_where(text, row => width(row, font_size) <= max_width)
+// Leaves room to indent each row but the first.
+pub fn wrap(text: Str, font_size: Int, max_width: Int, indent: Int = 0) -> List<Text> {
+  wrap_where(text, (row, is_first) => {
+    width(row, font_size) <= if is_first { max_width } else { max_width - indent }
+  })
 }
 
 expect width("ᙱ", 100) > 2 * width("ᑦ", 100)
 expect width("e\u{301}", 20) == width("e", 20)
 expect wrap("aa bb  cc dddddddd", 10, 45) == ["aa bb ", "cc", "dddddddd"]
+expect wrap("aa bb cc dd", 10, 30, indent: 1) == ["aa bb", "cc", "dd"]
 
 test "wrapping loses nothing" (text: Text, max_width: u8) {
   expect wrap(text, 10, max_width).join(" ") == text

@@ -29,16 +29,19 @@ const key_height = 44
 // Room for the start sign, and to keep the frame clear of what's above and below it.
 const frame_padding = 28
 
-table Style   | size: Int | color: Str | leading: Int {
-  title       | 34        | ink        | 44
-  topic       | 28        | ink        | 38
-  card_number | 18        | faint_ink  | 28
-  example     | 24        | ink        | 34
-  translation | 21        | faint_ink  | 34
+const example_gap = 6
+
+// The indent is for a row that continues the one above, so that it isn't taken for a new sentence.
+table Style   | size: Int | color: Str | leading: Int | indent: Int {
+  title       | 34        | ink        | 44           | 0
+  topic       | 28        | ink        | 38           | 0
+  card_number | 18        | faint_ink  | 28           | 0
+  example     | 24        | ink        | 34           | 40
+  translation | 21        | faint_ink  | 34           | 40
 }
 
 // A part of the card, which is drawn from its own top left corner.
-data Block { svg: Html, width: Int, height: Int }
+data Block { svg: Html, width: Int, height: Int, has_indent: Bool = false }
 
 fn Block.at(self, x: Int, y: Int) -> Html { "<g transform='translate({x} {y})'>{@svg}</g>" }
 
@@ -48,16 +51,21 @@ fn Block.shrunk_to(self, width: Int) -> Block {
 }
 
 fn paragraph(texts: [Text], style: Style, max_width: Int) -> Block {
-  var rows = List<Html>(), width = 0
-  for at, row in texts.flat_map(text => measure.wrap(text, style.size, max_width)) {
-    baseline = at * style.leading + style.leading * 3 / 4
-    rows.push("""
-      <text class='{style.name}' y='{baseline}' font-size='{style.size}' fill='{style.color}'>{row}</text>
-      """)
-    width = max(width, measure.width(row, style.size))
+  var rows = List<Html>(), width = 0, has_indent = false
+  for text in texts {
+    for at, row in measure.wrap(text, style.size, max_width, style.indent) {
+      indent = if at == 0 { 0 } else { style.indent }
+      x: Int? = if indent == 0 { none } else { indent }
+      baseline = rows.size * style.leading + style.leading * 3 / 4
+      rows.push("""
+        <text class='{style.name}' x='{x}' y='{baseline}' font-size='{style.size}' fill='{style.color}'>{row}</text>
+        """)
+      width = max(width, indent + measure.width(row, style.size))
+      has_indent = has_indent or indent > 0
+    }
   }
 
-  Block { svg: Html.join(rows), width, height: rows.size * style.leading }
+  Block { svg: Html.join(rows), width, height: rows.size * style.leading, has_indent }
 }
 
 fn Block.above(self, other: Block) -> Block {
@@ -113,8 +121,13 @@ fn example_row(example: Example, second_column: Int, width: Int) -> Block {
   Block {
     svg: "{spelling.svg}{meaning.at(second_column, meaning_top)}",
     width: max(spelling.width, second_column + meaning.width),
-    height: max(spelling.height, meaning_top + meaning.height) + 6,
+    height: max(spelling.height, meaning_top + meaning.height) + example_gap,
+    has_indent: spelling.has_indent or meaning.has_indent,
   }
+}
+
+fn rule(y: Int, width: Int) -> Html {
+  "<path class='rule' d='M 0 {y} H {width}' stroke='#9fb1bf' stroke-width='1'/>"
 }
 
 fn example_table(shown: [Example], width: Int) -> Block {
@@ -125,15 +138,25 @@ fn example_table(shown: [Example], width: Int) -> Block {
   for example in shown { widest = max(widest, spelled_out(example, width).width) }
   second_column = min(widest, first_column_limit(width)) + column_gap
 
-  var rows = List<Html>(), table_width = 0, height = 0
+  var rows = List<Block>(), table_width = 0
   for example in shown {
     row = example_row(example, second_column, width)
-    rows.push(row.at(0, height))
     table_width = max(table_width, row.width)
+    rows.push(row)
+  }
+
+  is_ruled = rows.any(row => row.has_indent)
+  var parts = List<Html>(), height = 0
+  for at, row in rows {
+    if is_ruled and at > 0 {
+      parts.push(rule(height - example_gap / 2, max(width, table_width)))
+    }
+
+    parts.push(row.at(0, height))
     height += row.height
   }
 
-  Block { svg: lines_of(rows), width: table_width, height }
+  Block { svg: lines_of(parts), width: table_width, height }
 }
 
 fn key(has_word_parts: Bool, top: Int) -> Html {
