@@ -581,3 +581,18 @@ test "a backslash keeps a colon or an equals sign, and a spaced one beside a tab
     ]
   })
 }
+
+test "a key that an editor has saved again stops the run" with scenarios {
+  (mark, line_end) = each(("", "\r\n"), ("\u{feff}", "\n"), ("\u{feff}", "\r\n"))
+  with_lesson("je mange = I eat\nje dors = I sleep\n", () => {
+    expect run_command("in -o out --answers").exit_code == 0
+    key = read_file("out/answers.html") else panic("there's no key")
+    write_file("out/answers.html", mark + key.replace("\n", line_end))
+    write_file("in", "je mange = I eat\n")
+    before = files_in("out")
+    stderr = "frames: answers.html is an edited key, so rename it or remove it\n"
+    expect run_command(each("in -o out", "in -o out --answers"))
+      == CommandResult { exit_code: 3, stderr }
+    expect files_in("out") == before
+  })
+}
