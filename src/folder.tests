@@ -151,3 +151,47 @@ test "a key from the first version is still known" {
   replace_cards("out", [card("new")])
   expect names() == ["card-1.svg"]
 }
+
+type Encoding = utf8 | marked_utf8 | utf16_little | utf16_big
+
+// The text has to be ASCII.
+fn encoded(text: Str, encoding: Encoding) -> List<u8> {
+  if encoding is :utf8 { return copy text.bytes }
+  if encoding is :marked_utf8 { return concat(["\u{feff}", text]) }
+  var bytes = List<u8>()
+  for char in "\u{feff}{text}".chars {
+    if encoding is :utf16_big {
+      bytes.put_be16(u16(Int(char)))
+    } else {
+      bytes.put_le16(u16(Int(char)))
+    }
+  }
+
+  bytes
+}
+
+test "however it was saved, a key that begins with its comment isn't left beside new cards" {
+  rest = each("", "\n", "\r", "\r\n", " \n", "\r\r\n") + each("", "<p>old</p>")
+  saved = encoded(answers.signature.trim() + rest, each(Encoding.all))
+  replace_cards("out", [card("old"), card("old")])
+  Fs.files["out/answers.html"] = saved
+  before = copy Fs.files
+
+  var is_stopped = false
+  replace_cards("out", [card("new")], each(none, key("new"))) catch _ { is_stopped = true }
+  if saved.starts_with(answers.signature) {
+    expect not is_stopped and Fs.files.get("out/answers.html") != saved
+  } else {
+    expect is_stopped and Fs.files == before
+  }
+}
+
+test "a key that has lost any of its comment is the teacher's own file" {
+  comment = answers.signature.trim()
+  at = each(0, comment.size / 2, comment.size - 1)
+  saved = encoded(comment[..at] + each("", "{comment[at + 1..]}\r\n<p>old</p>"), each(Encoding.all))
+  io.make_folders("out")
+  Fs.files["out/answers.html"] = saved
+  replace_cards("out", [card("new")])
+  expect names() == ["answers.html", "card-1.svg"] and Fs.files.get("out/answers.html") == saved
+}
