@@ -81,6 +81,8 @@ None.
 - With ten cards or more, the numbers in the files' names are padded, as in card-01.svg.
 - If the folder has something named like a card that this program didn't make, nothing is changed.
 - A card that's renamed answers.html isn't an answer key, and a key with a card's name isn't a card.
+- answers.html is an edited key if it begins with a key's whole comment, but has a byte-order mark
+  before that, even in UTF-16, or anything but a plain newline after it.
 - If answers.html can't be read, a run stops with exit code 3 and nothing changed, even without
   `--answers`, since it could be an old key.
 - The old key and cards go first, even if saving then fails, so that a withdrawn sentence can't

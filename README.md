@@ -109,7 +109,10 @@ look a sentence up from the left: sentences are grouped by their first piece, th
 and so on, in the file's order, and each comes before any that extend it.
 
 **An old key is removed with the old cards,** even without `--answers`, so rename one to keep it.
-Anything else named answers.html is never touched, and stops a run that has `--answers`.
+If an editor has saved it again with a byte-order mark or other line ends, any run stops with exit
+code 3 and nothing changed, until you rename or remove it. Anything else named answers.html is never
+touched, and stops a run that has `--answers`. **A key that has lost the comment at its very start
+counts as your own file,** and so can stay beside new cards.
 
 ## Exit codes
 The exit code is 1 for mistakes in the file, which are listed by line, 2 for a wrong option or a file
@@ -168,7 +171,8 @@ only tested, and so is writing the answer key's HTML.
   you've edited may still have that comment.
 - Every card and key that's made has such a name and comment, so a later run will know it.
 - The old key goes first, and then all of the old cards. Only then are the new cards saved, and the
-  new key comes last. That an old key is always recognized is only tested.
+  new key comes last. Nothing is changed if an edited key is found. Recognizing a key, edited or not,
+  is only tested.
 
 The proofs take Stet's libraries on trust, and don't cover another program changing the folder
 during a run.

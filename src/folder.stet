@@ -4,6 +4,7 @@ import ./answers
 import ./page
 
 pub data NotOurs { name: Text }
+pub data EditedKey {}
 
 // The numbers are padded, so that the files sort in order.
 pub fn card_name(number: Int, card_count: Int) -> Text {
@@ -27,7 +28,7 @@ fn is_card_name(name: Str) -> Bool {
   name.strip_prefix("card-")?.strip_suffix(".svg") is some(number) and number.to_u64() is not none
 }
 
-fn is_signed(folder: io.Folder, name: Str, signature: Str) -> Bool {
+fn is_signed(folder: io.Folder, name: Str, signature: [u8]) -> Bool {
   claim never uses files except [files.read]
   claim every contents: List<u8> {
     if succeeds and result and io.holds(folder.name_of(name), contents) {
@@ -42,6 +43,15 @@ fn is_signed(folder: io.Folder, name: Str, signature: Str) -> Bool {
 
   if folder.stat(name)?.kind != :file { return false }
   folder.open(name).read_exact(0, signature.size) is some(start) and start == signature
+}
+
+// An editor may change a key's line ends, and save it with a byte-order mark, in UTF-8 or UTF-16.
+fn has_key_comment(folder: io.Folder) -> Bool {
+  comment = answers.signature.trim_end().bytes
+  is_signed(folder, answers.file_name, comment)
+    or is_signed(folder, answers.file_name, concat(["\u{feff}", comment]))
+    or is_signed(folder, answers.file_name, [0xff, 0xfe] + comment.flat_map(byte => [byte, 0]))
+    or is_signed(folder, answers.file_name, [0xfe, 0xff] + comment.flat_map(byte => [0, byte]))
 }
 
 // All of the old cards go before any new one is saved. One that was left behind, even by a crash,
@@ -67,15 +77,18 @@ pub fn replace_cards(path: Path, cards: [Text], key: Text? = none) {
     }
   }
 
-  // No card is removed, and nothing is saved, until an old key has been looked for and has gone.
+  // No card is removed, and nothing is saved, until an old key has been looked for and has gone,
+  // whether or not it was edited.
   claim before io.Folder.remove(_, name, _) {
     name == "answers.html"
-      or is_signed(_, "answers.html", answers.signature) returned false
+      or (is_signed(_, "answers.html", answers.signature) returned false
+        and has_key_comment returned false)
       or io.Folder.remove(_, "answers.html", _) returned _
   }
 
   claim before io.Folder.save_new(_, _, _, _, _) {
-    is_signed(_, "answers.html", answers.signature) returned false
+    (is_signed(_, "answers.html", answers.signature) returned false
+        and has_key_comment returned false)
       or io.Folder.remove(_, "answers.html", _) returned _
   }
 
@@ -124,6 +137,8 @@ pub fn replace_cards(path: Path, cards: [Text], key: Text? = none) {
 
   if is_signed(folder, answers.file_name, answers.signature) {
     folder.remove(answers.file_name)
+  } else if has_key_comment(folder) {
+    fail EditedKey {}
   } else if key is not none and folder.stat(answers.file_name) is not none {
     fail NotOurs { name: answers.file_name }
   }

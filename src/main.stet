@@ -96,6 +96,8 @@ fn main() -> u8 {
     return match e {
       folder.NotOurs(other) =>
         report(3, "{other.name} wasn't made by this program, so move it or choose another folder")
+      folder.EditedKey(_) =>
+        report(3, "{answers.file_name} is an edited key, so rename it or remove it")
       io.Error(reason) => report(3, "couldn't save the cards: {reason}")
     }
   }
