@@ -1,7 +1,8 @@
 # Notes
 
 ## Open questions
-None.
+- **Should a sentence that wraps in the answer key be indented too?** Here it isn't, since the rule
+  is about cards. The key has a line between its sentences, and indents a wrapped translation.
 
 ## Rules that must always hold
 1. A learner can never read a sentence that I didn't approve.

@@ -131,8 +131,7 @@ only tested, and so is writing the answer key's HTML.
 - No line of an accepted file has any of Unicode's line breaks in it, or a byte-order mark after its
   first character.
 - A note, or a line that begins `Title:`, `Topic:` or `Meaning:`, never becomes a sentence. Nor
-  does a line with one of those words before its first colon, and otherwise only spaces around the
-  word or invisible characters.
+  does one that would begin so but for spaces before the colon or invisible characters.
 - Each sentence is in the topic that it's written under, or in none if it's above them all. The
   topics' names are as typed, letter for letter, and in the order of their first lines.
 - Each piece has just the meanings that the lines give for it, letter for letter.
