@@ -5,7 +5,8 @@ import ./sentence { Piece, Sentence }
 
 pub data Example { sentence: Sentence, translations: List<Text> }
 
-// Each example shows as many new pieces as it can, so that a few of them explain most of a card.
+// Each example in turn has the most pieces that no earlier one has shown, so that a few of them
+// explain most of a card. A new piece counts each time that it occurs in a sentence.
 fn choose(sentences: [Sentence], count: Size) -> List<Sentence> {
   claim every example in result { sentences.has(example) }
   claim every sentence: Sentence { result.count_of(sentence) <= sentences.count_of(sentence) }
