@@ -1,13 +1,9 @@
-import ./samples { Draft, drafted, lesson_of, written }
+import ./markup_reading { between }
+import ./samples { Draft, FewRows, drafted, lesson_of, written }
 
 fn key_for(file: Str, rows: Int = 10) -> Text {
   approved = lesson.parse(file) catch _ { panic("the sample has a mistake") }
   render(approved, deck.deal(approved, rows))
-}
-
-// Returns each stretch of text that comes between the two markers.
-fn between(text: Str, before: Str, after: Str) -> List<Str> {
-  text.split_text(before).list()[1..].map(rest => rest.cut_text(after).0)
 }
 
 test "each card has a section, with its title, number and count" {
@@ -39,7 +35,8 @@ test "groups come in the file's order, and a sentence before any that extend it"
     == written("z, z b, z b c, z a, a y, a y z, a|y, a b")
 }
 
-// The order in the ticket's words, for sentences that share their first `depth` pieces.
+// A plain model of the order in which a learner looks sentences up, as README.md gives it. These
+// sentences share their first `depth` pieces.
 fn in_lookup_order(sentences: [Sentence], depth: Size) -> List<Sentence> {
   var ordered = sentences.filter(sentence => sentence.size == depth)
   for _, group in sentences.filter(each => each.size > depth).group_by(each => each[depth]) {
@@ -48,8 +45,6 @@ fn in_lookup_order(sentences: [Sentence], depth: Size) -> List<Sentence> {
 
   ordered
 }
-
-type FewRows = Int where 1 <= it <= 5
 
 test "each card's sentences are listed in the order of a plain model" (
   first: Draft,

@@ -1,4 +1,4 @@
-import ./samples { Draft, drafted, lesson_of, written }
+import ./samples { Draft, FewRows, drafted, lesson_of, written }
 import ./sentence { spell }
 
 fn dealt(text: Str, rows: Rows = 10) -> List<Text> {
@@ -42,8 +42,6 @@ test "long sentences are split as usual, with or without short ones" {
   expect dealt(long, rows: 2) == ["{start} x, {start} y", "{start} z"]
   expect dealt("{long}, {start}", rows: 2) == [start, "{start} x, {start} y", "{start} z"]
 }
-
-type FewRows = Int where 1 <= it <= 5
 
 test "every sentence is dealt once, on a card that fits" (
   first: Draft,

@@ -1,13 +1,9 @@
 // These tests read a picture as a learner does, by following its lines from the start to a stop.
 import ./deck
 import ./lesson { Meanings }
+import ./markup_reading { between }
 import ./samples { Draft, MeaningRows, drafted, lesson_of, meanings_of, written }
 import ./sentence { Piece, Sentence, spell }
-
-// Returns each stretch of text that comes between the two markers.
-fn between(text: Str, before: Str, after: Str) -> List<Str> {
-  text.split_text(before).list()[1..].map(rest => rest.cut_text(after).0)
-}
 
 fn numbers_in(text: Str) -> List<Int> { text.words().filter_map(word => word.to_int()) }
 

@@ -1,3 +1,4 @@
+import ./markup_reading { between }
 import ./samples { Draft, drafted, lesson_of }
 import ./sentence { Piece }
 
@@ -6,10 +7,18 @@ fn card_for(file: Str, example_count: Size = 3) -> Text {
   render(approved, deck.deal(approved, 10), 0, example_count).svg
 }
 
-fn texts(svg: Str, class: Str) -> List<Str> {
-  elements = svg.split_text("<text class='{class}'").list()[1..]
-  elements.map(element => (element.cut('>').1 else panic("a tag isn't closed")).cut('<').0)
+// A row of text on a card, and its `x`, which for an example or a translation is its indent.
+data Row { x: F64, text: Text }
+
+fn rows_of(svg: Str, class: Str) -> List<Row> {
+  between(svg, "<text class='{class}'", "</text>").map(element => {
+    (tag, some(text)) = element.cut('>') else panic("a tag isn't closed")
+    x = between(tag, " x='", "'").first() else "0"
+    Row { x: x.to_float() else panic("x isn't a number"), text }
+  })
 }
+
+fn texts(svg: Str, class: Str) -> List<Text> { rows_of(svg, class).map(row => row.text) }
 
 test "a card has its title, its number of sentences and translated examples" {
   svg = card_for(
@@ -90,8 +99,7 @@ test "each card of a set shows its own number, count and examples" (
     shown = texts(svg, "example")
     expect shown.size == min(2, readable.size) and Set.of(shown).size == shown.size
     expect shown.all(example => readable.has(example.replace("&lt;&amp;", "<&")))
-    expect texts(svg, "translation").map(text => copy text)
-      == shown.map(example => "meaning of {example}")
+    expect texts(svg, "translation") == shown.map(example => "meaning of {example}")
   }
 }
 
@@ -145,19 +153,6 @@ test "a frame is never shrunk to nothing" {
   expect number_after(card_for("{"caribou ".repeat(600)}= x", 0), "scale(") > 0.0
 }
 
-// A row of an example or of a translation, and how far it's indented.
-data Row { class: Text, indent: F64, text: Text }
-
-fn example_rows(svg: Str) -> List<Row> {
-  svg.split_text("<text class='").list()[1..].filter_map(element => {
-    (tag, some(rest)) = element.cut('>') else panic("a tag isn't closed")
-    class = tag.cut('\'').0
-    if class is not "example" | "translation" { return none }
-    indent = if tag.contains(" x='") { number_after(tag.replace("'", " "), " x= ") } else { 0.0 }
-    Row { class, indent, text: rest.cut('<').0 }
-  })
-}
-
 test "a wrapped example doesn't look like two" {
   french = "prépare tranquillement la bannique pendant que nous dormons"
   english = "calmly makes the bannock while we are sleeping"
@@ -165,17 +160,16 @@ test "a wrapped example doesn't look like two" {
     Ma grand-mère {french} = My grandmother {english}
     Mon grand-père {french} = My grandfather {english}
     """)
-  expect example_rows(svg).filter(row => row.indent == 0.0).size == 4
+  expect rows_of(svg, each("example", "translation")).count(row => row.x == 0.0) == 2
   expect svg.count("class='rule'") == 1
 }
 
 // Reads rows as a learner would: each begins something new, unless it's indented by a letter or
 // more.
-fn as_read(rows: [Row], class: Str) -> List<Text> {
+fn as_read(svg: Str, class: Str) -> List<Text> {
   var found = List<Text>()
-  for row in rows {
-    if row.class != class { continue }
-    if row.indent >= 24.0 and edit found.last() is some(begun) {
+  for row in rows_of(svg, class) {
+    if row.x >= 24.0 and edit found.last() is some(begun) {
       begun.add(" {row.text}")
     } else {
       found.push(row.text)
@@ -210,11 +204,11 @@ test "the examples read as just what was given, and are ruled off if any row con
   cards = deck.deal(approved, 10)
   expect cards.size == 1
   svg = render(approved, cards, 0, 3).svg
-  rows = example_rows(svg)
-  expect as_read(rows, "example").sorted() == sentences.sorted()
-  expect as_read(rows, "translation").sorted() == translations.sorted()
+  expect as_read(svg, "example").sorted() == sentences.sorted()
+  expect as_read(svg, "translation").sorted() == translations.sorted()
 
-  is_wrapped = rows.size > sentences.size + translations.size
-  between = svg.split_text("class='rule'").map(part => as_read(example_rows(part), "example").size)
-  expect between == if is_wrapped { List.filled(sentences.size, 1) } else { [sentences.size] }
+  row_count = texts(svg, "example").size + texts(svg, "translation").size
+  is_wrapped = row_count > sentences.size + translations.size
+  between_rules = svg.split_text("class='rule'").map(part => as_read(part, "example").size)
+  expect between_rules == if is_wrapped { List.filled(sentences.size, 1) } else { [sentences.size] }
 }

@@ -41,6 +41,9 @@ pub fn lesson_of(sentences: [Sentence]) -> Lesson {
   Lesson { title: none, translations }
 }
 
+// Few enough rows that generated sentences often need several cards.
+pub type FewRows = Int where 1 <= it <= 5
+
 // How many rows of meaning each Part has, as a word and as a part that joins on.
 pub type MeaningRows = [RowCount; 8]
 pub type RowCount = Int where 0 <= it <= 4

@@ -5,7 +5,8 @@ import ../main { files_in, three_sentences, with_lesson }
 // Expects a run to change nothing, and to report just this mistake.
 fn expect_mistake(file: Str, mistake: Str) {
   with_lesson(file, () => {
-    expect run_command("in -o out") == CommandResult { exit_code: 1, stderr: "frames: {mistake}\n" }
+    expect run_command(each("in -o out", "in -o out --answers"))
+      == CommandResult { exit_code: 1, stderr: "frames: {mistake}\n" }
     expect files_in("out").is_empty()
   })
 }
@@ -51,12 +52,15 @@ test "a hidden line end doesn't lose a sentence or a topic" with scenarios {
 }
 
 test "an equals sign that would be dropped is a mistake" with scenarios {
-  line = each("deux et deux =\ttwo and two =", "un sourire\t=)", "Meaning: =lu = and")
-  with_lesson("un loup\ta wolf\n{line}\n", () => {
-    result = run_command("in -o out")
-    expect result.exit_code == 1 and result.stdout == "" and files_in("out").is_empty()
-    expect result.stderr.starts_with("frames: line 2: ") and result.stderr.contains(`\=`)
-  })
+  extra = `more than one = or tab divides this line (write \= for an equals sign)`
+  unspaced =
+    `write \= for an equals sign, or put a space on each side of an = that only divides this line`
+  (line, problem) = each(
+    ("deux et deux =\ttwo and two =", extra),
+    ("un sourire\t=)", unspaced),
+    ("Meaning: =lu = and", extra),
+  )
+  expect_mistake("un loup\ta wolf\n{line}\n", "line 2: {problem}")
 }
 
 test "a space or an invisible character before a colon doesn't make a sentence" with scenarios {
@@ -73,18 +77,16 @@ test "a space or an invisible character before a colon doesn't make a sentence" 
 }
 
 test "a title that has a translation isn't put on a card as a sentence" with scenarios {
-  title = each("Title: ᐆᒪᔪᑦ = Animals", "Title: ᐆᒪᔪᑦ\tAnimals", "Title:\tAnimals")
-  with_lesson("{title}\na b = x\n", () => {
-    expect run_command("in -o out").exit_code == 1
-    expect read_file("out/card-1.svg") is none
-  })
-}
-
-test "a title in capitals isn't put on a card as a sentence" with scenarios {
-  with_lesson("TITLE: ᐆᒪᔪᑦ = Animals\nᓂᕆ|ᔪᖓ = I am eating.\n", () => {
-    result = run_command("in -o out")
-    expect result.exit_code == 1 and result.stdout == "" and result.stderr.contains("line 1")
-  })
+  file = each(
+    "Title: ᐆᒪᔪᑦ = Animals\na b = x\n",
+    "Title: ᐆᒪᔪᑦ\tAnimals\na b = x\n",
+    "Title:\tAnimals\na b = x\n",
+    "TITLE: ᐆᒪᔪᑦ = Animals\nᓂᕆ|ᔪᖓ = I am eating.\n",
+  )
+  expect_mistake(
+    file,
+    `line 1: take the = or tab out of this title, or write Title\: to begin a sentence with that word`,
+  )
 }
 
 test "a topic with a translation or no name is a mistake, and topics aren't sentences"
@@ -100,18 +102,14 @@ test "a topic with a translation or no name is a mistake, and topics aren't sent
     ),
     ("Title: Autumn\nTopic: Food\nTopic: Weather\n", "the file has no sentences"),
   )
-  with_lesson(file, () => {
-    expect run_command("in -o out") == CommandResult { exit_code: 1, stderr: "frames: {problem}\n" }
-    expect files_in("out").is_empty()
-  })
+  expect_mistake(file, problem)
 }
 
 test "a sentence that's in two topics is a mistake, with both of its lines" with scenarios {
-  with_lesson("Topic: Food\nje mange = I eat\nTopic: Review\nje mange = I eat\n", () => {
-    stderr = "frames: line 4: this sentence is also on line 2, outside this topic, and can only be on one card\n"
-    expect run_command("in -o out") == CommandResult { exit_code: 1, stderr }
-    expect files_in("out").is_empty()
-  })
+  expect_mistake(
+    "Topic: Food\nje mange = I eat\nTopic: Review\nje mange = I eat\n",
+    "line 4: this sentence is also on line 2, outside this topic, and can only be on one card",
+  )
 }
 
 test "a spelling that only looks like an earlier one is refused" with scenarios {
@@ -121,27 +119,26 @@ test "a spelling that only looks like an earlier one is refused" with scenarios 
     (
       "ᓂᕆ|ᔪᖓ = I am eating.\nᓂᕆ|ᔪᑎᑦ = You are eating.\nᐊᓂ|ᔪᖓ = I am going out.\nᐊᓂ|ᔪᑎᑦ\u{200b} = You are going out.\n",
       4,
-      "ᔪᑎᑦ",
+      "ᔪᑎᑦ\u{200b}",
       2,
     ),
   )
-  with_lesson(file, () => {
-    result = run_command("in -o out")
-    expect result.exit_code == 1 and result.stdout == "" and files_in("out").is_empty()
-    [message] = result.stderr.lines() else panic("there should be one mistake")
-    expect message.starts_with("frames: line {line}: ")
-    expect message.contains(spelling) and message.contains("line {first_line}")
-  })
+  expect_mistake(
+    file,
+    "line {line}: \"{spelling}\" looks the same on line {first_line} but is typed differently, so copy it from there",
+  )
 }
 
 test "a meaning for two pieces, or for a look-alike, is a mistake" with scenarios {
   (file, problem) = each(
-    ("ᓂᕆ|ᔪᖓ = I am eating.\nMeaning: ᓂᕆ|ᔪᖓ = I eat\n", "a meaning is for one word or |part"),
-    ("un café = a coffee\nMeaning: cafe\u{301} = coffee\n", "looks the same on line 1"),
+    (
+      "ᓂᕆ|ᔪᖓ = I am eating.\nMeaning: ᓂᕆ|ᔪᖓ = I eat\n",
+      `a meaning is for one word or |part (write Meaning\: to begin a sentence with that word)`,
+    ),
+    (
+      "un café = a coffee\nMeaning: cafe\u{301} = coffee\n",
+      "\"cafe\u{301}\" looks the same on line 1 but is typed differently, so copy it from there",
+    ),
   )
-  with_lesson(file, () => {
-    result = run_command(each("in -o out", "in -o out --answers"))
-    expect result.exit_code == 1 and result.stdout == "" and files_in("out").is_empty()
-    expect result.stderr.starts_with("frames: line 2: ") and result.stderr.contains(problem)
-  })
+  expect_mistake(file, "line 2: {problem}")
 }

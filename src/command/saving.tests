@@ -92,19 +92,20 @@ test "a key that an editor has saved again stops the run" with scenarios {
   })
 }
 
-// Makes three cards beside a file of the teacher's, and then withdraws a sentence.
-fn with_old_cards(scene: fn()) {
+// Makes three cards in "out", beside a file of the teacher's, and then withdraws a sentence.
+// "expected" shows what a run with `new_options` should then leave.
+fn with_old_cards(old_options: Str, new_options: Str, scene: fn()) {
   with_lesson(three_sentences, () => {
     for folder in ["out", "expected"] { write_file("{folder}/plan.txt", "mine") }
-    expect run_command("in -o out --rows 1").exit_code == 0
+    expect run_command("in -o out {old_options}").exit_code == 0
     write_file("in", "a x = 1\nb x = 2\n")
-    expect run_command("in -o expected --rows 1").exit_code == 0
+    expect run_command("in -o expected {new_options}").exit_code == 0
     scene()
   })
 }
 
 test "a save that fails is reported, and leaves no withdrawn sentence" with scenarios {
-  with_old_cards(() => {
+  with_old_cards("--rows 1", "--rows 1", () => {
     set_disk_fault(:full)
     stderr = "frames: couldn't save the cards: \"out/card-1.svg\": the disk is full\n"
     expect run_command("in -o out --rows 1") == CommandResult { exit_code: 3, stderr }
@@ -114,7 +115,7 @@ test "a save that fails is reported, and leaves no withdrawn sentence" with scen
 
 test "a run that's stopped anywhere leaves whole cards of one set, and can be run again"
     with scenarios {
-  with_old_cards(() => {
+  with_old_cards("--rows 1", "--rows 1", () => {
     (old_set, new_set) = (files_in("out"), files_in("expected"))
     result = simulate(() => run_command("in -o out --rows 1"))
     if each(false, true) { power_loss() }
@@ -132,11 +133,7 @@ test "a run that's stopped anywhere leaves whole cards of one set, and can be ru
 
 test "a run that's stopped anywhere only leaves a key beside all of its own cards" with scenarios {
   options = each("--rows 1", "--rows 1 --answers")
-  with_lesson(three_sentences, () => {
-    for folder in ["out", "expected"] { write_file("{folder}/plan.txt", "mine") }
-    expect run_command("in -o out --rows 1 --answers").exit_code == 0
-    write_file("in", "a x = 1\nb x = 2\n")
-    expect run_command("in -o expected {options}").exit_code == 0
+  with_old_cards("--rows 1 --answers", options, () => {
     (old_set, new_set) = (files_in("out"), files_in("expected"))
     result = simulate(() => run_command("in -o out {options}"))
     if each(false, true) { power_loss() }
