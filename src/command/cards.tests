@@ -1,6 +1,33 @@
 // Which cards the command makes, and how it lists them.
 import server/scenarios { CommandResult, read_file, run_command }
-import ../main { long_then_short, with_lesson }
+import ../main { files_in, long_then_short, with_lesson }
+
+test "sentences whose lines would cross are split between cards" with scenarios {
+  file = """
+    chiens courent = dogs run
+    chiens nagent = dogs swim
+    canards nagent = ducks swim
+    canards volent = ducks fly
+    corbeaux volent = ravens fly
+    corbeaux courent = ravens run
+    """
+  with_lesson(file, () => {
+    stdout = "card-1.svg: 4 sentences\ncard-2.svg: 2 sentences\n6 sentences on 2 cards\n"
+    expect run_command("in -o out") == CommandResult { stdout }
+  })
+}
+
+test "with ten cards, the numbers in their names are padded" with scenarios {
+  file = "un = one\ndeux = two\ntrois = three\nquatre = four\ncinq = five\n"
+    + "six = six\nsept = seven\nhuit = eight\nneuf = nine\ndix = ten\n"
+  with_lesson(file, () => {
+    numbers = ["01", "02", "03", "04", "05", "06", "07", "08", "09", "10"]
+    listed = numbers.map(number => "card-{number}.svg: 1 sentence\n").join("")
+    expect run_command("in -o out --rows 1")
+      == CommandResult { stdout: "{listed}10 sentences on 10 cards\n" }
+    expect files_in("out").keys().sorted() == numbers.map(number => "card-{number}.svg")
+  })
+}
 
 test "a long sentence gets a card of its own, after the others" with scenarios {
   with_lesson(long_then_short(), () => {

@@ -89,6 +89,13 @@ test "a title that has a translation isn't put on a card as a sentence" with sce
   )
 }
 
+test "a second title is a mistake, whatever its capitals" with scenarios {
+  expect_mistake(
+    "Title: Autumn\nje mange = I eat\nTITLE: Winter\n",
+    "line 3: there's already a title",
+  )
+}
+
 test "a topic with a translation or no name is a mistake, and topics aren't sentences"
     with scenarios {
   (file, problem) = each(
@@ -109,6 +116,13 @@ test "a sentence that's in two topics is a mistake, with both of its lines" with
   expect_mistake(
     "Topic: Food\nje mange = I eat\nTopic: Review\nje mange = I eat\n",
     "line 4: this sentence is also on line 2, outside this topic, and can only be on one card",
+  )
+}
+
+test "a spelling that's divided in two ways is a mistake, with both of its lines" with scenarios {
+  expect_mistake(
+    "# Verbs\nᓂᕆ|ᔪᖓ = I am eating.\nᓂᕆᔪᖓ = I eat.\n",
+    "line 3: line 2 divides this sentence differently",
   )
 }
 

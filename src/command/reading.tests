@@ -2,6 +2,21 @@
 import server/scenarios { CommandResult, read_file, run_command }
 import ../main { with_lesson }
 
+test "a file from Windows may have notes, repeats and a late title" with scenarios {
+  file = "\u{feff}# Week 1: je dors = I sleep\r\n\r\nje mange = I eat\r\nje  mange\tI am eating\r\n"
+    + "je mange du poisson = I eat fish\r\nTitle: Food\r\nje mange = I eat"
+  with_lesson(file, () => {
+    stdout = "card-1.svg: 2 sentences\nanswers.html: 2 sentences\n2 sentences on 1 card\n"
+    expect run_command("in -o out --examples 0 --answers") == CommandResult { stdout }
+    card = read_file("out/card-1.svg") else panic("there's no card")
+    expect card.contains(">Food<") and not card.contains("class='example'")
+    expect read_file("out/answers.html")?.lines().filter(line => line.starts_with("<tr>")) == [
+      "<tr><td>je mange</td><td><p>I eat</p><p>I am eating</p></td></tr>",
+      "<tr><td>je mange du poisson</td><td><p>I eat fish</p></td></tr>",
+    ]
+  })
+}
+
 test "a title may be in small letters, and a sentence may begin with TITLE" with scenarios {
   with_lesson("title: Animals\nTITLE\\: x = y\nᓂᕆ|ᔪᖓ = I am eating.\n", () => {
     stdout = "card-1.svg: 2 sentences\n2 sentences on 1 card\n"

@@ -26,6 +26,16 @@ test "nothing changes if someone else's file has a card's name" with scenarios {
   })
 }
 
+test "no card is saved beside someone else's file that has a later card's name" with scenarios {
+  with_lesson("je mange = I eat\n", () => {
+    write_file("out/card-2.svg", "<svg xmlns='http://www.w3.org/2000/svg'/>\n")
+    before = files_in("out")
+    stderr = "frames: card-2.svg wasn't made by this program, so move it or choose another folder\n"
+    expect run_command("in -o out") == CommandResult { exit_code: 3, stderr }
+    expect files_in("out") == before
+  })
+}
+
 const inuktitut_verbs = """
   Title: Verbs
   Meaning: ᓂᕆ = eat
@@ -88,6 +98,18 @@ test "a key that an editor has saved again stops the run" with scenarios {
     stderr = "frames: answers.html is an edited key, so rename it or remove it\n"
     expect run_command(each("in -o out", "in -o out --answers"))
       == CommandResult { exit_code: 3, stderr }
+    expect files_in("out") == before
+  })
+}
+
+test "a key with a space after its comment has been edited too" with scenarios {
+  comment =
+    "<!-- An answer key made by Sentence Building Frames. A later run may remove this file. -->"
+  with_lesson("je mange = I eat\n", () => {
+    write_file("out/answers.html", "{comment} \n<p>je dors</p>\n")
+    before = files_in("out")
+    stderr = "frames: answers.html is an edited key, so rename it or remove it\n"
+    expect run_command("in -o out --answers") == CommandResult { exit_code: 3, stderr }
     expect files_in("out") == before
   })
 }
