@@ -1,5 +1,5 @@
 import ./markup_reading { between }
-import ./samples { Draft, FewRows, drafted, lesson_of, written }
+import ./samples { Recipe, FewRows, sentences_from, lesson_of, written }
 
 fn key_for(file: Str, rows: Int = 10) -> Text {
   approved = lesson.parse(file) catch _ { panic("the sample has a mistake") }
@@ -47,11 +47,11 @@ fn in_lookup_order(sentences: [Sentence], depth: Size) -> List<Sentence> {
 }
 
 test "each card's sentences are listed in the order of a plain model" (
-  first: Draft,
-  others: List<Draft>,
+  first: Recipe,
+  others: List<Recipe>,
   rows: FewRows,
 ) {
-  sentences = drafted(first, others)
+  sentences = sentences_from(first, others)
   approved = lesson_of(sentences)
   for card in deck.deal(approved, rows) {
     on_card = sentences.filter(sentence => card.frame.sentences().has(sentence))

@@ -1,4 +1,4 @@
-import ./samples { Draft, FewRows, drafted, lesson_of, written }
+import ./samples { Recipe, FewRows, sentences_from, lesson_of, written }
 import ./sentence { spell }
 
 fn dealt(text: Str, rows: Rows = 10) -> List<Text> {
@@ -44,11 +44,11 @@ test "long sentences are split as usual, with or without short ones" {
 }
 
 test "every sentence is dealt once, on a card that fits" (
-  first: Draft,
-  others: List<Draft>,
+  first: Recipe,
+  others: List<Recipe>,
   rows: FewRows,
 ) {
-  sentences = drafted(first, others)
+  sentences = sentences_from(first, others)
   cards = deal(lesson_of(sentences), rows)
   expect cards.flat_map(card => card.frame.sentences()).sorted() == sentences.sorted()
   for card in cards {
@@ -60,16 +60,16 @@ test "every sentence is dealt once, on a card that fits" (
 type Week = first | second | third
 
 test "each topic in turn gets the cards that its sentences would get by themselves" (
-  first: Draft,
-  others: List<(Draft, Week?)>,
+  first: Recipe,
+  others: List<(Recipe, Week?)>,
   rows: FewRows,
 ) {
   // The topics are begun in another order than their sentences or their names would give.
   order: List<Text?> = [none, "third", "first", "second"]
-  sentences = drafted(first, others.map(other => other.0))
+  sentences = sentences_from(first, others.map(other => other.0))
   var approved = lesson_of(sentences), written_under = Map<Sentence, Text>()
-  for (draft, week) in others {
-    if week is some(topic) { written_under[drafted(draft, [])[0]] = topic.name }
+  for (recipe, week) in others {
+    if week is some(topic) { written_under[sentences_from(recipe, [])[0]] = topic.name }
   }
 
   for name in order.filter_map(topic => topic) { approved.topics.add(name) }

@@ -1,4 +1,4 @@
-import ./samples { drafted, written }
+import ./samples { sentences_from, written }
 
 fn Node.sketch(self) -> Text {
   match @shape {
@@ -46,10 +46,10 @@ fn spelled_from(diagram: Diagram, column: Size, place: Size) -> List<Sentence> {
 }
 
 test "a diagram has the same paths as its frame" (
-  first: samples.Draft,
-  others: List<samples.Draft>,
+  first: samples.Recipe,
+  others: List<samples.Recipe>,
 ) {
-  sentences = drafted(first, others)
+  sentences = sentences_from(first, others)
   if arrange(Frame.of(sentences), 100) is some(diagram) {
     expect spelled_from(diagram, 0, 0).sorted() == sentences.sorted()
   }

@@ -2,7 +2,7 @@
 import ./deck
 import ./lesson { Meanings }
 import ./markup_reading { between }
-import ./samples { Draft, MeaningRows, drafted, lesson_of, meanings_of, written }
+import ./samples { Recipe, MeaningRows, sentences_from, lesson_of, meanings_of, written }
 import ./sentence { Piece, Sentence, spell }
 
 fn numbers_in(text: Str) -> List<Int> { text.words().filter_map(word => word.to_int()) }
@@ -59,22 +59,22 @@ test "a picture shows word parts, optional words and early stops" {
 }
 
 test "the pictures spell exactly the approved sentences" (
-  first: Draft,
-  others: List<Draft>,
+  first: Recipe,
+  others: List<Recipe>,
   rows: MeaningRows,
 ) {
-  sentences = drafted(first, others)
+  sentences = sentences_from(first, others)
   expect readable_on(deck.deal(lesson_of(sentences), 10), each(Map(), meanings_of(rows)))
     == sentences.map(each => spell(each)).sorted()
 }
 
 test "each piece is followed by just its own meanings" (
-  first: Draft,
-  others: List<Draft>,
+  first: Recipe,
+  others: List<Recipe>,
   rows: MeaningRows,
 ) {
   meanings = meanings_of(rows)
-  for card in deck.deal(lesson_of(drafted(first, others)), 10) {
+  for card in deck.deal(lesson_of(sentences_from(first, others)), 10) {
     for box in between(picture_of(card, meanings), "<g class='box'>", "</g>") {
       for shown in between(box, "<text x=", "<path") {
         texts = between(shown, "'>", "</text>").map(text => unescaped(text))
@@ -158,12 +158,12 @@ test "lines that climb past a tall column don't run together" {
 type FanSize = Int where 0 <= it <= 60
 
 test "separate lines have at least a line's width of paper between them" (
-  first: Draft,
-  others: List<Draft>,
+  first: Recipe,
+  others: List<Recipe>,
   fan_size: FanSize,
   rows: MeaningRows,
 ) {
-  sentences = drafted(first, others)
+  sentences = sentences_from(first, others)
   for card in deck.deal(lesson_of(sentences + fan(sentences[0], fan_size)), 100) {
     expect least_clearance(card) >= 1.0
     expect least_clearance(card, meanings_of(rows)) >= 1.0

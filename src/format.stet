@@ -52,8 +52,8 @@ spec fn Lesson.keeps_topics_of(self, lines: [List<u8>]) -> Bool {
   }
 }
 
-// Reports whether all that a teacher can see before a line's first colon is one of the labels.
-spec fn looks_labeled(line: [u8]) -> Bool {
+// Reports whether all that a teacher can see before a line's first colon is one of the keywords.
+spec fn shows_keyword(line: [u8]) -> Bool {
   decoded = line.utf8() else return false
   (word, rest) = decoded.trim_prefix("\u{feff}").trim_chars(spaces).cut(':')
   seen = appearance_of(word).lower_ascii()
@@ -92,7 +92,7 @@ spec fn reads_as_it_looks(line: [u8]) -> Bool {
   bytes = line.strip_suffix("\r") else line
   is_one_line(bytes)
     and keeps_equals_signs(bytes)
-    and (columns_in(bytes).size == 0 or not looks_labeled(bytes))
+    and (columns_in(bytes).size == 0 or not shows_keyword(bytes))
 }
 
 // A column names a piece if it has one word, whose only bar, if it joins on, comes first.

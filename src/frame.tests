@@ -1,4 +1,4 @@
-import ./samples { Draft, drafted, written }
+import ./samples { Recipe, sentences_from, written }
 
 fn boxes_of(text: Str) -> List<Text> {
   Frame.of(written(text)).boxes.map(box => box.pieces.map(piece => piece.text).join("/"))
@@ -32,13 +32,13 @@ fn paths_from(frame: Frame, junction: Size) -> List<Sentence> {
   paths
 }
 
-test "each sentence has just one path" (first: Draft, others: List<Draft>) {
-  sentences = drafted(first, others)
+test "each sentence has just one path" (first: Recipe, others: List<Recipe>) {
+  sentences = sentences_from(first, others)
   expect paths_from(Frame.of(sentences), 0).sorted() == sentences.sorted()
 }
 
-test "no two boxes could be stacked" (first: Draft, others: List<Draft>) {
-  boxes = Frame.of(drafted(first, others)).boxes
+test "no two boxes could be stacked" (first: Recipe, others: List<Recipe>) {
+  boxes = Frame.of(sentences_from(first, others)).boxes
   roles = boxes.map(box => (box.from.sorted(), box.to, box.pieces[0].joins_on))
   expect Set.of(roles).size == boxes.size
   expect boxes.all(box => box.pieces.all(piece => piece.joins_on == box.pieces[0].joins_on))

@@ -1,4 +1,4 @@
-import ./samples { Draft, drafted, written }
+import ./samples { Recipe, sentences_from, written }
 
 fn links_of(text: Str) -> List<Text> {
   merge(written(text)).links.map(link => "{link.from} {link.piece.text} {link.to}")
@@ -16,8 +16,8 @@ test "beginnings stay apart if only one of them is a whole sentence" {
   expect links_of("a, a x, b x") == ["0 a 1", "0 b 2", "1 x 3", "2 x 3"]
 }
 
-test "no two junctions could be merged" (first: Draft, others: List<Draft>) {
-  junctions = merge(drafted(first, others)).junctions
+test "no two junctions could be merged" (first: Recipe, others: List<Recipe>) {
+  junctions = merge(sentences_from(first, others)).junctions
   for at, junction in junctions {
     for earlier in junctions[..at] {
       expect Set.of(junction.continuations) != Set.of(earlier.continuations)

@@ -61,7 +61,7 @@ pub type Problem =
   | hidden_line_end(LineEnd)
   | bad_escape
   | unclear_note
-  | unclear_label(strays: List<Char>)
+  | unclear_keyword(strays: List<Char>)
   | unclear_title
   | unclear_topic
   | blank_topic
@@ -97,7 +97,7 @@ pub fn Problem.message(self) -> Text {
     :bad_escape => `a \ has to be followed by one of | = # : \ or a space`
     :unclear_note =>
       `put a space after the # to make a note, or write \# to begin a sentence with it`
-    :unclear_label(strays) => {
+    :unclear_keyword(strays) => {
       what = Set.of(strays.map(name_of)).keys().join(" and ")
       "take out {what} before the colon, or write \\: to begin a sentence with that word"
     }
@@ -331,7 +331,7 @@ fn parse_line(typed: [u8]) -> Line {
 
   if line.cut(':') is (word, some(_))
       and appearance(word).lower_ascii() is "title" | "topic" | "meaning" {
-    fail Problem.unclear_label(word.char_list()[start..].filter(is_invisible))
+    fail Problem.unclear_keyword(word.char_list()[start..].filter(is_invisible))
   }
 
   prove columns_in(bytes) == columns_of(symbols)
@@ -361,8 +361,8 @@ type Reader {
 proof fn states_one_thing(line: [u8], sentence: Sentence, translation: Text) {
   require states(line, sentence, translation)
   claim every other: Sentence {
-    every meaning: Text {
-      states(line, other, meaning) == (other == sentence and meaning == translation)
+    every text: Text {
+      states(line, other, text) == (other == sentence and text == translation)
     }
   }
 }

@@ -146,30 +146,31 @@ test "a backslash settles whether a line is a title or a sentence" {
 }
 
 test "a title follows the same rules in every mix of capitals" {
-  label = [each("T", "t"), each("I", "i"), each("T", "t"), each("L", "l"), each("E", "e")].join("")
-  expect parse("\u{a0}{label}: Title: ᐆᒪᔪᑦ\na = b").title == "Title: ᐆᒪᔪᑦ"
-  expect problem_in("{label}: a = b") == :unclear_title
-  expect problem_in("{label}:\ta") == :unclear_title
-  expect problem_in("Title: a\n{label}: b") == :second_title
-  expect parse("{label}\\: x = y").translations.keys() == [[word("{label}:"), word("x")]]
-  expect parse("{label} = y").translations.keys() == [[word(label)]]
+  keyword =
+    [each("T", "t"), each("I", "i"), each("T", "t"), each("L", "l"), each("E", "e")].join("")
+  expect parse("\u{a0}{keyword}: Title: ᐆᒪᔪᑦ\na = b").title == "Title: ᐆᒪᔪᑦ"
+  expect problem_in("{keyword}: a = b") == :unclear_title
+  expect problem_in("{keyword}:\ta") == :unclear_title
+  expect problem_in("Title: a\n{keyword}: b") == :second_title
+  expect parse("{keyword}\\: x = y").translations.keys() == [[word("{keyword}:"), word("x")]]
+  expect parse("{keyword} = y").translations.keys() == [[word(keyword)]]
 }
 
-test "whatever can't be seen, a line that looks like a label's is refused" {
-  label = each("Title", "tOPIC", "MEANING")
+test "whatever can't be seen, a line that looks like a keyword's is refused" {
+  keyword = each("Title", "tOPIC", "MEANING")
   for code in 0..0x110000 {
     char = Char.of(u32(code)) else continue
     if not (char.is_space() or unicode.is_default_ignorable(char)) or char == '\n' { continue }
-    first_place = if char.is_space() { label.size } else { 1 }
-    for at in first_place..=label.size {
-      expect problem_in("{label[..at]}{char}{label[at..]}: a = b") is not none
+    first_place = if char.is_space() { keyword.size } else { 1 }
+    for at in first_place..=keyword.size {
+      expect problem_in("{keyword[..at]}{char}{keyword[at..]}: a = b") is not none
     }
 
-    expect problem_in("\u{a0}\u{200b}{label} {char} :\tb") is not none
+    expect problem_in("\u{a0}\u{200b}{keyword} {char} :\tb") is not none
   }
 }
 
-test "a line that only resembles a label's is a sentence" {
+test "a line that only resembles a keyword's is a sentence" {
   start = each(`Meaning \:`, `Meaning\ :`, "Mean ing:", "Topics :", "Topic x:", "Le Title :")
   expect parse("{start} x = y").translations.values() == [["y"]]
   expect parse("Topic\tAnimals: wild").translations.keys() == [[word("Topic")]]
@@ -193,13 +194,14 @@ test "only a name that's typed exactly as an earlier one continues its topic" {
 }
 
 test "a topic is known and read as a title is" {
-  label = [each("T", "t"), each("O", "o"), each("P", "p"), each("I", "i"), each("C", "c")].join("")
+  keyword =
+    [each("T", "t"), each("O", "o"), each("P", "p"), each("I", "i"), each("C", "c")].join("")
   indent = each("", "\u{feff}", " \t\u{a0}\u{200b}")
-  expect topics_of_sentences("{indent}{label}: Topic: 1  \\= a|b \t\r\na = b")
+  expect topics_of_sentences("{indent}{keyword}: Topic: 1  \\= a|b \t\r\na = b")
     == ["Topic: 1  = a|b"]
-  expect problem_in("{indent}{label}:{each(" a = b", "\ta", " a =")}") == :unclear_topic
-  expect parse("{label}\\: x = y").translations.keys() == [[word("{label}:"), word("x")]]
-  expect parse("{label} = y").translations.keys() == [[word(label)]]
+  expect problem_in("{indent}{keyword}:{each(" a = b", "\ta", " a =")}") == :unclear_topic
+  expect parse("{keyword}\\: x = y").translations.keys() == [[word("{keyword}:"), word("x")]]
+  expect parse("{keyword} = y").translations.keys() == [[word(keyword)]]
 }
 
 test "a topic's name can't be blank, or have what a title can't" {
@@ -293,15 +295,15 @@ fn runs_of_marks(most: Int) -> List<Text> {
 }
 
 test "only one = may go unprinted, between the halves, and spaced if a tab is there too" {
-  label = each("", "Meaning:")
-  plain = parse("x = y\n{label}a = b")
+  keyword = each("", "Meaning:")
+  plain = parse("x = y\n{keyword}a = b")
   ends = runs_of_marks(2)
   for gap in runs_of_marks(4) {
     is_spaced = gap.replace("\t", " ").contains(" = ")
     divides = if gap.has('\t') { not gap.has('=') or is_spaced } else { gap.has('=') }
     for lead in ends {
       for trail in ends {
-        line = "{label}{lead}a{gap}b{trail}"
+        line = "{keyword}{lead}a{gap}b{trail}"
         if divides and gap.count("=") <= 1 and not "{lead}{trail}".has('=') {
           expect parse("x = y\n{line}") == plain
         } else {

@@ -1,4 +1,4 @@
-// Sets out a practice card: a heading, the frame, some translated examples and a key.
+// Sets out a practice card: a heading, the frame, some translated examples and a legend.
 import markup
 import ./deck { Card }
 import ./drawing { faint_ink, ink, lines_of }
@@ -24,7 +24,7 @@ const margin = 48
 const min_width = 1000  // of what's inside the margins
 const badge_width = 260
 const column_gap = 36
-const key_height = 44
+const legend_height = 44
 
 // Room for the start sign, and to keep the frame clear of what's above and below it.
 const frame_padding = 28
@@ -89,10 +89,10 @@ fn heading(title: Text?, topic: Text?, number: Int, card_count: Int, width: Int)
 }
 
 fn badge(sentence_count: Int, right: Int) -> Html {
-  label = sentence_count.with_noun("sentence", "sentences")
+  count = sentence_count.with_noun("sentence", "sentences")
   """
     <rect x='{right - badge_width}' y='{margin}' width='{badge_width}' height='48' rx='24' fill='{ink}'/>
-    <text class='count' x='{right - badge_width / 2}' y='{margin + 32}' font-size='22' text-anchor='middle' fill='#fff'>{label}</text>
+    <text class='count' x='{right - badge_width / 2}' y='{margin + 32}' font-size='22' text-anchor='middle' fill='#fff'>{count}</text>
     """
 }
 
@@ -116,13 +116,13 @@ fn example_row(example: Example, second_column: Int, width: Int) -> Block {
 
   // A word of many parts can be wider than the card, and a break in it would be read as a space.
   spelling = spelled_out(example, width).shrunk_to(width)
-  meaning = paragraph(example.translations, :translation, width - second_column)
-  meaning_top = if spelling.width + column_gap > second_column { spelling.height } else { 0 }
+  translations = paragraph(example.translations, :translation, width - second_column)
+  translations_top = if spelling.width + column_gap > second_column { spelling.height } else { 0 }
   Block {
-    svg: "{spelling.svg}{meaning.at(second_column, meaning_top)}",
-    width: max(spelling.width, second_column + meaning.width),
-    height: max(spelling.height, meaning_top + meaning.height) + example_gap,
-    has_indent: spelling.has_indent or meaning.has_indent,
+    svg: "{spelling.svg}{translations.at(second_column, translations_top)}",
+    width: max(spelling.width, second_column + translations.width),
+    height: max(spelling.height, translations_top + translations.height) + example_gap,
+    has_indent: spelling.has_indent or translations.has_indent,
   }
 }
 
@@ -159,7 +159,8 @@ fn example_table(shown: [Example], width: Int) -> Block {
   Block { svg: lines_of(parts), width: table_width, height }
 }
 
-fn key(has_word_parts: Bool, top: Int) -> Html {
+// The legend's class is 'key', as it is on every card that has been saved.
+fn legend(has_word_parts: Bool, top: Int) -> Html {
   knob = drawing.knob(Point { x: 694, y: 0 })
   word_parts: Html = if has_word_parts {
     "{knob}<text x='708' y='6'>Join on, with no space.</text>"
@@ -168,7 +169,7 @@ fn key(has_word_parts: Bool, top: Int) -> Html {
   }
 
   """
-    <g class='key' transform='translate({margin} {top + key_height - 14})' font-size='16' fill='{faint_ink}'>
+    <g class='key' transform='translate({margin} {top + legend_height - 14})' font-size='16' fill='{faint_ink}'>
     {drawing.start_sign(Point { x: 14, y: 0 })}<text x='38' y='6'>Follow a line to the right. Take one piece from each box.</text>
     {drawing.stop_sign(Point { x: 530, y: 0 })}<text x='562' y='6'>Stop here.</text>
     {word_parts}
@@ -258,7 +259,7 @@ pub fn render(lesson: Lesson, cards: [Card], at: Size, example_count: Size) -> P
   head = heading(lesson.title, card.topic(lesson.topics), at + 1, cards.size, min_width)
   foot = example_table(examples.for_card(card, lesson, example_count), min_width)
 
-  foot_height = 16 + foot.height + key_height
+  foot_height = 16 + foot.height + legend_height
   text_width = max(min_width, max(head.width, foot.width))
   (width, height) = card_size(placed, text_width, head.height + foot_height)
 
@@ -274,7 +275,7 @@ pub fn render(lesson: Lesson, cards: [Card], at: Size, example_count: Size) -> P
     {centered_frame(placed, center, scale)}
     <path d='M {margin} {foot_top} H {width - margin}' stroke='#c9d5de' stroke-width='2'/>
     {foot.at(margin, foot_top + 16)}
-    {key(placed.boxes.any(box => box.joins_on()), foot_top + 16 + foot.height)}
+    {legend(placed.boxes.any(box => box.joins_on()), foot_top + 16 + foot.height)}
     </svg>
     """
   has_meanings = placed.boxes.any(box => box.labels.any(each => each.meaning_rows.size > 0))

@@ -1,5 +1,5 @@
 import ./markup_reading { between }
-import ./samples { Draft, drafted, lesson_of }
+import ./samples { Recipe, sentences_from, lesson_of }
 import ./sentence { Piece }
 
 fn card_for(file: Str, example_count: Size = 3) -> Text {
@@ -66,7 +66,7 @@ test "a meaning that no sentence uses changes nothing on the card" {
   expect card_for("Meaning: c = {"three ".repeat(50)}\na b = x") == card_for("a b = x")
 }
 
-test "the key explains word parts only if there are some" {
+test "the legend explains word parts only if there are some" {
   expect card_for("a|b = x").contains("Join on")
   expect not card_for("a b = x").contains("Join on")
 }
@@ -85,10 +85,10 @@ test "a long translation is wrapped, and kept whole" {
 }
 
 test "each card of a set shows its own number, count and examples" (
-  first: Draft,
-  others: List<Draft>,
+  first: Recipe,
+  others: List<Recipe>,
 ) {
-  approved = lesson_of(drafted(first, others.first_items(8)))
+  approved = lesson_of(sentences_from(first, others.first_items(8)))
   cards = deck.deal(approved, 2)
   for at, card in cards {
     svg = render(approved, cards, at, 2).svg
@@ -99,7 +99,7 @@ test "each card of a set shows its own number, count and examples" (
     shown = texts(svg, "example")
     expect shown.size == min(2, readable.size) and Set.of(shown).size == shown.size
     expect shown.all(example => readable.has(example.replace("&lt;&amp;", "<&")))
-    expect texts(svg, "translation") == shown.map(example => "meaning of {example}")
+    expect texts(svg, "translation") == shown.map(example => "translation of {example}")
   }
 }
 

@@ -1,6 +1,6 @@
 import ./deck
 import ./label { piece_height }
-import ./samples { Draft, MeaningRows, drafted, lesson_of, meanings_of, written }
+import ./samples { Recipe, MeaningRows, sentences_from, lesson_of, meanings_of, written }
 
 data Area { left: Int, right: Int, top: Int, bottom: Int }
 
@@ -39,12 +39,12 @@ test "a frame with no branches is one straight row" {
 }
 
 test "nothing crosses, overlaps or sticks out" (
-  first: Draft,
-  others: List<Draft>,
+  first: Recipe,
+  others: List<Recipe>,
   rows: MeaningRows,
 ) {
   meanings = each(Map(), meanings_of(rows))
-  for card in deck.deal(lesson_of(drafted(first, others)), 10) {
+  for card in deck.deal(lesson_of(sentences_from(first, others)), 10) {
     placement = place(card.diagram, meanings)
     areas = areas_of(placement)
     for at, area in areas {

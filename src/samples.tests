@@ -16,14 +16,15 @@ pub table Part | text: Str | joins_on: Bool {
   junga        | "ᔪᖓ"      | true
 }
 
-pub data Draft { first: Part, second: Part?, third: Part?, fourth: Part? }
+// The pieces of one generated sentence.
+pub data Recipe { first: Part, second: Part?, third: Part?, fourth: Part? }
 
-// Returns a different sentence for each different draft. There's always at least one.
-pub fn drafted(first: Draft, others: [Draft]) -> List<Sentence> {
+// Returns a different sentence for each different recipe. There's always at least one.
+pub fn sentences_from(first: Recipe, others: [Recipe]) -> List<Sentence> {
   var sentences = List<Sentence>()
-  for draft in [first] + others {
-    var sentence: Sentence = [Piece { text: draft.first.text }]
-    for slot in [draft.second, draft.third, draft.fourth] {
+  for recipe in [first] + others {
+    var sentence: Sentence = [Piece { text: recipe.first.text }]
+    for slot in [recipe.second, recipe.third, recipe.fourth] {
       if slot is some(part) {
         sentence.push(Piece { text: part.text, joins_on: part.joins_on })
       }
@@ -37,7 +38,10 @@ pub fn drafted(first: Draft, others: [Draft]) -> List<Sentence> {
 
 pub fn lesson_of(sentences: [Sentence]) -> Lesson {
   var translations = Map<Sentence, List<Text>>()
-  for sentence in sentences { translations[sentence] = ["meaning of {spell(sentence)}"] }
+  for sentence in sentences {
+    translations[sentence] = ["translation of {spell(sentence)}"]
+  }
+
   Lesson { title: none, translations }
 }
 
