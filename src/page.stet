@@ -25,6 +25,8 @@ const min_width = 1000  // of what's inside the margins
 const badge_width = 260
 const column_gap = 36
 const legend_height = 44
+const border_inset = 8
+const foot_padding = 16  // between the line under the frame and the examples
 
 // Room for the start sign, and to keep the frame clear of what's above and below it.
 const frame_padding = 28
@@ -41,31 +43,13 @@ table Style   | size: Int | color: Str | leading: Int | indent: Int {
 }
 
 // A part of the card, which is drawn from its own top left corner.
-data Block { svg: Html, width: Int, height: Int, has_indent: Bool = false }
+data Block { svg: Html, width: Int, height: Int }
 
 fn Block.at(self, x: Int, y: Int) -> Html { "<g transform='translate({x} {y})'>{@svg}</g>" }
 
 fn Block.shrunk_to(self, width: Int) -> Block {
   if @width <= width { return self }
   Block { ..self, svg: "<g transform='scale({F64(width) / F64(@width)})'>{@svg}</g>", width }
-}
-
-fn paragraph(texts: [Text], style: Style, max_width: Int) -> Block {
-  var rows = List<Html>(), width = 0, has_indent = false
-  for text in texts {
-    for at, row in measure.wrap(text, style.size, max_width, style.indent) {
-      indent = if at == 0 { 0 } else { style.indent }
-      x: Int? = if indent == 0 { none } else { indent }
-      baseline = rows.size * style.leading + style.leading * 3 / 4
-      rows.push("""
-        <text class='{style.name}' x='{x}' y='{baseline}' font-size='{style.size}' fill='{style.color}'>{row}</text>
-        """)
-      width = max(width, indent + measure.width(row, style.size))
-      has_indent = has_indent or indent > 0
-    }
-  }
-
-  Block { svg: Html.join(rows), width, height: rows.size * style.leading, has_indent }
 }
 
 fn Block.above(self, other: Block) -> Block {
@@ -76,16 +60,41 @@ fn Block.above(self, other: Block) -> Block {
   }
 }
 
+// A block of text, and whether any of its rows is indented because it continues the one above.
+data Passage { block: Block, has_indent: Bool }
+
+fn paragraph(texts: [Text], style: Style, max_width: Int) -> Passage {
+  var rows = List<Html>(), width = 0, has_indent = false
+  for text in texts {
+    for at, row in measure.wrap(text, style.size, max_width, style.indent) {
+      indent = if at == 0 { 0 } else { style.indent }
+
+      // An attribute whose value is none is left out, and SVG then puts the row at 0.
+      x: Int? = if indent == 0 { none } else { indent }
+      baseline = rows.size * style.leading + style.leading * 3 / 4
+      rows.push("""
+        <text class='{style.name}' x='{x}' y='{baseline}' font-size='{style.size}' fill='{style.color}'>{row}</text>
+        """)
+      width = max(width, indent + measure.width(row, style.size))
+      has_indent = has_indent or indent > 0
+    }
+  }
+
+  block = Block { svg: Html.join(rows), width, height: rows.size * style.leading }
+  Passage { block, has_indent }
+}
+
 fn heading(title: Text?, topic: Text?, number: Int, card_count: Int, width: Int) -> Block {
   beside_badge = width - badge_width - column_gap
-  var top = paragraph([title else default_title], :title, beside_badge)
-  if topic is some(name) { top = top.above(paragraph([name], :topic, beside_badge)) }
-  below = paragraph(["Card {number} of {card_count}"], :card_number, width)
-  Block {
-    svg: lines_of([top.svg, below.at(0, top.height)]),
-    width: top.width + column_gap + badge_width,
-    height: top.height + below.height,
+  var names = paragraph([title else default_title], :title, beside_badge).block
+  if topic is some(name) {
+    names = names.above(paragraph([name], :topic, beside_badge).block)
   }
+
+  numbering = paragraph(["Card {number} of {card_count}"], :card_number, width).block
+
+  // The badge is drawn apart, but the heading's width keeps room for it beside the names.
+  Block { ..names.above(numbering), width: names.width + column_gap + badge_width }
 }
 
 fn badge(sentence_count: Int, right: Int) -> Html {
@@ -98,13 +107,13 @@ fn badge(sentence_count: Int, right: Int) -> Html {
 
 fn first_column_limit(width: Int) -> Int { width * 3 / 5 }
 
-fn spelled_out(example: Example, width: Int) -> Block {
+fn spelled_out(example: Example, width: Int) -> Passage {
   paragraph([spell(example.sentence)], :example, first_column_limit(width))
 }
 
 // Puts an example on the left and its translations on the right, below it if a word is in their
 // way.
-fn example_row(example: Example, second_column: Int, width: Int) -> Block {
+fn example_row(example: Example, second_column: Int, width: Int) -> Passage {
   claim paragraph.calls.size == 2
   claim before paragraph(texts, style, _) {
     if style is :example {
@@ -114,16 +123,20 @@ fn example_row(example: Example, second_column: Int, width: Int) -> Block {
     }
   }
 
-  // A word of many parts can be wider than the card, and a break in it would be read as a space.
-  spelling = spelled_out(example, width).shrunk_to(width)
+  spelling = spelled_out(example, width)
   translations = paragraph(example.translations, :translation, width - second_column)
-  translations_top = if spelling.width + column_gap > second_column { spelling.height } else { 0 }
-  Block {
-    svg: "{spelling.svg}{translations.at(second_column, translations_top)}",
-    width: max(spelling.width, second_column + translations.width),
-    height: max(spelling.height, translations_top + translations.height) + example_gap,
-    has_indent: spelling.has_indent or translations.has_indent,
+
+  // A word of many parts can be wider than the card, and a break in it would be read as a space.
+  left = spelling.block.shrunk_to(width)
+  right = translations.block
+  right_top = if left.width + column_gap > second_column { left.height } else { 0 }
+  block = Block {
+    svg: "{left.svg}{right.at(second_column, right_top)}",
+    width: max(left.width, second_column + right.width),
+    height: max(left.height, right_top + right.height) + example_gap,
   }
+
+  Passage { block, has_indent: spelling.has_indent or translations.has_indent }
 }
 
 fn rule(y: Int, width: Int) -> Html {
@@ -135,13 +148,16 @@ fn example_table(shown: [Example], width: Int) -> Block {
   claim example_row.calls.size == shown.size
 
   var widest = 0
-  for example in shown { widest = max(widest, spelled_out(example, width).width) }
+  for example in shown {
+    widest = max(widest, spelled_out(example, width).block.width)
+  }
+
   second_column = min(widest, first_column_limit(width)) + column_gap
 
-  var rows = List<Block>(), table_width = 0
+  var rows = List<Passage>(), table_width = 0
   for example in shown {
     row = example_row(example, second_column, width)
-    table_width = max(table_width, row.width)
+    table_width = max(table_width, row.block.width)
     rows.push(row)
   }
 
@@ -152,26 +168,41 @@ fn example_table(shown: [Example], width: Int) -> Block {
       parts.push(rule(height - example_gap / 2, max(width, table_width)))
     }
 
-    parts.push(row.at(0, height))
-    height += row.height
+    parts.push(row.block.at(0, height))
+    height += row.block.height
   }
 
   Block { svg: lines_of(parts), width: table_width, height }
 }
 
-// The legend's class is 'key', as it is on every card that has been saved.
-fn legend(has_word_parts: Bool, top: Int) -> Html {
-  knob = drawing.knob(Point { x: 694, y: 0 })
-  word_parts: Html = if has_word_parts {
-    "{knob}<text x='708' y='6'>Join on, with no space.</text>"
-  } else {
-    ""
+// Where each of the legend's signs is drawn, and where the words that explain it begin.
+table LegendEntry | sign_x: Int | words_x: Int | words: Str {
+  start           | 14          | 38           | "Follow a line to the right. Take one piece from each box."
+  stop            | 530         | 562          | "Stop here."
+  word_part       | 694         | 708          | "Join on, with no space."
+}
+
+const legend_signs_y = 30    // from the legend's top
+const legend_words_drop = 6  // from the middle of a sign down to its words' baseline
+
+fn legend_entry(entry: LegendEntry) -> Html {
+  place = Point { x: entry.sign_x, y: 0 }
+  sign = match entry {
+    :start => drawing.start_sign(place)
+    :stop => drawing.stop_sign(place)
+    :word_part => drawing.knob(place)
   }
 
+  "{sign}<text x='{entry.words_x}' y='{legend_words_drop}'>{entry.words}</text>"
+}
+
+// The legend's class is 'key', as it is on every card that has been saved.
+fn legend(has_word_parts: Bool, top: Int) -> Html {
+  word_parts: Html = if has_word_parts { legend_entry(:word_part) } else { "" }
   """
-    <g class='key' transform='translate({margin} {top + legend_height - 14})' font-size='16' fill='{faint_ink}'>
-    {drawing.start_sign(Point { x: 14, y: 0 })}<text x='38' y='6'>Follow a line to the right. Take one piece from each box.</text>
-    {drawing.stop_sign(Point { x: 530, y: 0 })}<text x='562' y='6'>Stop here.</text>
+    <g class='key' transform='translate({margin} {top + legend_signs_y})' font-size='16' fill='{faint_ink}'>
+    {legend_entry(:start)}
+    {legend_entry(:stop)}
     {word_parts}
     </g>
     """
@@ -259,23 +290,24 @@ pub fn render(lesson: Lesson, cards: [Card], at: Size, example_count: Size) -> P
   head = heading(lesson.title, card.topic(lesson.topics), at + 1, cards.size, min_width)
   foot = example_table(examples.for_card(card, lesson, example_count), min_width)
 
-  foot_height = 16 + foot.height + legend_height
+  foot_height = foot_padding + foot.height + legend_height
   text_width = max(min_width, max(head.width, foot.width))
   (width, height) = card_size(placed, text_width, head.height + foot_height)
 
   frame_top = margin + head.height
   foot_top = height - margin - foot_height
+  examples_top = foot_top + foot_padding
   center = Point { x: width / 2, y: (frame_top + foot_top) / 2 }
   scale = frame_scale(placed, width - 2 * margin, foot_top - frame_top)
   svg: Html = """
     <svg xmlns='http://www.w3.org/2000/svg' width='10in' height='7.5in' viewBox='0 0 {width} {height}' font-family='{fonts}' fill='{ink}' xml:space='preserve'>
-    <rect x='8' y='8' width='{width - 16}' height='{height - 16}' rx='24' fill='#fff' stroke='#9fb1bf' stroke-width='3'/>
+    <rect x='{border_inset}' y='{border_inset}' width='{width - 2 * border_inset}' height='{height - 2 * border_inset}' rx='24' fill='#fff' stroke='#9fb1bf' stroke-width='3'/>
     {head.at(margin, margin)}
     {badge(card.sentence_count(), width - margin)}
     {centered_frame(placed, center, scale)}
     <path d='M {margin} {foot_top} H {width - margin}' stroke='#c9d5de' stroke-width='2'/>
-    {foot.at(margin, foot_top + 16)}
-    {legend(placed.boxes.any(box => box.joins_on()), foot_top + 16 + foot.height)}
+    {foot.at(margin, examples_top)}
+    {legend(placed.boxes.any(box => box.joins_on()), examples_top + foot.height)}
     </svg>
     """
   has_meanings = placed.boxes.any(box => box.labels.any(each => each.meaning_rows.size > 0))
