@@ -54,6 +54,34 @@ fn has_key_comment(folder: io.Folder) -> Bool {
     or is_signed(folder, answers.file_name, [0xfe, 0xff] + comment.flat_map(byte => [0, byte]))
 }
 
+// What a folder has under the answer key's name.
+type AnswersFile = absent | key | edited_key | teachers_own
+
+fn find_answers_file(folder: io.Folder) -> AnswersFile {
+  claim if succeeds {
+    match result {
+      :absent => io.Folder.stat(_, "answers.html") returned none
+      :key => is_signed(_, "answers.html", answers.signature) returned true
+      :edited_key => has_key_comment returned true
+      :teachers_own => is_signed(_, "answers.html", answers.signature) returned false
+        and has_key_comment returned false
+    }
+  }
+
+  if folder.stat(answers.file_name) is none { return :absent }
+
+  // An unedited key has the comment too, so the whole signature has to be looked for first.
+  if is_signed(folder, answers.file_name, answers.signature) { return :key }
+  if has_key_comment(folder) { :edited_key } else { :teachers_own }
+}
+
+// Reports whether an old key has been looked for, and either there was none or it has gone.
+spec fn no_old_key_is_left() -> Bool {
+  find_answers_file returned :absent
+    or find_answers_file returned :teachers_own
+    or io.Folder.remove(_, "answers.html", _) returned _
+}
+
 // All of the old cards go before any new one is saved. One that was left behind, even by a crash,
 // could show a sentence that the teacher has since withdrawn. A key is the first to go and the
 // last to be saved, so that it's only ever beside the whole of its own set.
@@ -77,20 +105,9 @@ pub fn replace_cards(path: Path, cards: [Text], key: Text? = none) {
     }
   }
 
-  // No card is removed, and nothing is saved, until an old key has been looked for and has gone,
-  // whether or not it was edited.
-  claim before io.Folder.remove(_, name, _) {
-    name == "answers.html"
-      or (is_signed(_, "answers.html", answers.signature) returned false
-        and has_key_comment returned false)
-      or io.Folder.remove(_, "answers.html", _) returned _
-  }
-
-  claim before io.Folder.save_new(_, _, _, _, _) {
-    (is_signed(_, "answers.html", answers.signature) returned false
-        and has_key_comment returned false)
-      or io.Folder.remove(_, "answers.html", _) returned _
-  }
+  // No card is removed, and nothing is saved, beside an old key, whether or not it was edited.
+  claim before io.Folder.remove(_, name, _) { name == "answers.html" or no_old_key_is_left() }
+  claim before io.Folder.save_new(_, _, _, _, _) { no_old_key_is_left() }
 
   // Each card is saved under its own number, and the key only once they all have been.
   claim before io.Folder.save_new(_, name, contents, _, _) {
@@ -135,12 +152,11 @@ pub fn replace_cards(path: Path, cards: [Text], key: Text? = none) {
     if not is_signed(folder, name, page.signature) { fail NotOurs { name } }
   }
 
-  if is_signed(folder, answers.file_name, answers.signature) {
-    folder.remove(answers.file_name)
-  } else if has_key_comment(folder) {
-    fail EditedKey {}
-  } else if key is not none and folder.stat(answers.file_name) is not none {
-    fail NotOurs { name: answers.file_name }
+  match find_answers_file(folder) {
+    :absent => {}
+    :key => folder.remove(answers.file_name)
+    :edited_key => fail EditedKey {}
+    :teachers_own => if key is not none { fail NotOurs { name: answers.file_name } }
   }
 
   for at, name in old_names {
