@@ -294,12 +294,7 @@ fn split_by_topic(sentences: [Sentence], topics: Topics, rows: Rows) -> List<Car
 pub fn deal(lesson: Lesson, rows: Rows) -> List<Card> {
   proved require lesson.translations.size > 0
 
-  // Each approved sentence can be read on exactly one card, and nothing else can be read on any.
-  claim every sentence: Sentence {
-    result.count(card => card.frame.reads(sentence)) == Int(lesson.translations.has(sentence))
-  }
-
-  // The same goes for what's drawn: on all of the cards together, a sentence has just one path.
+  // On all of the cards together, an approved sentence has just one path, and nothing else has any.
   claim every sentence: Sentence {
     result.sum(card => card.diagram.paths(sentence)) == Int(lesson.translations.has(sentence))
   }
@@ -348,8 +343,7 @@ pub proof fn meanings_are_ignored(one: Lesson, other: Lesson, rows: Rows) {
 }
 
 spec fn is_read_as_listed(cards: [Card], sentence: Sentence) -> Bool {
-  cards.count(card => card.frame.reads(sentence)) == times_on(cards, sentence)
-    and cards.sum(card => card.diagram.paths(sentence)) == times_on(cards, sentence)
+  cards.sum(card => card.diagram.paths(sentence)) == times_on(cards, sentence)
     and every card in cards {
       card.frame.sentences().count_of(sentence) == Int(card.frame.reads(sentence))
         and card.frame.sentences().count_of(sentence) == card.diagram.paths(sentence)
