@@ -6,7 +6,8 @@ import ./answers
 import ./deck
 import ./diagram { Rows }
 import ./folder
-import ./lesson { Lesson, LessonError }
+import ./lesson { Lesson }
+import ./mistakes { LessonError }
 import ./page { Page }
 
 // Merges a teacher's approved sentences into branching word boxes, and saves them as SVG cards.
