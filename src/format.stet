@@ -1,11 +1,35 @@
 // What a teacher's file says, for the claims on `parse`. It doesn't say which lines are accepted.
+// Nothing here may call the code that it checks, or one slip would change both.
+//
+// A `line` is always just as it stands in the file, and only `text_on` decodes it.
 part of lesson
 
 spec fn lines_in(file: [u8]) -> [List<u8>] { file.parts('\n') }
 
+// Gives a line without any CR at its end, byte-order mark at its start, or spaces and tabs around
+// it. It's none if the line isn't UTF-8.
+spec fn text_on(line: [u8]) -> [u8]? {
+  decoded = (line.strip_suffix("\r") else line).utf8() else return none
+  decoded.trim_prefix("\u{feff}").trim_chars(line_padding)
+}
+
+const line_padding = ascii_set(" \t")
+
+spec fn chars_on(line: [u8]) -> [Char] {
+  text = text_on(line) else return []
+  chars_in(text)
+}
+
+// Gives a line from the first character that can be seen, which is how its kind is known.
+spec fn unindented(line: [u8]) -> [Char] {
+  chars = chars_on(line)
+  start = chars.find_where(char => can_be_seen(char)) else return []
+  chars[start..]
+}
+
 // Reports whether a line gives this sentence, letter for letter, with this translation.
 spec fn states(line: [u8], sentence: [Piece], translation: [u8]) -> Bool {
-  columns = columns_in(line.strip_suffix("\r") else line)
+  columns = columns_in(line)
   columns.size == 2
     and sentence.map(piece => as_typed(piece)) == pieces_in(columns[0])
     and translation == letters_in(columns[1]).trim()
@@ -13,17 +37,15 @@ spec fn states(line: [u8], sentence: [Piece], translation: [u8]) -> Bool {
 
 // Reports whether a line gives this meaning for this piece, both letter for letter.
 spec fn defines(line: [u8], piece: Piece, meaning: [u8]) -> Bool {
-  columns = meaning_columns_in(line.strip_suffix("\r") else line)
+  columns = meaning_columns_in(line)
   columns.size == 2 and names(columns[0], piece) and meaning == letters_in(columns[1]).trim()
 }
 
 // Gives the name on a `Topic:` line, letter for letter, and none for any other line.
 spec fn topic_in(line: [u8]) -> [u8]? {
-  decoded = (line.strip_suffix("\r") else line).utf8() else return none
-  chars = chars_in(decoded.trim_prefix("\u{feff}").trim_chars(spaces))
-  start = chars.find_where(char => can_be_seen(char)) else return none
-  if not is_topic(chars[start..]) { return none }
-  letters_in(symbols_in(chars[start + "Topic:".size..])).trim()
+  chars = unindented(line)
+  if not is_topic(chars) { return none }
+  letters_in(symbols_in(chars["Topic:".size..])).trim()
 }
 
 // Gives the topic of a sentence that's written below these lines.
@@ -54,8 +76,8 @@ spec fn Lesson.keeps_topics_of(self, lines: [List<u8>]) -> Bool {
 
 // Reports whether all that a teacher can see before a line's first colon is one of the keywords.
 spec fn shows_keyword(line: [u8]) -> Bool {
-  decoded = line.utf8() else return false
-  (word, rest) = decoded.trim_prefix("\u{feff}").trim_chars(spaces).cut(':')
+  text = text_on(line) else return false
+  (word, rest) = text.cut(':')
   seen = appearance_of(word).lower_ascii()
   rest is not none and (seen == "title" or seen == "topic" or seen == "meaning")
 }
@@ -63,8 +85,7 @@ spec fn shows_keyword(line: [u8]) -> Bool {
 // Reports whether no editor would break a line in two, and no other file begins inside it. These
 // are all of Unicode's mandatory line breaks, and the byte-order mark.
 spec fn is_one_line(line: [u8]) -> Bool {
-  decoded = line.utf8() else return false
-  every char in chars_in(decoded.trim_prefix("\u{feff}").trim_chars(spaces)) {
+  text_on(line) is not none and every char in chars_on(line) {
     char is not '\u{a}'..='\u{d}' | '\u{85}' | '\u{2028}' | '\u{2029}' | '\u{feff}'
   }
 }
@@ -77,22 +98,19 @@ spec fn loses_no_equals(symbols: [Symbol]) -> Bool {
 }
 
 spec fn keeps_equals_signs(line: [u8]) -> Bool {
-  decoded = line.utf8() else return true
-  chars = chars_in(decoded.trim_prefix("\u{feff}").trim_chars(spaces))
-  start = chars.find_where(char => can_be_seen(char)) else return true
-  if is_meaning(chars[start..]) {
-    loses_no_equals(symbols_in(chars[start + "Meaning:".size..]))
+  chars = unindented(line)
+  if is_meaning(chars) {
+    loses_no_equals(symbols_in(chars["Meaning:".size..]))
   } else {
-    columns_in(line).size == 0 or loses_no_equals(symbols_in(chars))
+    columns_in(line).size == 0 or loses_no_equals(symbols_in(chars_on(line)))
   }
 }
 
 // Reports whether a line is read as the teacher would expect from how it looks.
 spec fn reads_as_it_looks(line: [u8]) -> Bool {
-  bytes = line.strip_suffix("\r") else line
-  is_one_line(bytes)
-    and keeps_equals_signs(bytes)
-    and (columns_in(bytes).size == 0 or not shows_keyword(bytes))
+  is_one_line(line)
+    and keeps_equals_signs(line)
+    and (columns_in(line).size == 0 or not shows_keyword(line))
 }
 
 // A column names a piece if it has one word, whose only bar, if it joins on, comes first.
@@ -109,22 +127,19 @@ spec fn names(column: [Symbol], piece: Piece) -> Bool {
 }
 
 spec fn meaning_columns_in(line: [u8]) -> [List<Symbol>] {
-  decoded = line.utf8() else return []
-  chars = chars_in(decoded.trim_prefix("\u{feff}").trim_chars(spaces))
-  start = chars.find_where(char => can_be_seen(char)) else return []
-  if not is_meaning(chars[start..]) { return [] }
-  columns_of(symbols_in(chars[start + "Meaning:".size..]))
+  chars = unindented(line)
+  if not is_meaning(chars) { return [] }
+  columns_of(symbols_in(chars["Meaning:".size..]))
 }
 
 // A blank line, a note, a title, a topic and a meaning have no columns, whatever else is in them.
-// They're known by what can be seen of them, and any line may begin with a byte-order mark.
 spec fn columns_in(line: [u8]) -> [List<Symbol>] {
-  decoded = line.utf8() else return []
-  chars = chars_in(decoded.trim_prefix("\u{feff}").trim_chars(spaces))
-  start = chars.find_where(char => can_be_seen(char)) else return []
-  seen = chars[start..]
-  if chars[start] == '#' or is_title(seen) or is_topic(seen) or is_meaning(seen) { return [] }
-  columns_of(symbols_in(chars))
+  chars = unindented(line)
+  if chars is [] | ['#', ..] or is_title(chars) or is_topic(chars) or is_meaning(chars) {
+    return []
+  }
+
+  columns_of(symbols_in(chars_on(line)))
 }
 
 spec fn columns_of(symbols: [Symbol]) -> [List<Symbol>] {

@@ -206,14 +206,10 @@ fn parse_line(typed: [u8]) -> Line {
     states(typed, pieces, translation)
   }
 
-  claim if succeeds and result is not :approved(_, _) {
-    columns_in(typed.strip_suffix("\r") else typed).size != 2
-  }
+  claim if succeeds and result is not :approved(_, _) { columns_in(typed).size != 2 }
 
   claim if succeeds and result is :meaning(piece, meaning) { defines(typed, piece, meaning) }
-  claim if succeeds and result is not :meaning(_, _) {
-    meaning_columns_in(typed.strip_suffix("\r") else typed).size != 2
-  }
+  claim if succeeds and result is not :meaning(_, _) { meaning_columns_in(typed).size != 2 }
 
   claim if succeeds {
     if result is :topic(name) { topic_in(typed) == name } else { topic_in(typed) is none }
@@ -237,7 +233,7 @@ fn parse_line(typed: [u8]) -> Line {
   if chars[start] == '#' { fail Problem.unclear_note }
   if chars[start..]
       is ['M' | 'm', 'E' | 'e', 'A' | 'a', 'N' | 'n', 'I' | 'i', 'N' | 'n', 'G' | 'g', ':', ..] {
-    prove meaning_columns_in(bytes) == columns_of(symbols_in(chars[start + "Meaning:".size..]))
+    prove meaning_columns_in(typed) == columns_of(symbols_in(chars[start + "Meaning:".size..]))
     return parse_meaning(symbols_of(chars[start + "Meaning:".size..]))
   }
 
@@ -260,7 +256,7 @@ fn parse_line(typed: [u8]) -> Line {
     fail Problem.unclear_keyword(word.char_list()[start..].filter(is_invisible))
   }
 
-  prove columns_in(bytes) == columns_of(symbols)
+  prove columns_in(typed) == columns_of(symbols)
   [pieces, translation] = parse_halves(symbols) else fail Problem.no_translation
   :approved(parse_sentence(pieces), text_of(translation).trim())
 }
@@ -412,9 +408,7 @@ pub fn parse(file: [u8]) -> Lesson {
   claim if succeeds { result.keeps_topics_of(lines_in(file)) }
   claim if succeeds { result.topics.names.keys() == topics_in(lines_in(file)) }
   claim if succeeds { result.is_sound() and result.translations.size > 0 }
-  claim if succeeds {
-    result.has_no_lookalikes() and result.has_no_lookalike_meanings()
-  }
+  claim if succeeds { result.has_no_lookalikes() }
 
   var reader = Reader { lesson: Lesson { title: none, translations: Map() } }
   var mistakes = List<Mistake>()

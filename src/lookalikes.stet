@@ -15,24 +15,21 @@ spec fn look_alike(one: [u8], other: [u8]) -> Bool {
   one != other and appearance_of(one) == appearance_of(other)
 }
 
-spec fn Lesson.has_no_lookalikes(self) -> Bool {
-  every sentence, _ in @translations {
-    every other, _ in @translations {
-      not look_alike(spelling_of(sentence), spelling_of(other)) and every piece in sentence {
-        every other_piece in other { not look_alike(piece.text, other_piece.text) }
-      }
-    }
-  }
+// Reports whether a piece is in any sentence, or is given a meaning.
+spec fn Lesson.has_piece(self, piece: Piece) -> Bool {
+  @meanings.has(piece) or any sentence, _ in @translations { sentence.has(piece) }
 }
 
-// The piece of a meaning doesn't look like that of another, or like a piece of any sentence.
-spec fn Lesson.has_no_lookalike_meanings(self) -> Bool {
-  every piece, _ in @meanings {
-    (every other, _ in @meanings { not look_alike(piece.text, other.text) })
-      and every sentence, _ in @translations {
-        every other in sentence { not look_alike(piece.text, other.text) }
+// No two sentences look alike, and nor do any two pieces.
+spec fn Lesson.has_no_lookalikes(self) -> Bool {
+  (every sentence, _ in @translations {
+    every other, _ in @translations { not look_alike(spelling_of(sentence), spelling_of(other)) }
+  })
+    and every piece: Piece {
+      every other: Piece {
+        if @has_piece(piece) and @has_piece(other) { not look_alike(piece.text, other.text) }
       }
-  }
+    }
 }
 
 fn text_from(chars: [Char]) -> Text {
@@ -56,7 +53,7 @@ fn appearance(spelling: Str) -> Text {
 data FirstSpelling { text: Text, line: Int }
 
 type Spellings { by_appearance: Map<Text, FirstSpelling> = Map() }
-  claim every key, first in @by_appearance { key == appearance_of(first.text) }
+  claim every look, first in @by_appearance { look == appearance_of(first.text) }
 
 spec fn Spellings.has_first(self, spelling: [u8]) -> Bool {
   any _, first in @by_appearance { first.text == spelling }
