@@ -147,6 +147,56 @@ fn parse_meaning(symbols: [Symbol]) -> Line {
   :meaning(parse_piece(piece), text_of(meaning).trim())
 }
 
+// Reads a title or a topic's name, which begins at `start`. A line with = or a tab anywhere in it
+// could be meant as a sentence, and so fails as `unclear`.
+fn parse_name(chars: [Char], start: Size, take unclear: Problem) -> List<Symbol> {
+  claim if succeeds { result == symbols_in(chars[start..]) }
+
+  if symbols_of(chars).any(symbol => symbol.is_separator()) { fail unclear }
+  symbols_of(chars[start..])
+}
+
+// Reads a line that begins with a keyword. `start` is just after its colon.
+fn parse_after(keyword: Keyword, chars: [Char], start: Size) -> Line {
+  match keyword {
+    :title => :title(text_of(parse_name(chars, start, :unclear_title)).trim())
+    :topic => {
+      name = parse_name(chars, start, :unclear_topic)
+      if is_blank(name) { fail Problem.blank_topic }
+      :topic(text_of(name).trim())
+    }
+    :meaning => parse_meaning(symbols_of(chars[start..]))
+  }
+}
+
+fn parse_approved(symbols: [Symbol]) -> Line {
+  [pieces, translation] = parse_halves(symbols) else fail Problem.no_translation
+  :approved(parse_sentence(pieces), text_of(translation).trim())
+}
+
+// A line may begin with one of these, in any mix of capitals, and then a colon.
+type Keyword = title | topic | meaning
+
+fn Keyword.begins(self, chars: [Char]) -> Bool {
+  chars.get(@name.size) == ':'
+    and every at, letter in @name.bytes { chars[at].lower_ascii() == Char(letter) }
+}
+
+fn keyword_in(chars: [Char]) -> Keyword? {
+  claim (result == :title) == is_title(chars)
+  claim (result == :topic) == is_topic(chars)
+  claim (result == :meaning) == is_meaning(chars)
+
+  Keyword.all.first_where(keyword => keyword.begins(chars))
+}
+
+// Refuses a sentence's line that would have a keyword but for what can't be seen after its indent.
+fn check_for_near_miss(text: Str, indent: Size) {
+  (word, some(_)) = text.cut(':') else return
+  if Keyword.from_name(appearance(word).lower_ascii()) is none { return }
+  fail Problem.unclear_keyword(word.char_list()[indent..].filter(is_invisible))
+}
+
 // XML can't hold most of these at all, so a card would have to change them.
 fn is_control(char: Char) -> Bool {
   char is '\u{0}'..='\u{8}' | '\u{a}'..='\u{1f}' | '\u{7f}'..='\u{9f}' | '\u{fffe}' | '\u{ffff}'
@@ -154,65 +204,65 @@ fn is_control(char: Char) -> Bool {
 
 fn line_end_of(char: Char) -> LineEnd? { LineEnd.all.first_where(end => end.char == char) }
 
-fn parse_line(typed: [u8]) -> Line {
-  claim if succeeds { reads_as_it_looks(typed) }
-  claim if succeeds and result is :approved(pieces, translation) {
-    states(typed, pieces, translation)
-  }
+// Returns a line's characters, or fails at the first that no line may have.
+fn checked_chars(text: Str) -> List<Char> {
+  claim if succeeds { result == chars_in(text) }
 
-  claim if succeeds and result is not :approved(_, _) { columns_in(typed).size != 2 }
-
-  claim if succeeds and result is :meaning(piece, meaning) { defines(typed, piece, meaning) }
-  claim if succeeds and result is not :meaning(_, _) { meaning_columns_in(typed).size != 2 }
-
-  claim if succeeds {
-    if result is :topic(name) { topic_in(typed) == name } else { topic_in(typed) is none }
-  }
-
-  bytes = typed.strip_suffix("\r") else typed
-  text = bytes.utf8() else fail Problem.not_utf8
-
-  // Any line may begin with a byte-order mark, since its file may have been joined to another.
-  line = text.trim_prefix("\u{feff}").trim_chars(spaces)
-  chars = line.char_list()
-  prove chars == chars_in(line)
+  chars = text.char_list()
   for char in chars {
     if is_control(char) { fail Problem.control_character(char) }
     if line_end_of(char) is some(end) { fail Problem.hidden_line_end(end) }
   }
 
-  start = chars.find_where(char => not is_invisible(char)) else return :note
-  prove chars.find_where(char => can_be_seen(char)) == start
-  if chars[start..] is ['#'] | ['#', ' ', ..] { return :note }
-  if chars[start] == '#' { fail Problem.unclear_note }
-  if chars[start..]
-      is ['M' | 'm', 'E' | 'e', 'A' | 'a', 'N' | 'n', 'I' | 'i', 'N' | 'n', 'G' | 'g', ':', ..] {
-    prove meaning_columns_in(typed) == columns_of(symbols_in(chars[start + "Meaning:".size..]))
-    return parse_meaning(symbols_of(chars[start + "Meaning:".size..]))
-  }
-
-  symbols = symbols_of(chars)
-  fields = symbols.split_where(symbol => symbol.is_separator())
-  if chars[start..] is ['T' | 't', 'I' | 'i', 'T' | 't', 'L' | 'l', 'E' | 'e', ':', ..] {
-    if fields.size > 1 { fail Problem.unclear_title }
-    return :title(text_of(symbols[start + "Title:".size..]).trim())
-  }
-
-  if chars[start..] is ['T' | 't', 'O' | 'o', 'P' | 'p', 'I' | 'i', 'C' | 'c', ':', ..] {
-    if fields.size > 1 { fail Problem.unclear_topic }
-    name = symbols_of(chars[start + "Topic:".size..])
-    if is_blank(name) { fail Problem.blank_topic }
-    return :topic(text_of(name).trim())
-  }
-
-  if line.cut(':') is (word, some(_))
-      and appearance(word).lower_ascii() is "title" | "topic" | "meaning" {
-    fail Problem.unclear_keyword(word.char_list()[start..].filter(is_invisible))
-  }
-
-  prove columns_in(typed) == columns_of(symbols)
-  [pieces, translation] = parse_halves(symbols) else fail Problem.no_translation
-  :approved(parse_sentence(pieces), text_of(translation).trim())
+  chars
 }
 
 const spaces = ascii_set(" \t")
+
+// Any line may begin with a byte-order mark, since its file may have been joined to another.
+fn decode(line: [u8]) -> Str {
+  claim if succeeds { text_on(line) == result }
+
+  text = (line.strip_suffix("\r") else line).utf8() else fail Problem.not_utf8
+  text.trim_prefix("\u{feff}").trim_chars(spaces)
+}
+
+fn parse_line(line: [u8]) -> Line {
+  claim if succeeds { reads_as_it_looks(line) }
+  claim if succeeds {
+    if result is :approved(sentence, translation) {
+      states(line, sentence, translation)
+    } else {
+      columns_in(line).size != 2
+    }
+  }
+
+  claim if succeeds {
+    if result is :meaning(piece, meaning) {
+      defines(line, piece, meaning)
+    } else {
+      meaning_columns_in(line).size != 2
+    }
+  }
+
+  claim if succeeds {
+    if result is :topic(name) { topic_in(line) == name } else { topic_in(line) is none }
+  }
+
+  text = decode(line)
+  chars = checked_chars(text)
+  prove is_one_line(line)
+  indent = chars.find_where(char => not is_invisible(char)) else return :note
+  prove chars.find_where(char => can_be_seen(char)) == indent
+  if chars[indent..] is ['#'] | ['#', ' ', ..] { return :note }
+  if chars[indent] == '#' { fail Problem.unclear_note }
+  if keyword_in(chars[indent..]) is some(keyword) {
+    return parse_after(keyword, chars, indent + keyword.name.size + ":".size)
+  }
+
+  symbols = symbols_of(chars)
+  check_for_near_miss(text, indent)
+  prove not shows_keyword(line)
+  prove columns_in(line) == columns_of(symbols)
+  parse_approved(symbols)
+}
