@@ -1,6 +1,6 @@
 // Reads a teacher's file, which has a line such as `ᓂᕆ|ᔪᖓ = I am eating` for each sentence, and
 // may have one such as `Meaning: |ᔪᖓ = I` for any piece, or `Topic: Verbs` above any sentences.
-part format, line, lookalikes
+part format, line, lookalikes, proofs/lesson
 
 import unicode
 import ./mistakes { LessonError, LineEnd, Mistake, Problem }
@@ -47,6 +47,7 @@ pub fn Lesson.unexplained_pieces(self) -> List<Piece> {
   pieces.keys()
 }
 
+// The lesson so far, and what the next line has to be checked against.
 type Reader {
   lesson: Lesson,
   topic: Text? = none,  // from the latest `Topic:` line
@@ -64,101 +65,69 @@ type Reader {
   }
   claim if @topic is some(name) { @lesson.topics.names.has(name) }
 
-proof fn states_one_thing(line: [u8], sentence: Sentence, translation: Text) {
-  require states(line, sentence, translation)
-  claim every other: Sentence {
-    every text: Text {
-      states(line, other, text) == (other == sentence and text == translation)
-    }
-  }
+fn Reader.set_title(edit self, take title: Text) {
+  if @lesson.title is not none { fail Problem.second_title }
+  @lesson.title = title
 }
 
-proof fn defines_one_thing(line: [u8], piece: Piece, meaning: Text) {
-  require defines(line, piece, meaning)
-  claim every other: Piece {
-    every text: Text {
-      defines(line, other, text) == (other == piece and text == meaning)
-    }
-  }
+fn Reader.begin_topic(edit self, take name: Text) {
+  @lesson.topics.add(name)
+  @topic = name
 }
 
-fn Reader.add(edit self, bytes: [u8], line_number: Int) {
-  proved require every _, first in @sentences.by_appearance { first.line < line_number }
-  claim every _, first in @sentences.by_appearance { first.line <= line_number }
-  claim if succeeds { reads_as_it_looks(bytes) }
+fn Reader.add_meaning(edit self, take piece: Piece, take meaning: Text, line_number: Int) {
+  if @pieces.record_pieces([piece], line_number) is some(problem) { fail problem }
+  @lesson.meanings.get_or_insert(piece, []).push_unique(meaning)
+}
+
+fn Reader.add_sentence(
+  edit self,
+  take sentence: Sentence,
+  take translation: Text,
+  line_number: Int,
+) {
+  proved require @has_only_read_above(line_number)
+  claim @has_only_read_above(line_number + 1)
+  claim moves_no_sentence(old @lesson, @lesson)
+
+  // A line with a look-alike piece isn't its sentence's first spelling, so pieces come first.
+  if @pieces.record_pieces(sentence, line_number) is some(problem) { fail problem }
+  spelling = spell(sentence)
+  first = @sentences.record(spelling, line_number)
+  if first.text != spelling { fail Problem.lookalike(spelling, first.line) }
+  if first.line != line_number {
+    if not @lesson.translations.has(sentence) { fail Problem.divided_differently(first.line) }
+    if @lesson.topics.name_for(sentence) != @topic { fail Problem.in_another_topic(first.line) }
+  }
+
+  if @topic is some(name) { @lesson.topics.assign(sentence, name) }
+  @lesson.translations.get_or_insert(sentence, []).push_unique(translation)
+}
+
+fn Reader.add(edit self, line: [u8], line_number: Int) {
+  proved require @has_only_read_above(line_number)
+  claim @has_only_read_above(line_number + 1)
+  claim moves_no_sentence(old @lesson, @lesson)
   claim if succeeds {
-    every sentence: Sentence {
-      every translation: Text {
-        @lesson.gives(sentence, translation)
-          == ((old @lesson).gives(sentence, translation) or states(bytes, sentence, translation))
-      }
-    }
+    reads_as_it_looks(line) and @topic == (topic_in(line) else old @topic)
   }
 
-  claim if succeeds {
-    every piece: Piece {
-      every meaning: Text {
-        @lesson.explains(piece, meaning)
-          == ((old @lesson).explains(piece, meaning) or defines(bytes, piece, meaning))
-      }
-    }
-  }
+  claim if succeeds { gains_sentence_of(line, old @lesson, @lesson) }
+  claim if succeeds { gains_meaning_of(line, old @lesson, @lesson) }
+  claim if succeeds { gains_topic_of(line, old @lesson, @lesson) }
+  claim if succeeds { @lesson.has_sentence_under(line, old @topic) }
 
-  claim if succeeds { @topic == (topic_in(bytes) else old @topic) }
-  claim if succeeds {
-    earlier = (old @lesson).topics.names.keys()
-    @lesson.topics.names.keys()
-      == if topic_in(bytes) is some(name) and not earlier.has(name) {
-        earlier + [name]
-      } else {
-        earlier
-      }
-  }
-
-  // A sentence never moves to another topic.
-  claim every sentence, _ in (old @lesson).translations {
-    @lesson.translations.has(sentence)
-      and @lesson.topics.name_for(sentence) == (old @lesson).topics.name_for(sentence)
-  }
-
-  claim if succeeds {
-    every sentence: Sentence {
-      every translation: Text {
-        if states(bytes, sentence, translation) { @lesson.topics.name_for(sentence) == old @topic }
-      }
-    }
-  }
-
-  match parse_line(bytes) {
+  match parse_line(line) {
     :note => {}
-    :title(title) => {
-      if @lesson.title is not none { fail Problem.second_title }
-      @lesson.title = title
-    }
-    :topic(name) => {
-      @lesson.topics.add(name)
-      @topic = name
-    }
+    :title(title) => @set_title(title)
+    :topic(name) => @begin_topic(name)
     :meaning(piece, meaning) => {
-      proof defines_one_thing(bytes, piece, meaning)
-      if @pieces.record_pieces([piece], line_number) is some(problem) { fail problem }
-      @lesson.meanings.get_or_insert(piece, []).push_unique(meaning)
+      proof defines_one_thing(line, piece, meaning)
+      @add_meaning(piece, meaning, line_number)
     }
-    :approved(pieces, translation) => {
-      proof states_one_thing(bytes, pieces, translation)
-
-      // A line with a look-alike piece isn't its sentence's first spelling, so pieces come first.
-      if @pieces.record_pieces(pieces, line_number) is some(problem) { fail problem }
-      spelling = spell(pieces)
-      first = @sentences.record(spelling, line_number)
-      if first.text != spelling { fail Problem.lookalike(spelling, first.line) }
-      if first.line != line_number {
-        if not @lesson.translations.has(pieces) { fail Problem.divided_differently(first.line) }
-        if @lesson.topics.name_for(pieces) != @topic { fail Problem.in_another_topic(first.line) }
-      }
-
-      if @topic is some(name) { @lesson.topics.assign(pieces, name) }
-      @lesson.translations.get_or_insert(pieces, []).push_unique(translation)
+    :approved(sentence, translation) => {
+      proof states_one_thing(line, sentence, translation)
+      @add_sentence(sentence, translation, line_number)
     }
   }
 }
