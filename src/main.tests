@@ -48,6 +48,21 @@ test "saves the cards, and says what's on each" with scenarios {
   })
 }
 
+test "the example in README.md runs as it's shown there" with scenarios {
+  file = """
+    Title: Animals
+    le loup dort = The wolf sleeps.
+    le loup court = The wolf runs.
+    le renard dort = The fox sleeps.
+    le renard court = The fox runs.
+    le corbeau vole = The raven flies.
+    """
+  with_lesson(file, () => {
+    stdout = "card-1.svg: 5 sentences\n5 sentences on 1 card\n"
+    expect run_command("in -o out/animals") == CommandResult { stdout }
+  })
+}
+
 test "refuses options that make no sense" with scenarios {
   with_lesson(three_sentences, () => {
     expect run_command(each("in", "in -o out --rows 0", "in -o out --examples -1")).exit_code == 2
