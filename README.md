@@ -42,9 +42,9 @@ that you've edited, rename it, but not just to another number.
 - `--answers` also saves an answer key, which is described below.
 
 A sentence of more than ten pieces is *long*. Long sentences only share a frame with each other, and
-their cards come last in their topic. A wide frame shrinks to fit, and the rest of its card keeps its
-size. If a card's pieces print below 10 points or its meanings below 8, for any reason, a line on
-standard error warns of "small print" and says what to try. The card is still saved, and the exit
+their cards come last in their topic. A wide frame shrinks to fit, and the rest of its card keeps
+its size. If a card's pieces print below 10 points or its meanings below 8, for any reason, a line
+on standard error warns of "small print" and says what to try. The card is still saved, and the exit
 code is 0.
 
 Syllabics need a font such as Euphemia, Pigiarniq, Noto Sans Canadian Aboriginal or DejaVu Sans.
@@ -93,8 +93,8 @@ meanings serve every topic.
 
 - The name is printed under the title, on the topic's cards and in the answer key. It also ends each
   card's line in the list that the command prints, as in `card-2.svg: 1 sentence (Animals)`.
-- Sentences above the first `Topic:` line have no topic, and their cards come first. Topics follow in
-  the order of their first lines, and cards are numbered through the whole set.
+- Sentences above the first `Topic:` line have no topic, and their cards come first. Topics follow
+  in the order of their first lines, and cards are numbered through the whole set.
 - A name that's typed exactly as an earlier one continues that topic, so `Food` and `food` are two
   topics. A topic with no sentences makes no card.
 - `Topic:` is read as `Title:` is, and `Topic\:` begins a sentence. A blank name is a mistake.
@@ -114,18 +114,18 @@ wherever it appears, in smaller, slanted letters, and wraps if it has more than 
   backslashes and look-alike pieces are as in a sentence's line.
 - **Meanings don't vary by sentence.** A piece always shows all of its meanings, as in "he; she".
 - A meaning for a piece that no sentence uses is never printed, so you can reuse a word list.
-- If the file has any meanings, a warning on standard error lists the pieces with "no meaning", ready
-  to copy into such lines. The cards are still saved, and the exit code is 0.
+- If the file has any meanings, a warning on standard error lists the pieces with "no meaning",
+  ready to copy into such lines. The cards are still saved, and the exit code is 0.
 
 ## The answer key
 Add `--answers` to get a key for the cards:
 
     tmp/main samples/inuktitut.txt -o out/inuktitut --answers
 
-This also saves answers.html, which needs no other file. Open it in a browser, and print it on Letter
-or A4. Each card begins a new page, and has all of its sentences beside their translations. Learners
-look a sentence up from the left: sentences are grouped by their first piece, then by their second
-and so on, in the file's order, and each comes before any that extend it.
+This also saves answers.html, which needs no other file. Open it in a browser, and print it on
+Letter or A4. Each card begins a new page, and has all of its sentences beside their translations.
+Learners look a sentence up from the left: sentences are grouped by their first piece, then by their
+second and so on, in the file's order, and each comes before any that extend it.
 
 **An old key is removed with the old cards,** even without `--answers`, so rename one to keep it.
 If an editor has saved it again with a byte-order mark or other line ends, any run stops with exit
@@ -147,21 +147,23 @@ that can't be read, and 3 if the cards or the answer key can't be saved.
 - If files are joined with neither a newline nor a byte-order mark between them, two lines run
   together and that can't be noticed. So end each file with a newline.
 - Letters that merely resemble each other count as different spellings, and aren't caught as
-  look-alikes. That goes for `ᕿ` and `ᕐᑭ`, for `ᐄ` and `ᐃ` with a combining dot, and for a Latin and a
-  Cyrillic `a`.
+  look-alikes. That goes for `ᕿ` and `ᕐᑭ`, for `ᐄ` and `ᐃ` with a combining dot, and for a Latin and
+  a Cyrillic `a`.
 - Topics' names, translations and meanings aren't checked for look-alikes. So `Food` with a no-break
   space after it is another topic than `Food`, and a meaning can seem to be printed twice.
 - The samples only show the format, and no fluent speaker has checked them.
 
 **On the cards**
 - The number of cards isn't always the fewest possible. One more word in a long list can make five
-  times as many: six beginnings before the same 240 nouns take 24 cards, and before 241 they take 125.
-- Text widths are estimates, and no font but DejaVu Sans has been measured. Keycap emoji, such as 1️⃣,
-  can run out of their box, and a tall pile of accents on one letter can stick out of its row.
+  times as many: six beginnings before the same 240 nouns take 24 cards, and before 241 they take
+  125.
+- Text widths are estimates, and no font but DejaVu Sans has been measured. Keycap emoji, such as
+  1️⃣, can run out of their box, and a tall pile of accents on one letter can stick out of its row.
 - A run of spaces is kept in the SVG, but Chromium shows it as one space.
 
 **In a run**
-- A folder whose path ends in `/.`, as in `-o cards/.`, is refused with exit code 3. Write `-o cards`.
+- A folder whose path ends in `/.`, as in `-o cards/.`, is refused with exit code 3. Write `-o
+  cards`.
 - A key that has lost the comment at its very start counts as your own file, and so can stay beside
   new cards.
 - A 20,000-line file of unrelated sentences can take half a minute, and so can 200 sentences of 200
@@ -172,8 +174,8 @@ A proof covers every input, while a test only tries some. `stet prove` checks th
 `stet test --scripts` runs the tests.
 
 The proofs follow the teacher's file as far as each card's *diagram*, which is its boxes in their
-columns and the lines between them, and the text that's chosen to go with it. Drawing those as SVG is
-only tested, and so is writing the answer key's HTML.
+columns and the lines between them, and the text that's chosen to go with it. Drawing those as SVG
+is only tested, and so is writing the answer key's HTML.
 
 **Reading the file**
 - If a file is accepted, its sentences and their translations are read letter for letter, with none
@@ -198,16 +200,16 @@ only tested, and so is writing the answer key's HTML.
 - The boxes are in an order in which no lines cross, and no column has more pieces than `--rows`.
 - A card has only sentences of its own topic. Cards with no topic come first, and then each topic's
   in turn.
-- A long sentence never shares a card with a short one, and its card comes after all of theirs in its
-  topic.
-- Once the file is read, meanings play no part in the diagrams, their counts or which card a sentence
-  is on.
+- A long sentence never shares a card with a short one, and its card comes after all of theirs in
+  its topic.
+- Once the file is read, meanings play no part in the diagrams, their counts or which card a
+  sentence is on.
 - Splitting the sentences among cards always ends. It can't crash, unless memory runs out or a count
   of pieces overflows 64 bits.
 
 **The text that's chosen for a card and for the key**
-- Each card gets its own diagram and topic, and its count is the number of sentences that the diagram
-  spells.
+- Each card gets its own diagram and topic, and its count is the number of sentences that the
+  diagram spells.
 - It has as many examples as were asked for, or all of its sentences if it has fewer. Each is a
   different sentence of that card, with the teacher's spelling and that sentence's translations.
 - The text under a piece is all of its meanings, joined by "; ", and nothing else.
@@ -218,12 +220,12 @@ only tested, and so is writing the answer key's HTML.
 - Only the cards made from the given file and options are saved, and their key if it's asked for.
   If any of them isn't written, saving fails. That the command then says so is only tested.
 - No file is overwritten. One is only removed if it's named card-DIGITS.svg or answers.html, isn't a
-  link, and begins with the comment that this program puts at the top of a card or a key. A card that
-  you've edited may still have that comment.
+  link, and begins with the comment that this program puts at the top of a card or a key. A card
+  that you've edited may still have that comment.
 - Every card and key that's made has such a name and comment, so a later run will know it.
 - The old key goes first, and then all of the old cards. Only then are the new cards saved, and the
-  new key comes last. Nothing is changed if an edited key is found. Recognizing a key, edited or not,
-  is only tested.
+  new key comes last. Nothing is changed if an edited key is found. Recognizing a key, edited or
+  not, is only tested.
 
 The proofs take Stet's libraries on trust, and don't cover another program changing the folder
 during a run.
@@ -234,33 +236,42 @@ and not just skipped. They also check that the title is read, that sentences and
 file's order, and that a repeated meaning counts once. test/lookalikes.py compares the lines that are
 listed as look-alikes with a plain model.
 
-**Choosing what goes on a card.** The proofs would allow a card for each sentence, so only tests show
-that sentences are merged at all. They check that a few short, untangled sentences stay on one card,
-and that all that can be stacked on it is. They also check which examples are chosen, that meanings
-don't change them, and that each topic gets the same boxes and examples as it would by itself.
+**Choosing what goes on a card.** The proofs would allow a card for each sentence, so only tests
+show that sentences are merged at all. They check that a few short, untangled sentences stay on one
+card, and that all that can be stacked on it is. They also check which examples are chosen, that
+meanings don't change them, and that each topic gets the same boxes and examples as it would by
+itself.
 
-**Drawing.** Tests check that drawing doesn't crash, and that the SVG has the diagram's paths and the
-chosen text. They follow its lines by their coordinates, for up to 100,000 sentences, and compare
-what they read with the answer key's HTML. They also check that the lines keep clear of the boxes and
-of each other, and that none ends without a stop.
+**Drawing.** Tests check that drawing doesn't crash, and that the SVG has the diagram's paths and
+the chosen text. They follow its lines by their coordinates, for up to 100,000 sentences, and
+compare what they read with the answer key's HTML. They also check that the lines keep clear of the
+boxes and of each other, and that none ends without a stop.
 
-**Fitting the text.** Tests check where meanings wrap, and that a wide frame shrinks alone. They check
-that just the rows that continue an example or a translation are indented, and that just their cards
-have lines between the examples. test/fits.py has Chromium check that text stays in its box and on
-the card, and that the title, topic, count, frame, examples, lines between them and legend keep clear
-of each other. It tries every character of DejaVu Sans, and is skipped on a machine that lacks that
-font or Chromium.
+**Fitting the text.** Tests check where meanings wrap, and that a wide frame shrinks alone. They
+check that just the rows that continue an example or a translation are indented, and that just their
+cards have lines between the examples. test/fits.py has Chromium check that text stays in its box
+and on the card, and that the title, topic, count, frame, examples, lines between them and legend
+keep clear of each other. It tries every character of DejaVu Sans, and is skipped on a machine that
+lacks that font or Chromium.
 
-**The answer key.** Tests compare its order with a plain model, and check the titles, topics and counts
-that it shows. test/printed_key.py has Chromium check its pages and sizes, and that nothing is cut
-off.
+**The answer key.** Tests compare its order with a plain model, and check the titles, topics and
+counts that it shows. test/printed_key.py has Chromium check its pages and sizes, and that nothing
+is cut off.
 
-**Saving.** Tests check that a run stops before anything is changed if someone else's file has a card's
-name, or is named answers.html when a key is asked for. Simulations check that a kill, a power cut or
-a failing disk leaves only whole cards of one set, and a key only beside all of its own cards. They
-also check that no other file is harmed, that running again puts the folder right, and that two runs
-at once leave one run's cards and key.
+**Saving.** Tests check that a run stops before anything is changed if someone else's file has a
+card's name, or is named answers.html when a key is asked for. Simulations check that a kill, a
+power cut or a failing disk leaves only whole cards of one set, and a key only beside all of its own
+cards. They also check that no other file is harmed, that running again puts the folder right, and
+that two runs at once leave one run's cards and key.
 
-**What the command says.** Tests check the list of cards, the warning of pieces that have no meaning,
-and the exit codes, including that 0 means that everything was saved. test/small_print.py works out
-each card's points from its SVG, and checks that just those with small print get a warning.
+**What the command says.** Tests check the list of cards, the warning of pieces that have no
+meaning, and the exit codes, including that 0 means that everything was saved. test/small_print.py
+works out each card's points from its SVG, and checks that just those with small print get a
+warning.
+
+## Finding your way in the code
+src/main.stet is the command. src/lesson.stet reads the teacher's file, src/deck.stet splits its
+sentences among cards, src/page.stet and src/answers.stet set out a card and the key, and
+src/folder.stet saves them. A module's tests are beside it, and those of the whole command are in
+src/main.tests and src/command/. NOTES.md has the rules that must always hold, and the finer points
+that this page leaves out.
