@@ -162,8 +162,8 @@ that can't be read, and 3 if the cards or the answer key can't be saved.
 - A run of spaces is kept in the SVG, but Chromium shows it as one space.
 
 **In a run**
-- A folder whose path ends in `/.`, as in `-o cards/.`, is refused with exit code 3. Write `-o
-  cards`.
+- A folder whose path ends in `/.`, as in `-o cards/.`, is refused with exit code 3. Write
+  `-o cards` instead.
 - A key that has lost the comment at its very start counts as your own file, and so can stay beside
   new cards.
 - A 20,000-line file of unrelated sentences can take half a minute, and so can 200 sentences of 200
